@@ -1,0 +1,10 @@
+// Where an object lives.
+
+// Nodes are numbered from 0. The last u32 is left over to stand for an empty field.
+pub type NodeCount = Int where 1 <= it <= 0xffff_ffff
+
+// An object's node, and its slot there. Objects never move, but a freed object's slot is reused.
+pub data Address { node: u32, slot: u32 }
+
+// What an empty field holds. An optional would make each field 12 bytes instead of 8.
+pub const nowhere = Address { node: 0xffff_ffff, slot: 0 }
