@@ -1,13 +1,23 @@
 // One compute node, as its application and its network see it.
 //
-// A node does no input or output. Whoever drives it carries the packets from `take_packets` to
-// their receivers' `receive`. They may take any time and arrive in any order, but each has to
-// arrive exactly once.
+// A node does no input or output. Whoever drives it calls `work` now and then, and carries the
+// packets from `take_packets` to their receivers' `receive`. They may take any time and arrive in
+// any order, but each has to arrive exactly once.
+
+part rounds
 
 import ./address { Address, NodeCount, nowhere }
 import ./arena { Arena, Full }
 import ./handles { Handle, Handles }
+import ./marker { Marker }
+import ./report { Report }
+import ./token { Ledger, Token }
 import ./wire { Content, Letter, Message }
+
+// The most references that go in one message.
+pub type BatchSize = Size where it >= 1
+
+pub const default_batch_size = 4096
 
 // Bytes for the node `to`.
 pub data Packet { to: Size, bytes: List<u8> }
@@ -16,13 +26,14 @@ pub data Packet { to: Size, bytes: List<u8> }
 pub data Mail { from: Size, handles: List<Handle>, body: List<u8> }
 
 // Why a packet was refused.
-pub type BadPacket = malformed | unknown_address
+pub type BadPacket = malformed | unknown_address | unexpected
 
 BadPacket is Shown {
   fn text(self) -> Text {
     match self {
       :malformed => "the packet isn't a message"
       :unknown_address => "the packet names a node or an object that doesn't exist"
+      :unexpected => "the packet doesn't fit this stage of the round, and may be a repeat"
     }
   }
 }
@@ -34,12 +45,41 @@ pub type Node<T: Owned> {
   handles: Handles,
   inbox: Deque<Mail> = Deque(),
   outgoing: List<Packet> = [],
+  batch_size: BatchSize,
+  // The last round that this node joined. They're numbered from 1.
+  pub readonly round: Size = 0,
+  pub readonly phase: Phase = :idle,
+  marker: Marker,
+  // The handles below this index haven't been shaded yet.
+  roots_left: Size = 0,
+  // This counts the batches of this round, and the mail that was sent before it.
+  ledger: Ledger,
+  // This counts the mail that's sent in this round or after it, which the next round waits for.
+  next_ledger: Ledger,
+  token: Token? = none,
+  // This node's share of the report. The coordinator adds the others' shares to its own.
+  tally: Report = Report {},
+  // On the coordinator, how many other nodes haven't said that they've swept.
+  reports_due: Size = 0,
 }
 
-pub fn Node.new(id: Size, node_count: NodeCount) -> Node<T> {
+pub fn Node.new(
+  id: Size,
+  node_count: NodeCount,
+  batch_size: BatchSize = default_batch_size,
+) -> Node<T> {
   require id < node_count
 
-  Node { id: u32(id), node_count, arena: Arena.new(), handles: Handles.new(u32(id)) }
+  Node {
+    id: u32(id),
+    node_count,
+    batch_size,
+    arena: Arena.new(),
+    handles: Handles.new(u32(id)),
+    marker: Marker.new(u32(id), node_count),
+    ledger: Ledger.new(node_count),
+    next_ledger: Ledger.new(node_count),
+  }
 }
 
 // Makes an object on this node, with all its fields empty.
@@ -51,7 +91,12 @@ pub fn Node.create(edit self, take value: T, field_count: Size = 0) -> Handle fa
 // Returns a second handle to the same object, which is released separately.
 pub fn Node.duplicate(edit self, handle: Handle) -> Handle { @handles.add(@address(handle)) }
 
-pub fn Node.release(edit self, handle: Handle) { _ = @handles.remove(handle) }
+pub fn Node.release(edit self, handle: Handle) {
+  target = @handles.remove(handle)
+
+  // This was perhaps a root when the node joined the round, and marking hasn't got to it.
+  if @roots_left > 0 { @marker.shade(target) }
+}
 
 // Whether this node gave out the handle, and it hasn't been released.
 pub fn Node.holds(self, handle: Handle) -> Bool { @handles.has(handle) }
@@ -83,7 +128,10 @@ pub fn Node.load(edit self, object: Handle, field: Size) -> Handle? {
 pub fn Node.store(edit self, object: Handle, field: Size, target: Handle?) {
   slot = @local_slot(object)
   address = if target is some(handle) { @address(handle) } else { nowhere }
-  @arena.field(slot, field) = address
+  overwritten = replace(edit @arena.field(slot, field), address)
+
+  // Marking has to follow the fields as they were when the node joined the round.
+  if @marker.may_scan(slot) { @marker.shade(overwritten) }
 }
 
 // These two include the garbage that hasn't been freed yet.
@@ -96,14 +144,19 @@ pub fn Node.send(edit self, to: Size, handles: [Handle], body: [u8] = []) {
   require to < @node_count
 
   letter = Letter { from: @id, references: handles.map(handle => @address(handle)), body }
-  @post(to, :mail(letter))
+  @next_ledger.count_sent(to)
+  _ = @post(to, :mail(letter))
 }
 
 // Returns the mail that has waited longest since it arrived.
 pub fn Node.next_mail(edit self) -> Mail? { @inbox.pop_front() }
 
-fn Node.post(edit self, to: Size, take content: Content) {
-  @outgoing.push(Packet { to, bytes: wire.encode(Message { round: 0, content }) })
+// Returns the packet's size.
+fn Node.post(edit self, to: Size, take content: Content) -> Size {
+  bytes = wire.encode(Message { round: @round, content })
+  size = bytes.size
+  @outgoing.push(Packet { to, bytes })
+  size
 }
 
 // Hands over the packets that this node has made since the last call.
@@ -112,20 +165,36 @@ pub fn Node.take_packets(edit self) -> List<Packet> { replace(edit @outgoing, []
 // Takes in a packet's bytes. One that's refused changes nothing.
 pub fn Node.receive(edit self, bytes: [u8]) fails BadPacket {
   message = wire.decode(bytes) catch _ { fail BadPacket.malformed }
-  :mail(letter) = take message.content else fail BadPacket.malformed
-  if not @knows_addresses(letter) { fail BadPacket.unknown_address }
-  @accept_mail(letter)
+  if not @knows_addresses(message.content) { fail BadPacket.unknown_address }
+  if not @expects(message) { fail BadPacket.unexpected }
+
+  // Any message can overtake the one that begins its round.
+  if message.round > @round { @join_round() }
+  match take message.content {
+    :mail(letter) => @accept_mail(message.round, letter)
+    :begin => {}
+    :batch(slots) => @accept_batch(slots)
+    :token(token) => @token = token
+    :sweep => @phase = :sweeping
+    :swept(share) => @accept_share(share, bytes.size)
+  }
 }
 
-fn Node.knows_addresses(self, letter: Letter) -> Bool {
-  letter.from < @node_count and letter.references.all(address => @may_exist(address))
+fn Node.knows_addresses(self, content: Content) -> Bool {
+  match content {
+    :mail(letter) => letter.from < @node_count and letter.references.all(each => @may_exist(each))
+    :batch(slots) => slots.all(slot => @arena.has(slot))
+    :token(token) => token.due.size == @node_count
+    :begin | :sweep | :swept(_) => true
+  }
 }
 
 fn Node.may_exist(self, address: Address) -> Bool {
   if address.node == @id { @arena.has(address.slot) } else { address.node < @node_count }
 }
 
-fn Node.accept_mail(edit self, take letter: Letter) {
+fn Node.accept_mail(edit self, round: Size, take letter: Letter) {
+  @mark_from_mail(round, letter.references)
   handles = letter.references.map(address => @handles.add(address))
   @inbox.push_back(Mail { from: letter.from, handles, body: letter.body })
 }

@@ -55,3 +55,136 @@ test "mail that names something unknown is refused" {
   expect node.receive([9]) fails :malformed
   expect node.next_mail() is none
 }
+
+// Nodes, and the packets between them, which a test delivers as it likes.
+type Rig { nodes: List<Node<Text>>, in_flight: List<Packet> = [] }
+
+fn Rig.new(node_count: NodeCount, batch_size: BatchSize = default_batch_size) -> Rig {
+  Rig { nodes: List.filled_by(node_count, id => Node<Text>.new(id, node_count, batch_size)) }
+}
+
+// Sends mail, and returns its packet, which the rig won't deliver by itself.
+fn Rig.delayed_mail(edit self, from: Size, to: Size, handle: Handle) -> Packet {
+  @nodes[from].send(to, [handle])
+  @nodes[from].outgoing.pop() else panic("it was just sent")
+}
+
+fn Rig.deliver_mail(edit self, packet: Packet) -> Handle {
+  @nodes[packet.to].receive(packet.bytes)
+  (@nodes[packet.to].next_mail() else panic("the packet was mail")).handles[0]
+}
+
+// Points a field of an object on one node to an object on another.
+fn Rig.link(edit self, node: Size, object: Handle, field: Size, other: Size, target: Handle) {
+  received = @deliver_mail(@delayed_mail(other, node, target))
+  @nodes[node].store(object, field, received)
+  @nodes[node].release(received)
+}
+
+// Works and delivers packets, newest first, until nothing more can happen.
+fn Rig.settle(edit self) {
+  loop {
+    for edit node in @nodes {
+      while node.has_work() { node.work(10) }
+      @in_flight.append(node.take_packets())
+    }
+
+    packet = @in_flight.pop() else return
+    @nodes[packet.to].receive(packet.bytes)
+  }
+}
+
+fn Rig.collect(edit self) -> Report? {
+  @nodes[0].begin_round()
+  @settle()
+  @nodes[0].report()
+}
+
+test "a ring of objects across the nodes lasts as long as something holds it" {
+  count = each(1, 2, 5)
+  var rig = Rig.new(count), ring = List<Handle>()
+  for edit node in rig.nodes { ring.push(node.create("patch", field_count: 1)) }
+  for id in 0..count {
+    rig.link(id, ring[id], 0, (id + 1) % count, ring[(id + 1) % count])
+  }
+
+  for id in 1..count { rig.nodes[id].release(ring[id]) }
+  expect rig.nodes[0].report() is none
+  expect rig.collect() is some(first) and first.freed == 0 and first.kept == count
+
+  rig.nodes[0].release(ring[0])
+  expect rig.collect() is some(second) and second.freed == count and second.kept == 0
+}
+
+test "an object that only a message in transit refers to survives, and nobody sweeps meanwhile" {
+  var rig = Rig.new(3)
+  object = rig.nodes[1].create("in transit")
+  rig.nodes[2].release(rig.nodes[2].create("garbage"))
+  packet = rig.delayed_mail(1, each(0..3), object)
+  rig.nodes[1].release(object)
+  expect rig.collect() is none
+  expect rig.nodes.all(node => node.phase == :marking)
+
+  _ = rig.deliver_mail(packet)
+  rig.settle()
+  expect rig.nodes[0].report() is some(done) and done.freed == 1 and done.mail_awaited == 1
+  expect rig.nodes[1].object_count() == 1
+}
+
+test "mail that's sent during a round doesn't hold it up, and is waited for by the next" {
+  var rig = Rig.new(2)
+  object = rig.nodes[0].create("in transit")
+  rig.nodes[0].begin_round()
+  packet = rig.delayed_mail(0, 1, object)
+  rig.nodes[0].release(object)
+  rig.settle()
+  expect rig.nodes[0].report()?.kept == 1 and rig.collect() is none
+
+  _ = rig.deliver_mail(packet)
+  rig.settle()
+  expect rig.nodes[0].report()?.kept == 1
+}
+
+test "a field that's emptied behind the token's back is still followed" {
+  var rig = Rig.new(3, batch_size: 1)
+  holder = rig.nodes[1].create("holder", field_count: 1)
+  hidden = rig.nodes[0].create("hidden")
+  rig.link(1, holder, 0, 0, hidden)
+  root = rig.deliver_mail(rig.delayed_mail(1, 2, holder))
+  slow = rig.delayed_mail(2, 2, root)
+  rig.nodes[0].release(hidden)
+  rig.nodes[1].release(holder)
+
+  // Node 2 joins the round, and its batch for the holder waits until the token is about to leave.
+  rig.nodes[2].batch_size = 10
+  expect rig.collect() is none and rig.nodes[2].token is not none
+
+  // So node 1 can be sent the holder while that's still white, and empty its field.
+  white = rig.deliver_mail(rig.delayed_mail(2, 1, root))
+  _ = rig.nodes[1].load(white, 0)
+  rig.nodes[1].store(white, 0, none)
+  rig.nodes[1].work(10)
+  expect rig.nodes[1].marker.waiting_for(0) == 1 and rig.nodes[1].take_packets().is_empty()
+
+  _ = rig.deliver_mail(slow)
+  rig.settle()
+  expect rig.nodes[0].report() is some(done) and done.freed == 0 and done.kept == 2
+}
+
+test "a packet that doesn't fit the round is refused, and changes nothing" {
+  var rig = Rig.new(2)
+  rig.nodes[0].begin_round()
+  before = rig.nodes[0]
+  message = each(
+    Message { round: 2, content: :begin },
+    Message { round: 2, content: mail_of(1, []) },
+    Message { round: 0, content: :batch([]) },
+    Message { round: 1, content: :token(Token.new(2)) },
+    Message { round: 1, content: :sweep },
+    Message { round: 0, content: :swept(Report {}) },
+  )
+
+  var node = copy before
+  expect node.receive(wire.encode(message)) fails :unexpected
+  expect node == before
+}

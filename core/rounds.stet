@@ -1,0 +1,168 @@
+// A node's part in a round of collection.
+//
+// A round marks a snapshot of the cluster: each node's handles and fields as it joined the round,
+// and the mail that was sent before its sender joined and received after its receiver did. Every
+// message carries its sender's round, and a node joins before it reads one from a later round, so
+// the snapshot is consistent. Whatever the application can reach afterward is in the snapshot or is
+// new. So later mail isn't marked from or waited for, and can't keep the round from ending.
+
+part of node
+
+// The node that begins each round and gathers its report.
+pub const coordinator = 0
+
+pub type Phase = idle | marking | sweeping
+
+// Whether some node hasn't finished the last round, as far as the coordinator knows.
+pub fn Node.is_collecting(self) -> Bool {
+  require @id == coordinator
+
+  @phase != :idle or @reports_due > 0
+}
+
+pub fn Node.begin_round(edit self) {
+  require @id == coordinator, not @is_collecting()
+
+  @join_round()
+  @reports_due = @node_count - 1
+  @broadcast(:begin)
+  @token = Token.new(@node_count)
+}
+
+// The latest round's report, or none until that round has ended.
+pub fn Node.report(self) -> Report? {
+  require @id == coordinator
+
+  if @round == 0 or @is_collecting() { none } else { @tally }
+}
+
+// Whether `work` would get anywhere. If not, the node is waiting for a packet or the next round.
+pub fn Node.has_work(self) -> Bool {
+  match @phase {
+    :idle => false
+    // The application can shade objects after the token has left. They have to wait, since the
+    // token wouldn't know to come back. That only happens when an object that's in use here is
+    // still white, so the message that will mark it reopens the ledger.
+    :marking => @ledger.is_open() and (@has_scanning() or @can_pass_token())
+    :sweeping => true
+  }
+}
+
+// Does a slice of the round. The budget is about how many handles, objects and fields to look at.
+pub fn Node.work(edit self, budget: Size) {
+  if not @has_work() { return }
+  if @phase == :marking { @mark(budget) } else { @sweep(budget) }
+}
+
+// Whether a node that follows these rules could have sent this message to us now.
+fn Node.expects(self, message: Message) -> Bool {
+  is_current = message.round == @round
+  is_next = message.round - 1 == @round and @phase == :idle and @id != coordinator
+  is_marking = is_next or (is_current and @phase == :marking)
+  match message.content {
+    :mail(_) => is_next or is_current or (message.round == @round - 1 and @phase == :marking)
+    // Nothing waits for this one, so it can be any number of rounds late.
+    :begin => is_next or message.round <= @round
+    :batch(_) => is_marking
+    :token(token) => is_marking and @token is none and token.due[@id] > 0
+    :sweep => is_current and @phase == :marking and not @ledger.is_open() and @marker.is_finished()
+    :swept(_) => is_current and @reports_due > 0
+  }
+}
+
+fn Node.join_round(edit self) {
+  @round += 1
+  @phase = :marking
+  @marker.begin(@arena)
+  @roots_left = @handles.entry_count()
+  @ledger = replace(edit @next_ledger, Ledger.new(@node_count))
+  @tally = Report {}
+}
+
+fn Node.mark_from_mail(edit self, round: Size, references: [Address]) {
+  if round == @round {
+    @next_ledger.count_received()
+    return
+  }
+
+  @ledger.count_received()
+  @tally.mail_awaited += 1
+  for address in references { @marker.shade(address) }
+}
+
+fn Node.accept_batch(edit self, slots: [u32]) {
+  @ledger.count_received()
+  for slot in slots { @marker.shade_local(slot) }
+}
+
+fn Node.has_scanning(self) -> Bool { @roots_left > 0 or @marker.has_grey() }
+
+fn Node.can_pass_token(self) -> Bool {
+  @token is some(token) and not @has_scanning() and not token.awaits_message(@id, @ledger)
+}
+
+fn Node.mark(edit self, budget: Size) {
+  root_count = min(@roots_left, budget)
+  for index in @roots_left - root_count..@roots_left { @marker.shade(@handles.target_at(index)) }
+  @roots_left -= root_count
+  @marker.scan(@arena, budget - root_count)
+
+  // A batch that isn't full waits for the token. Sending it whenever the node ran out of work would
+  // answer each small batch with several smaller ones.
+  if @can_pass_token() {
+    @send_batches(smallest: 1)
+    @pass_token()
+  } else {
+    @send_batches(smallest: @batch_size)
+  }
+}
+
+fn Node.send_batches(edit self, smallest: BatchSize) {
+  for to in 0..@node_count {
+    while @marker.waiting_for(to) >= smallest {
+      slots = @marker.take_batch(to, @batch_size)
+      @ledger.count_sent(to)
+      @tally.batches += 1
+      @tally.references += slots.size
+      @tally.bytes += @post(to, :batch(slots))
+    }
+  }
+}
+
+fn Node.pass_token(edit self) {
+  require @roots_left == 0, @marker.is_finished()
+
+  var token = @token.take() else panic("only the token's holder passes it")
+  token.visit(@id, edit @ledger)
+  if token.next_stop(@id) is some(next) {
+    @tally.token_hops += 1
+    @tally.bytes += @post(next, :token(token))
+  } else {
+    @broadcast(:sweep)
+    @phase = :sweeping
+  }
+}
+
+fn Node.broadcast(edit self, content: Content) {
+  for to in 0..@node_count {
+    if to == @id { continue }
+    @tally.control_messages += 1
+    @tally.bytes += @post(to, content)
+  }
+}
+
+fn Node.sweep(edit self, budget: Size) {
+  @tally.freed += @marker.sweep(edit @arena, budget)
+  if not @marker.is_swept() { return }
+  @phase = :idle
+  @tally.kept += @arena.object_count()
+  if @id != coordinator { _ = @post(coordinator, :swept(@tally)) }
+}
+
+// A share can't include the size of its own packet, so that's counted here.
+fn Node.accept_share(edit self, share: Report, packet_size: Size) {
+  report.add(edit @tally, share)
+  @tally.control_messages += 1
+  @tally.bytes += packet_size
+  @reports_due -= 1
+}
