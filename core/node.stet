@@ -151,6 +151,8 @@ pub fn Node.send(edit self, to: Size, handles: [Handle], body: [u8] = []) {
 // Returns the mail that has waited longest since it arrived.
 pub fn Node.next_mail(edit self) -> Mail? { @inbox.pop_front() }
 
+internal fn Node.newest_mail(edit self) -> Mail? { @inbox.pop_back() }
+
 // Returns the packet's size.
 fn Node.post(edit self, to: Size, take content: Content) -> Size {
   bytes = wire.encode(Message { round: @round, content })

@@ -1,0 +1,116 @@
+// These use the package as another program would.
+
+import ../clustergc { Cluster, Handle, Options }
+
+// Makes a list whose every link crosses to the next node, and returns its head, which is on node 0.
+fn crossing_list(edit cluster: Cluster<Int>, length: Size) -> Handle {
+  var head = cluster.node((length - 1) % cluster.node_count()).create(length - 1)
+  for position in reverse 0..length - 1 {
+    id = position % cluster.node_count()
+    next_id = (id + 1) % cluster.node_count()
+    next = cluster.share(head, from: next_id, to: id)
+    cluster.node(next_id).release(head)
+    head = cluster.node(id).create(position, field_count: 1)
+    cluster.node(id).store(head, 0, next)
+    cluster.node(id).release(next)
+  }
+
+  head
+}
+
+test "a list across the nodes is kept while it's held, and then freed in one round" (seed: Int) {
+  var cluster = Cluster<Int>.new(5, Options { seed, max_delay: 50, work_per_tick: 2 })
+  head = crossing_list(edit cluster, 23)
+  kept = cluster.collect()
+  expect kept.freed == 0 and kept.kept == 23 and kept.references == 22
+
+  cluster.node(0).release(head)
+  freed = cluster.collect()
+  expect freed.freed == 23 and freed.batches == 0 and cluster.object_count() == 0
+}
+
+test "an object that only mail refers to survives, however slow the network is" (seed: Int) {
+  var cluster = Cluster<Text>.new(3, Options { seed, max_delay: 0xffff_ffff })
+  patch = cluster.node(1).create("patch")
+  cluster.node(1).send(2, [patch])
+  cluster.node(1).release(patch)
+  report = cluster.collect()
+  expect report.freed == 0 and report.token_hops <= 4
+
+  // Mail that hasn't been read keeps it too.
+  expect cluster.collect().freed == 0
+  mail = cluster.node(2).next_mail() else panic("the first round waited for it")
+  cluster.node(2).release(mail.handles[0])
+  expect cluster.collect().freed == 1
+}
+
+test "a round with nothing to do costs four messages for each other node" {
+  count = each(1, 2, 48)
+  var cluster = Cluster<Int>.new(count)
+  expect cluster.report() is none
+  expect cluster.collect().messages() == 4 * (count - 1)
+}
+
+test "many references to the same few objects go in one small batch" {
+  var cluster = Cluster<Int>.new(2)
+  table = cluster.node(0).create(0, field_count: 10_000)
+  for target in 0..100 {
+    original = cluster.node(1).create(target)
+    shared = cluster.share(original, from: 1, to: 0)
+    for field in target..10_000 by 100 { cluster.node(0).store(table, field, shared) }
+    cluster.node(0).release(shared)
+    cluster.node(1).release(original)
+  }
+
+  report = cluster.collect()
+  expect report.kept == 101 and report.references == 100 and report.batches == 1
+  expect report.bytes < 150
+}
+
+test "sharing leaves the other mail alone" {
+  var cluster = Cluster<Int>.new(2, Options { max_delay: 1 })
+  object = cluster.node(0).create(7)
+  cluster.node(0).send(1, [], "first")
+  cluster.tick()
+  cluster.node(0).send(1, [], "second")
+  shared = cluster.share(object, from: 0, to: 1)
+  expect cluster.node(1).address(shared) == cluster.node(0).address(object)
+  expect cluster.node(1).next_mail()?.body == "first".bytes and cluster.node(1).next_mail() is none
+
+  cluster.tick()
+  expect cluster.node(1).next_mail()?.body == "second".bytes
+}
+
+// Every node sends a new object, which refers to the last that it received, and drops the rest.
+fn chatter(edit cluster: Cluster<Int>) {
+  count = cluster.node_count()
+  for id in 0..count {
+    edit node = cluster.node(id)
+    object = node.create(id, field_count: 1)
+    while node.next_mail() is some(mail) {
+      node.store(object, 0, mail.handles[0])
+      node.release(mail.handles[0])
+    }
+
+    node.send((id + 1) % count, [object])
+    node.release(object)
+  }
+}
+
+test "rounds end while every node goes on making objects and sending them" (seed: Int) {
+  var cluster = Cluster<Int>.new(4, Options { seed, min_delay: 2, max_delay: 4, work_per_tick: 8 })
+  var ended = 0, freed = 0, ticks = 0
+  while ended < 3 {
+    expect ticks < 2000
+    chatter(edit cluster)
+    if not cluster.is_collecting() { cluster.begin_round() }
+    cluster.tick()
+    ticks += 1
+    if cluster.report() is some(report) {
+      ended += 1
+      freed += report.freed
+    }
+  }
+
+  expect freed > 0 and cluster.object_count() == 4 * ticks - freed
+}
