@@ -4,6 +4,7 @@
 // have been scanned. What's still white at the end is freed. An object that's made during a round
 // is never white.
 
+import bitset { BitSet }
 import ./address { Address, nowhere }
 import ./arena { Arena, Span }
 
@@ -21,14 +22,15 @@ pub type Marker {
   scanned: Size = 0,
   // The fields that are left of an object that didn't fit in the last slice.
   unfinished: Span = Span { start: 0, count: 0 },
-  // A sparse bit set of the other nodes' objects that have been found in this round.
-  found_remote: Map<u64, u64> = Map(),
-  // For each node, the slots there that have been found and not yet sent.
-  outboxes: List<List<u32>>,
+  peers: List<Peer>,
 }
 
+// The slots on another node that this round has found, and those of them that are yet to be sent. A
+// bit for every slot there makes marking twice as fast as a hash table does, if most links cross.
+type Peer { found: BitSet = BitSet.new(), outbox: List<u32> = [] }
+
 pub fn Marker.new(node: u32, node_count: Size) -> Marker {
-  Marker { node, outboxes: List.filled(node_count, List<u32>()) }
+  Marker { node, peers: List.filled(node_count, Peer {}) }
 }
 
 // Makes every object white.
@@ -36,14 +38,14 @@ pub fn Marker.begin<T: Owned>(edit self, arena: Arena<T>) {
   require @is_finished(), @white.is_empty()
 
   @white.extend(arena.occupied)
-  @found_remote.clear()
+  for edit peer in @peers { peer.found.clear() }
 }
 
 pub fn Marker.has_grey(self) -> Bool { @scanned < @grey.size or @unfinished.count > 0 }
 
 // Whether there's nothing left to scan or to send.
 pub fn Marker.is_finished(self) -> Bool {
-  not @has_grey() and @outboxes.all(outbox => outbox.is_empty())
+  not @has_grey() and @peers.all(peer => peer.outbox.is_empty())
 }
 
 // This is false only if the object's fields won't be scanned later in this round.
@@ -68,12 +70,9 @@ pub inline fn Marker.shade_local(edit self, slot: u32) {
   @grey.push(slot)
 }
 
-fn Marker.shade_remote(edit self, target: Address) {
-  edit word = @found_remote.get_or_insert((u64(target.node) << 32) | (target.slot >> 6), 0)
-  bit = u64(1) << (target.slot & 63)
-  if word & bit != 0 { return }
-  word |= bit
-  @outboxes[target.node].push(target.slot)
+inline fn Marker.shade_remote(edit self, target: Address) {
+  edit peer = @peers[target.node]
+  if peer.found.add(target.slot) { peer.outbox.push(target.slot) }
 }
 
 // Scans grey objects until there are none, or the budget is spent. Each object and each field
@@ -104,11 +103,11 @@ pub fn Marker.scan<T: Owned>(edit self, arena: Arena<T>, budget: Size) {
   }
 }
 
-pub fn Marker.waiting_for(self, node: Size) -> Size { @outboxes[node].size }
+pub fn Marker.waiting_for(self, node: Size) -> Size { @peers[node].outbox.size }
 
 // Removes up to `limit` of the slots that are waiting to go to a node, and returns them in order.
 pub fn Marker.take_batch(edit self, node: Size, limit: Size) -> List<u32> {
-  edit outbox = @outboxes[node]
+  edit outbox = @peers[node].outbox
   var batch = outbox.split_off(max(outbox.size - limit, 0))
   batch.sort()
   batch

@@ -73,7 +73,7 @@ fn Node.expects(self, message: Message) -> Bool {
 fn Node.join_round(edit self) {
   @round += 1
   @phase = :marking
-  @marker.begin(@arena)
+  @marker.begin(@arena)  // allow(slow-guard): it looks at each peer once a round
   @roots_left = @handles.entry_count()
   @ledger = replace(edit @next_ledger, Ledger.new(@node_count))
   @tally = Report {}
@@ -111,7 +111,7 @@ fn Node.mark(edit self, budget: Size) {
   // answer each small batch with several smaller ones.
   if @can_pass_token() {
     @send_batches(smallest: 1)
-    @pass_token()
+    @pass_token()  // allow(slow-guard): it looks at each peer, as the token's visit does
   } else {
     @send_batches(smallest: @batch_size)
   }
