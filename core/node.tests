@@ -188,3 +188,29 @@ test "a packet that doesn't fit the round is refused, and changes nothing" {
   expect node.receive(wire.encode(message)) fails :unexpected
   expect node == before
 }
+
+test "no message makes a node panic, as it arrives or in the work that follows" (
+  id: Bool,
+  round: u8,
+  contents: List<Content>,
+) {
+  var rig = Rig.new(2)
+  _ = rig.nodes[Int(id)].create("target")
+  rig.nodes[0].begin_round()
+  for content in contents {
+    rig.nodes[Int(id)].receive(wire.encode(Message { round: round % 3, content })) catch _ {}
+    rig.nodes[Int(id)].work(10)
+  }
+}
+
+fn first_round_packet(content: Content) -> List<u8> { wire.encode(Message { round: 1, content }) }
+
+test "counts that could overflow are refused" {
+  var rig = Rig.new(3)
+  rig.nodes[0].begin_round()
+  token = Token { due: [each(Int.min_value(), Int.max_value()), 1, 1] }
+  expect rig.nodes[1].receive(first_round_packet(:token(token))) fails :unexpected
+
+  share = Report { kept: 1 << 56 }
+  expect rig.nodes[0].receive(first_round_packet(:swept(share))) fails :unexpected
+}

@@ -31,3 +31,13 @@ pub fn add(edit total: Report, part: Report) {
   total.bytes += part.bytes
   total.mail_awaited += part.mail_awaited
 }
+
+// All the counts added together, as a bound on any one of them.
+pub fn sum(report: Report) -> Int {
+  report.freed
+    + report.kept
+    + report.references
+    + report.messages()
+    + report.bytes
+    + report.mail_awaited
+}

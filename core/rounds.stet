@@ -11,6 +11,9 @@ part of node
 // The node that begins each round and gathers its report.
 pub const coordinator = 0
 
+// No real round counts this high, and a damaged count above it could overflow when it's added to.
+const largest_count = 1 << 55
+
 pub type Phase = idle | marking | sweeping
 
 // Whether some node hasn't finished the last round, as far as the coordinator knows.
@@ -64,10 +67,15 @@ fn Node.expects(self, message: Message) -> Bool {
     // Nothing waits for this one, so it can be any number of rounds late.
     :begin => is_next or message.round <= @round
     :batch(_) => is_marking
-    :token(token) => is_marking and @token is none and token.due[@id] > 0
+    :token(token) => is_marking and @token is none and @is_plausible(token)
     :sweep => is_current and @phase == :marking and not @ledger.is_open() and @marker.is_finished()
-    :swept(_) => is_current and @reports_due > 0
+    :swept(share) =>
+      is_current and @reports_due > 0 and report.sum(@tally) + report.sum(share) <= largest_count
   }
+}
+
+fn Node.is_plausible(self, token: Token) -> Bool {
+  token.due[@id] > 0 and token.due.all(count => -largest_count <= count <= largest_count)
 }
 
 fn Node.join_round(edit self) {
