@@ -39,6 +39,12 @@ pub fn Token.awaits_message(self, node: Size, ledger: Ledger) -> Bool {
 // Moves a node's counts to the token, which closes its ledger until it next receives a message.
 pub fn Token.visit(edit self, node: Size, edit ledger: Ledger) {
   require ledger.sent.size == @due.size
+  claim @due.size == old @due.size and ledger.sent.size == old ledger.sent.size
+  claim ledger.received == 0 and every count in ledger.sent { count == 0 }
+  claim every to in 0..@due.size {
+    @due[to]
+      == (old @due)[to] + (old ledger.sent)[to] - if to == node { old ledger.received } else { 0 }
+  }
 
   for to, count in ledger.sent { @due[to] += count }
   @due[node] -= ledger.received
@@ -49,6 +55,11 @@ pub fn Token.visit(edit self, node: Size, edit ledger: Ledger) {
 // Returns the next node round the ring that has a message due, or none if marking has ended.
 pub fn Token.next_stop(self, node: Size) -> Size? {
   require node < @due.size
+  claim if result is some(next) {
+    next < @due.size and @due[next] > 0
+  } else {
+    every count in @due { count <= 0 }
+  }
 
   for next in node + 1..@due.size {
     if @due[next] > 0 { return next }
