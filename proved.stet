@@ -36,6 +36,7 @@ pub fn replay(node_count: Size, events: [Event], holder: Size) -> (Round, Size?)
 
   var round = start(node_count)
   for event in events {
+    // The proof is an induction on the events, each of which keeps the round sound.
     invariant is_sound(round) and round.members.size == node_count
 
     match event {
@@ -103,8 +104,6 @@ fn start(node_count: Size) -> Round {
   claim is_sound(result) and result.members.size == node_count
 
   members = List.filled(node_count, Member { ledger: Ledger.new(node_count), opened_at: 0 })
-  proof nothing_unreported(members, 0)
-  proof nothing_unreported(members, 1)
   Round { token: Token.new(node_count), members, in_flight: List.filled(node_count, 0), clock: 1 }
 }
 
@@ -116,7 +115,6 @@ fn send(edit round: Round, from: Size, to: Size) {
 
   round.members[from].ledger.count_sent(to)
   round.in_flight[to] += 1
-  proof one_changed(old round.members, round.members, from)
 }
 
 fn receive(edit round: Round, node: Size) {
@@ -128,7 +126,6 @@ fn receive(edit round: Round, node: Size) {
   round.members[node].ledger.count_received()
   round.in_flight[node] -= 1
   round.clock += 1
-  proof one_changed(old round.members, round.members, node)
   proof none_opened_later(old round.members, old round.clock)
 }
 
@@ -138,18 +135,6 @@ fn visit(edit round: Round, node: Size) {
   claim is_sound(round) and round.members.size == old round.members.size
 
   round.token.visit(node, edit round.members[node].ledger)
-  proof one_changed(old round.members, round.members, node)
-}
-
-proof fn one_changed(before: [Member], after: [Member], at: Int) {
-  require 0 <= at < before.size, after.size == before.size
-  require every i in 0..before.size { i == at or identical(after[i], before[i]) }
-  claim every to: Int {
-    every time: Int {
-      unreported(after, to, time) - share(after[at], to, time)
-        == unreported(before, to, time) - share(before[at], to, time)
-    }
-  }
 }
 
 proof fn none_opened_later(members: [Member], time: Int) {
@@ -157,14 +142,6 @@ proof fn none_opened_later(members: [Member], time: Int) {
   claim every to: Int {
     unreported(members, to, time + 1) == unreported(members, to, time)
   }
-}
-
-proof fn nothing_unreported(members: [Member], time: Int) {
-  require every member in members {
-    member.opened_at >= time or every count in member.ledger.sent { count == 0 }
-  }
-
-  claim every to: Int { unreported(members, to, time) == 0 }
 }
 
 // If the token has nothing due, no ledger opened before `time`. Of those that did, the earliest
@@ -175,10 +152,7 @@ proof fn none_open_before(round: Round, time: Int) {
   claim every member in round.members { member.ledger.received == 0 or member.opened_at >= time }
   decreases time
 
-  if time > 0 {
-    none_open_before(round, time - 1)
-    nothing_unreported(round.members, time - 1)
-  }
+  if time > 0 { none_open_before(round, time - 1) }
 }
 
 proof fn due_iff_busy(round: Round) {
@@ -189,8 +163,5 @@ proof fn due_iff_busy(round: Round) {
 
   claim if (every count in round.token.due { count <= 0 }) { is_quiet(round) }
 
-  if (every count in round.token.due { count <= 0 }) {
-    none_open_before(round, round.clock)
-    nothing_unreported(round.members, round.clock)
-  }
+  if (every count in round.token.due { count <= 0 }) { none_open_before(round, round.clock) }
 }
