@@ -149,7 +149,16 @@ test "a field that's emptied behind the token's back is still followed" {
   var rig = Rig.new(3, batch_size: 1)
   holder = rig.nodes[1].create("holder", field_count: 1)
   hidden = rig.nodes[0].create("hidden")
-  rig.link(1, holder, 0, 0, hidden)
+  has_middle = each(false, true)
+  if has_middle {
+    middle = rig.nodes[1].create("middle", field_count: 1)
+    rig.nodes[1].store(holder, 0, middle)
+    rig.link(1, middle, 0, 0, hidden)
+    rig.nodes[1].release(middle)
+  } else {
+    rig.link(1, holder, 0, 0, hidden)
+  }
+
   root = rig.deliver_mail(rig.delayed_mail(1, 2, holder))
   slow = rig.delayed_mail(2, 2, root)
   rig.nodes[0].release(hidden)
@@ -163,12 +172,16 @@ test "a field that's emptied behind the token's back is still followed" {
   white = rig.deliver_mail(rig.delayed_mail(2, 1, root))
   _ = rig.nodes[1].load(white, 0)
   rig.nodes[1].store(white, 0, none)
+
+  // That leaves work on node 1, which mustn't send anything while the token is unaware of it.
   rig.nodes[1].work(10)
-  expect rig.nodes[1].marker.waiting_for(0) == 1 and rig.nodes[1].take_packets().is_empty()
+  expect not rig.nodes[1].marker.is_finished() and rig.nodes[1].take_packets().is_empty()
 
   _ = rig.deliver_mail(slow)
   rig.settle()
-  expect rig.nodes[0].report() is some(done) and done.freed == 0 and done.kept == 2
+  expect rig.nodes[0].report() is some(done)
+    and done.freed == 0
+    and done.kept == 2 + Int(has_middle)
 }
 
 test "a packet that doesn't fit the round is refused, and changes nothing" {

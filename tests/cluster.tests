@@ -1,5 +1,7 @@
 // These use the package as another program would.
 
+import sim
+import tasks
 import ../clustergc { Cluster, Handle, Options }
 
 // Makes a list whose every link crosses to the next node, and returns its head, which is on node 0.
@@ -113,4 +115,39 @@ test "rounds end while every node goes on making objects and sending them" (seed
   }
 
   expect freed > 0 and cluster.object_count() == 4 * ticks - freed
+}
+
+type Misuse =
+  | nothing_wrong
+  | released
+  | other_nodes_handle
+  | remote_value
+  | missing_field
+  | two_rounds
+
+fn commit(misuse: Misuse) {
+  var cluster = Cluster<Int>.new(2)
+  object = cluster.node(0).create(0, field_count: 1)
+  _ = cluster.node(0).create(0, field_count: 1)
+  _ = cluster.node(1).create(1, field_count: 1)
+  shared = cluster.share(object, from: 0, to: 1)
+  second = cluster.node(0).duplicate(object)
+  cluster.node(0).release(second)
+  cluster.begin_round()
+  match misuse {
+    :nothing_wrong => cluster.node(0).store(object, 0, object)
+    :released => cluster.node(0).store(object, 0, second)
+    :other_nodes_handle => cluster.node(1).release(object)
+    :remote_value => cluster.node(1).value(shared) += 1
+    :missing_field => cluster.node(0).store(object, 1, object)
+    :two_rounds => cluster.begin_round()
+  }
+}
+
+test "a caller's mistake panics, and doesn't reach another object" {
+  misuse = each(Misuse.all)
+  sim.allow_panics(1)
+  var has_panicked = false
+  tasks.isolated(() => commit(misuse)) catch _ { has_panicked = true }
+  expect has_panicked == (misuse != :nothing_wrong)
 }
