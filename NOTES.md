@@ -15,3 +15,13 @@
 5. Traffic stays small. A node sends each remote reference at most once a round, in a batch, and a
    slow message causes no extra token hops.
 6. The report's counts are what really crossed the network and what was really freed.
+
+## Other rules
+- An object that becomes garbage during a round, or is made during one, may last until the next.
+- Mail that has arrived keeps its objects alive until it's read and its handles are released.
+- `next_mail` gives mail in the order that it arrived, which needn't be the order that it was sent.
+- A round waits for all the mail that was sent before it, even mail with no references.
+- A round ends when node 0 has heard that every node has swept.
+- `receive` fails with `BadPacket` if the bytes aren't a message, name a node or a local object that
+  doesn't exist, or don't fit the stage of the round. It can't notice every repeat or all damage.
+- A node holds at most 2^32 − 1 objects, and as many fields. Past that, `create` fails with `Full`.
