@@ -18,12 +18,10 @@ import ./core/handles
 import ./core/node
 import ./core/report
 
-pub type BatchSize = node.BatchSize
-
-pub type NodeCount = address.NodeCount
-
 pub type Cluster<T: Owned> = cluster.Cluster<T>
 pub type Options = cluster.Options
+pub type NodeCount = address.NodeCount
+pub type BatchSize = node.BatchSize
 pub type Report = report.Report
 
 pub type Node<T: Owned> = node.Node<T>
