@@ -227,3 +227,80 @@ test "counts that could overflow are refused" {
   share = Report { kept: 1 << 56 }
   expect rig.nodes[0].receive(first_round_packet(:swept(share))) fails :unexpected
 }
+
+// Works on a lone node until it leaves a phase, and returns how many calls that took.
+fn slices_in(edit node: Node<Int>, phase: Phase, budget: Size) -> Int {
+  var slices = 0
+  while node.phase == phase {
+    expect slices < 10_000
+    node.work(budget)
+    slices += 1
+  }
+
+  slices
+}
+
+type Shape = many_handles | long_list | wide_object
+
+// Adds objects that stay in use, and returns how many handles, objects and fields they have.
+fn add_shape(edit node: Node<Int>, shape: Shape) -> Int {
+  match shape {
+    :many_handles => {
+      object = node.create(0)
+      for _ in 1..300 { _ = node.duplicate(object) }
+      300 + 1
+    }
+    :long_list => {
+      var head = node.create(0, field_count: 1)
+      for name in 1..300 {
+        next = replace(edit head, node.create(name, field_count: 1))
+        node.store(head, 0, next)
+        node.release(next)
+      }
+
+      // A released handle leaves an entry, which is looked at too.
+      2 + 300 + 300
+    }
+    :wide_object => {
+      _ = node.create(0, field_count: 300)
+      1 + 1 + 300
+    }
+  }
+}
+
+test "a slice of marking looks at as many handles, objects and fields as its budget" {
+  budget = each(1, 7, 100)
+  var node = Node<Int>.new(0, 1)
+  cost = add_shape(edit node, each(Shape.all))
+  node.begin_round()
+  expect slices_in(edit node, :marking, budget) == cost.ceil_div(budget)
+}
+
+test "a slice of sweeping spends its budget on the objects that it frees, and on each 64 slots" {
+  budget = each(1, 7, 100)
+  garbage = each(0, 640)
+  var node = Node<Int>.new(0, 1)
+  for name in 0..640 {
+    object = node.create(name)
+    if name < garbage { node.release(object) }
+  }
+
+  node.begin_round()
+  _ = slices_in(edit node, :marking, budget)
+  expect node.object_count() == 640
+  expect slices_in(edit node, :sweeping, budget) == (garbage + 10).ceil_div(budget)
+  expect node.report()?.freed == garbage
+}
+
+test "a full batch leaves without waiting for the token, and the rest goes with it" {
+  var rig = Rig.new(2, batch_size: 4)
+  table = rig.nodes[1].create("table", field_count: 10)
+  for field in 0..10 { rig.link(1, table, field, 0, rig.nodes[0].create("cell")) }
+  rig.nodes[0].begin_round()
+  for packet in rig.nodes[0].take_packets() { rig.nodes[1].receive(packet.bytes) }
+  rig.nodes[1].work(100)
+  expect rig.nodes[1].outgoing.size == 2 and rig.nodes[1].marker.waiting_for(0) == 2
+
+  rig.settle()
+  expect rig.nodes[0].report() is some(done) and done.batches == 3 and done.references == 10
+}

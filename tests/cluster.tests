@@ -83,6 +83,69 @@ test "sharing leaves the other mail alone" {
   expect cluster.node(1).next_mail()?.body == "second".bytes
 }
 
+test "each node does as much in a tick as `work_per_tick` says" {
+  work_per_tick = each(1, 10, 50)
+  var cluster = Cluster<Int>.new(2, Options { work_per_tick }), most_freed = [0, 0]
+  for id in 0..2 {
+    edit node = cluster.node(id)
+    for name in 0..200 { node.release(node.create(name)) }
+  }
+
+  cluster.begin_round()
+  while cluster.is_collecting() {
+    before = List.filled_by(2, id => cluster.node(id).object_count())
+    cluster.tick()
+    for id in 0..2 {
+      most_freed[id] = max(most_freed[id], before[id] - cluster.node(id).object_count())
+    }
+  }
+
+  expect most_freed == [work_per_tick, work_per_tick]
+}
+
+test "references are split into batches of `batch_size`" {
+  batch_size = each(1, 7, 100, 101)
+  var cluster = Cluster<Int>.new(2, Options { batch_size })
+  for name in 0..100 {
+    _ = cluster.share(cluster.node(0).create(name), from: 0, to: 1)
+  }
+
+  report = cluster.collect()
+  expect report.references == 100 and report.batches == 100.ceil_div(batch_size)
+}
+
+// Sends 200 letters at once, and returns how many ticks each took.
+fn delays(options: Options) -> List<Int> {
+  var cluster = Cluster<Int>.new(2, options), ticks = List.filled(200, 0)
+  for letter in 0..200 { cluster.node(0).send(1, [], [u8(letter)]) }
+  for _ in 0..options.max_delay {
+    cluster.tick()
+    while cluster.node(1).next_mail() is some(mail) { ticks[mail.body[0]] = cluster.now }
+  }
+
+  ticks
+}
+
+test "the same seed gives the same delays, and another gives others" (seed: u32) {
+  expect delays(Options { seed }) == delays(Options { seed })
+  expect delays(Options { seed }) != delays(Options { seed: Int(seed) + 1 })
+}
+
+test "packets take every delay from `min_delay` to `max_delay`, and overtake each other" {
+  ticks = delays(Options { min_delay: 3, max_delay: 6 })
+  expect Set.of(ticks) == Set.of([3, 4, 5, 6]) and not ticks.is_sorted()
+}
+
+test "`collect` takes as many ticks as the same round does a tick at a time" (seed: Int) {
+  var stepped = Cluster<Int>.new(4, Options { seed, max_delay: 30, work_per_tick: 2 })
+  _ = crossing_list(edit stepped, 9)
+  var whole = copy stepped
+  stepped.begin_round()
+  while stepped.is_collecting() { stepped.tick() }
+  expect whole.collect() == stepped.report()
+  expect whole.now == stepped.now
+}
+
 // Every node sends a new object, which refers to the last that it received, and drops the rest.
 fn chatter(edit cluster: Cluster<Int>) {
   count = cluster.node_count()
