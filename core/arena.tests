@@ -51,6 +51,17 @@ test "a steady turnover of objects needs no more memory" {
   expect arena.spans.size == 1 and arena.fields.size == 64
 }
 
+test "freed slots and fields are reused, whatever the objects' size" {
+  count = each(0..=40)
+  var arena = Arena<Int>.new()
+  for _ in 0..3 {
+    slots = List.filled_by(5, name => arena.allocate(name, count))
+    expect arena.spans.size == 5
+    expect arena.fields.size == 5 * if count <= 16 { count } else if count <= 32 { 32 } else { 64 }
+    for slot in slots { arena.free(slot) }
+  }
+}
+
 test "an object with too many fields is refused, and changes nothing" {
   var arena = Arena<Int>.new()
   expect arena.allocate(0, each(capacity, capacity + 1)) fails Full {}

@@ -56,6 +56,32 @@ test "mail that names something unknown is refused" {
   expect node.next_mail() is none
 }
 
+test "a batch or a token that names something unknown is refused, and changes nothing" {
+  // Slot 0 holds an object, slot 1 did until it was freed, and there has never been a slot 2.
+  var rig = Rig.new(2)
+  _ = rig.nodes[1].create("kept")
+  rig.nodes[1].release(rig.nodes[1].create("freed"))
+  expect rig.collect()?.freed == 1
+  if each(false, true) {
+    rig.nodes[1].receive(wire.encode(Message { round: 2, content: :begin }))
+  }
+
+  before = rig.nodes[1]
+  content = each(
+    Content.batch([1]),
+    Content.batch([2]),
+    Content.batch([0, 0xffff_ffff]),
+    Content.token(Token.new(1)),
+    Content.token(Token.new(3)),
+    mail_of(0, [Address { node: 1, slot: 0 }, Address { node: 1, slot: 1 }]),
+  )
+
+  var node = copy before
+  expect node.receive(wire.encode(Message { round: 2, content })) fails :unknown_address
+  expect node == before
+  expect node.receive(wire.encode(Message { round: 2, content: :batch([0]) })) succeeds
+}
+
 // Nodes, and the packets between them, which a test delivers as it likes.
 type Rig { nodes: List<Node<Text>>, in_flight: List<Packet> = [] }
 
@@ -202,6 +228,25 @@ test "a packet that doesn't fit the round is refused, and changes nothing" {
   expect node == before
 }
 
+test "a round's packets are refused once it has ended" {
+  var rig = Rig.new(2)
+  expect rig.collect() is not none
+  before = rig.nodes[each(0, 1)]
+  message = each(
+    Message { round: 0, content: mail_of(1, []) },
+    Message { round: 1, content: :batch([]) },
+    Message { round: 1, content: :token(Token.new(2)) },
+    Message { round: 1, content: :sweep },
+    Message { round: 1, content: :swept(Report {}) },
+    Message { round: 2, content: :sweep },
+    Message { round: 3, content: :begin },
+  )
+
+  var node = copy before
+  expect node.receive(wire.encode(message)) fails :unexpected
+  expect node == before
+}
+
 test "no message makes a node panic, as it arrives or in the work that follows" (
   id: Bool,
   round: u8,
@@ -303,4 +348,25 @@ test "a full batch leaves without waiting for the token, and the rest goes with 
 
   rig.settle()
   expect rig.nodes[0].report() is some(done) and done.batches == 3 and done.references == 10
+}
+
+// The slots, fields and handles that a node has room for.
+fn footprint(node: Node<Text>) -> (Int, Int, Int) {
+  (node.arena.spans.size, node.arena.fields.size, node.handles.entry_count())
+}
+
+test "a mesh that's refined again and again needs no more memory" {
+  var rig = Rig.new(2), footprints = Set<List<(Int, Int, Int)>>()
+  for _ in 0..5 {
+    for field_count in 1..=20 {
+      cells = List.filled_by(2, id => rig.nodes[id].create("cell", field_count))
+      for id in 0..2 { rig.link(id, cells[id], 0, 1 - id, cells[1 - id]) }
+      for id in 0..2 { rig.nodes[id].release(cells[id]) }
+    }
+
+    expect rig.collect()?.freed == 40
+    footprints.add(rig.nodes.map(footprint))
+  }
+
+  expect footprints.size == 1
 }
