@@ -2,27 +2,52 @@
 // of NOTES.md after every step. The graph knows nothing of colors, snapshots or tokens.
 
 import random { Rng }
+import ../core/address { Address }
 import ../core/handles { Handle }
 import ../core/node { Node, Packet }
 import ../core/report { Report }
 import ../core/wire
 
 // An object's name is its position in `World.objects`, and is also its value in the real node.
-data Object { home: Size, fields: List<Int?> }
+data Object { address: Address, fields: List<Int?> }
 data Held { handle: Handle, name: Int }
 
 // `names` is the objects that the packet's mail refers to.
 data Flight { packet: Packet, names: List<Int> }
 
-type Action = create | release | load | store | detach | send | deliver | work | begin
+type Action =
+  | create
+  | duplicate
+  | release
+  | load
+  | store
+  | detach
+  | send
+  | deliver
+  | read_mail
+  | work
+  | begin
+
+// The most that a world has of each thing. Races turn up soonest in a small one. A crowded one
+// fills several words of a node's bit sets, and has objects whose room is rounded up.
+table Scale | nodes: Size | fields: Size | batch_size: Size | budget: Size | growth: Size {
+  small     | 5           | 2            | 3                | 6            | 15
+  wide      | 48          | 4            | 8                | 20           | 100
+  crowded   | 3           | 40           | 20               | 100          | 120
+}
 
 type World {
   rng: Rng,
+  scale: Scale,
   nodes: List<Node<Int>>,
   batch_size: Size,
   objects: List<Object> = [],
   held: List<List<Held>>,
   flights: List<Flight> = [],
+  // For each node, the names in each piece of mail that has arrived and hasn't been read.
+  unread: List<List<List<Int>>>,
+  // The chance that mail is read as soon as it arrives.
+  eagerness: F64,
   // The names of the objects that the nodes had after the last step.
   existing: Set<Int> = Set(),
   // The rest describes the latest round.
@@ -34,17 +59,24 @@ type World {
   observed: Report = Report {},
 }
 
-fn World.new(seed: Int) -> World {
+fn World.new(seed: Int, scale: Scale) -> World {
   var rng = random.new(seed)
-  count = rng.between(1, 5)
-  batch_size = rng.between(1, 3)
+  count = rng.between(1, scale.nodes)
+  batch_size = rng.between(1, scale.batch_size)
   nodes = List.filled_by(count, id => Node<Int>.new(id, count, batch_size))
-  World { rng, nodes, batch_size, held: List.filled(count, List<Held>()) }
+  eagerness = if rng.chance(0.5) { 1.0 } else { rng.float() }
+  held = List.filled(count, List<Held>())
+  unread = List.filled(count, List<List<Int>>())
+  World { rng, scale, nodes, batch_size, held, unread, eagerness }
 }
 
 fn World.reachable(self) -> Set<Int> {
   var found = Set<Int>(), pending = @flights.flat_map(flight => flight.names)
   for list in @held { pending.append(list.map(held => held.name)) }
+  for inbox in @unread {
+    for names in inbox { pending.extend(names) }
+  }
+
   while pending.pop() is some(name) {
     if found.add(name) {
       pending.append(@objects[name].fields.filter_map(field => field))
@@ -58,13 +90,15 @@ fn World.step(edit self, action: Action) {
   id = @rng.below(@nodes.size)
   match action {
     :create => @create(id)
+    :duplicate => @duplicate(id)
     :release => @release(id)
     :load => @load(id)
     :store => @store(id)
     :detach => @detach(id)
     :send => @send(id)
     :deliver => @deliver()
-    :work => @work(id)
+    :read_mail => @read_mail(id)
+    :work => @work(@pick_worker())
     :begin => @begin()
   }
 
@@ -77,9 +111,11 @@ fn World.step(edit self, action: Action) {
 // which are the easiest to lose.
 fn World.create(edit self, id: Size) {
   name = @objects.size
-  field_count = @rng.between(1, 2)
-  @objects.push(Object { home: id, fields: List.filled(field_count, none) })
+  field_count = if @rng.chance(0.05) { 0 } else { @rng.between(1, @scale.fields) }
   object = Held { handle: @nodes[id].create(name, field_count), name }
+  address = @nodes[id].address(object.handle)
+  expect address.node == id
+  @objects.push(Object { address, fields: List.filled(field_count, none) })
   for field in 0..field_count {
     target = @give_up(id) else break
     @set_field(id, object, field, target)
@@ -87,6 +123,20 @@ fn World.create(edit self, id: Size) {
   }
 
   @held[id].push(object)
+}
+
+// Takes a new handle, which has to refer to the object that the graph says it does.
+fn World.hold(edit self, id: Size, handle: Handle, name: Int) {
+  expect @nodes[id].address(handle) == @objects[name].address
+  @held[id].push(Held { handle, name })
+}
+
+// Half of the time the original is released, so that the root moves, perhaps behind the marking.
+fn World.duplicate(edit self, id: Size) {
+  original = @give_up(id) else return
+  second = @nodes[id].duplicate(original.handle)
+  @hold(id, second, original.name)
+  if @rng.chance(0.5) { @nodes[id].release(original.handle) } else { @held[id].push(original) }
 }
 
 // Picks one of a node's handles, which the caller has to release.
@@ -100,7 +150,10 @@ fn World.release(edit self, id: Size) {
 
 // Picks a field of an object that the node holds, and that lives there.
 fn World.pick_field(edit self, id: Size) -> (Held, Size)? {
-  local = @held[id].filter(held => @objects[held.name].home == id)
+  local = @held[id].filter(held => {
+    @objects[held.name].address.node == id and not @objects[held.name].fields.is_empty()
+  })
+
   object = try @rng.choice(local)
   expect @nodes[id].value(object.handle) == object.name
   (object, @rng.below(@objects[object.name].fields.size))
@@ -110,7 +163,7 @@ fn World.hold_field(edit self, id: Size, object: Held, field: Size) {
   loaded = @nodes[id].load(object.handle, field)
   expected = @objects[object.name].fields[field]
   expect (loaded is none) == (expected is none)
-  if loaded is some(handle) and expected is some(name) { @held[id].push(Held { handle, name }) }
+  if loaded is some(handle) and expected is some(name) { @hold(id, handle, name) }
 }
 
 fn World.set_field(edit self, id: Size, object: Held, field: Size, target: Held?) {
@@ -151,18 +204,33 @@ fn World.deliver(edit self) {
   Flight { packet, names } = @flights.swap_remove(@rng.below(@flights.size))
   @nodes[packet.to].receive(packet.bytes)
   message = wire.decode(packet.bytes)
-  if message.content is :mail(_) and message.round < @nodes[packet.to].round {
-    @observed.mail_awaited += 1
-  }
+  if message.content is not :mail(_) { return }
+  if message.round < @nodes[packet.to].round { @observed.mail_awaited += 1 }
+  @unread[packet.to].push(names)
+  if @rng.chance(@eagerness) { @read_mail(packet.to) }
+}
 
-  mail = @nodes[packet.to].next_mail() else return
+fn World.read_mail(edit self, id: Size) {
+  next = @nodes[id].next_mail()
+  expect (next is none) == @unread[id].is_empty()
+  mail = next else return
+  names = @unread[id].remove(0)
   expect mail.handles.size == names.size
-  for at, handle in mail.handles { @held[packet.to].push(Held { handle, name: names[at] }) }
+  for at, handle in mail.handles { @hold(id, handle, names[at]) }
+}
+
+// Among many nodes, one that's picked blindly would seldom have anything to do.
+fn World.pick_worker(edit self) -> Size {
+  busy = @nodes.filter_map(each => if each.has_work() { some(each.id) } else { none })
+  if @scale == :wide and @rng.choice(busy) is some(id) { id } else { @rng.below(@nodes.size) }
 }
 
 fn World.work(edit self, id: Size) {
   was_sweeping = @nodes[id].phase == :sweeping
-  @nodes[id].work(@rng.between(1, 6))
+  budget = @rng.between(1, @scale.budget)
+  object_count = @nodes[id].object_count()
+  @nodes[id].work(budget)
+  expect object_count - @nodes[id].object_count() <= budget
   if was_sweeping and @nodes[id].phase == :idle { @observed.kept += @nodes[id].object_count() }
   @observe_packets(id)
 }
@@ -238,7 +306,7 @@ fn World.check_end(edit self, report: Report) {
 
 // Builds paths that cross between the nodes many times.
 fn World.grow(edit self) {
-  for _ in 0..@rng.between(0, 15) {
+  for _ in 0..@rng.between(0, @scale.growth) {
     for action in [Action.create, :create, :send, :deliver] { @step(action) }
   }
 }
@@ -266,12 +334,12 @@ fn World.finish_round(edit self) {
   panic("the round never ended")
 }
 
-fn check_world(seed: Int) {
-  var world = World.new(seed)
+fn check_world(seed: Int, scale: Scale) -> ignorable World {
+  var world = World.new(seed, scale)
   for _ in 0..2 {
     world.grow()
     world.step(:begin)
-    world.run(stretches: 4)
+    world.run(stretches: if scale == :small { 4 } else { 12 })
     world.finish_round()
   }
 
@@ -279,15 +347,28 @@ fn check_world(seed: Int) {
   world.step(:begin)
   world.finish_round()
   expect world.existing == world.reachable()
+  world
 }
 
 test "the rules hold whatever the application and the network do" (seed: u32) {
   set_time_limit(120s)
-  for variant in 0..20 { check_world(20 * Int(seed) + variant) }
+  for variant in 0..20 { check_world(20 * Int(seed) + variant, :small) }
 }
 
 // Some races take hundreds of worlds to turn up, which is more than a quick run generates.
 test "the rules hold in two thousand worlds" {
   set_time_limit(120s)
-  for seed in 0..2000 { check_world(-seed) }
+  for seed in 0..2000 { check_world(-seed, :small) }
+}
+
+test "the rules hold on dozens of nodes" {
+  set_time_limit(120s)
+  worlds = List.filled_by(30, seed => check_world(seed, :wide))
+  expect worlds.count(world => world.nodes.size >= 24) >= 10
+}
+
+test "the rules hold on nodes with many objects, of up to 40 fields" {
+  set_time_limit(120s)
+  worlds = List.filled_by(30, seed => check_world(seed, :crowded))
+  expect worlds.count(world => world.objects.any(object => object.address.slot >= 64)) >= 10
 }
