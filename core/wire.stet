@@ -2,6 +2,11 @@
 //
 // A packet is a byte for its kind, its round, and then its contents. Every number is a varint, and
 // every list begins with its size.
+//
+// Each part has a spec function that gives its bytes. Its writer claims to append those, and its
+// reader claims that if they come next, it returns the same value and moves past them.
+
+part proofs/wire
 
 import cursor { Cursor }
 import leb128
@@ -29,6 +34,8 @@ pub data Letter { from: u32, references: List<Address>, body: List<u8> }
 pub data Malformed {}
 
 pub fn encode(message: Message) -> List<u8> {
+  claim decode(result) == message
+
   var out: List<u8> = [kind_of(message.content)]
   put(edit out, message.round)
   match message.content {
@@ -39,12 +46,16 @@ pub fn encode(message: Message) -> List<u8> {
     :begin | :sweep => {}
   }
 
+  prove out == message_bytes(message)
   out
 }
 
 pub fn decode(bytes: [u8]) -> Message fails Malformed {
   claim never panics
   claim terminates
+  claim every sent: Message {
+    if bytes == message_bytes(sent) { succeeds and result == sent }
+  }
 
   var input = cursor.new(bytes)
   message = read_message(edit input) catch _ { fail Malformed {} }
@@ -62,8 +73,14 @@ table kind_of(content: Content) -> u8 {
 }
 
 fn read_message(edit input: Cursor) -> Message {
+  claim every sent: Message {
+    if (old input.rest).starts_with(message_bytes(sent)) {
+      succeeds and result == sent and old input.rest == message_bytes(sent) + input.rest
+    }
+  }
+
   kind = input.u8()
-  round = input.varint_size()
+  round = read_size(edit input)
   content: Content = match kind {
     0 => :mail(read_letter(edit input))
     1 => :begin
@@ -79,43 +96,136 @@ fn read_message(edit input: Cursor) -> Message {
 
 inline fn put(edit out: List<u8>, number: Size) { leb128.put(edit out, u64(number)) }
 
-inline fn read_u32(edit input: Cursor) -> u32 { u32.of(input.varint()) else fail Malformed {} }
-
-fn put_letter(edit out: List<u8>, letter: Letter) {
-  put(edit out, letter.from)
-  put(edit out, letter.references.size)
-  for address in letter.references {
-    put(edit out, address.node)
-    put(edit out, address.slot)
+inline fn read_u32(edit input: Cursor) -> u32 {
+  claim every sent: u32 {
+    if (old input.rest).starts_with(leb128.encoding(sent)) {
+      succeeds and result == sent and old input.rest == leb128.encoding(sent) + input.rest
+    }
   }
 
+  u32.of(input.varint()) else fail Malformed {}
+}
+
+fn read_size(edit input: Cursor) -> Size {
+  claim every sent: Size {
+    if (old input.rest).starts_with(leb128.encoding(sent)) {
+      succeeds and result == sent and old input.rest == leb128.encoding(sent) + input.rest
+    }
+  }
+
+  input.varint_size()
+}
+
+fn put_letter(edit out: List<u8>, letter: Letter) {
+  claim out == old out + letter_bytes(letter)
+
+  put(edit out, letter.from)
+  put_addresses(edit out, letter.references)
   cursor.put_length_prefixed(edit out, letter.body)
 }
 
 fn read_letter(edit input: Cursor) -> Letter {
-  from = read_u32(edit input)
-  var references = List<Address>()
-  for _ in 0..input.varint_size() {
-    references.push(Address { node: read_u32(edit input), slot: read_u32(edit input) })
+  claim every sent: Letter {
+    if (old input.rest).starts_with(letter_bytes(sent)) {
+      succeeds and result == sent and old input.rest == letter_bytes(sent) + input.rest
+    }
   }
 
+  from = read_u32(edit input)
+  references = read_addresses(edit input)
   Letter { from, references, body: copy input.length_prefixed() }
+}
+
+fn put_addresses(edit out: List<u8>, addresses: [Address]) {
+  claim out == old out + addresses_bytes(addresses, addresses.size)
+
+  put(edit out, addresses.size)
+  for at, address in addresses {
+    invariant out == old out + addresses_bytes(addresses, at)
+
+    put(edit out, address.node)
+    put(edit out, address.slot)
+  }
+}
+
+fn read_addresses(edit input: Cursor) -> List<Address> {
+  claim every sent: List<Address> {
+    if (old input.rest).starts_with(addresses_bytes(sent, sent.size)) {
+      succeeds
+        and result == sent
+        and old input.rest == addresses_bytes(sent, sent.size) + input.rest
+    }
+  }
+
+  count = read_size(edit input)
+  var addresses = List<Address>()
+  for at in 0..count {
+    invariant every sent: List<Address> {
+      if (old input.rest).starts_with(addresses_bytes(sent, sent.size)) {
+        count == sent.size
+          and addresses == sent[..at]
+          and old input.rest == addresses_bytes(sent, at) + input.rest
+      }
+    }
+
+    addresses.push(read_address(edit input))
+  }
+
+  addresses
+}
+
+fn read_address(edit input: Cursor) -> Address {
+  claim every sent: Address {
+    if (old input.rest).starts_with(address_bytes(sent)) {
+      succeeds and result == sent and old input.rest == address_bytes(sent) + input.rest
+    }
+  }
+
+  Address { node: read_u32(edit input), slot: read_u32(edit input) }
 }
 
 // Slots that are out of order still read back the same, since the gaps wrap. They only take more
 // bytes.
 fn put_slots(edit out: List<u8>, slots: [u32]) {
+  claim out == old out + slots_bytes(slots, slots.size)
+
   put(edit out, slots.size)
   var last: u32 = 0
-  for slot in slots {
+  for at, slot in slots {
+    invariant out == old out + slots_bytes(slots, at) and last == slot_before(slots, at)
+
     put(edit out, slot -% last)
     last = slot
   }
 }
 
 fn read_slots(edit input: Cursor) -> List<u32> {
+  claim every sent: List<u32> {
+    if (old input.rest).starts_with(slots_bytes(sent, sent.size)) {
+      succeeds and result == sent and old input.rest == slots_bytes(sent, sent.size) + input.rest
+    }
+  }
+
+  count = read_size(edit input)
   var slots = List<u32>(), last: u32 = 0
-  for _ in 0..input.varint_size() {
+  for at in 0..count {
+    invariant every sent: List<u32> {
+      if (old input.rest).starts_with(slots_bytes(sent, sent.size)) {
+        count == sent.size
+          and slots == sent[..at]
+          and last == slot_before(sent, at)
+          and old input.rest == slots_bytes(sent, at) + input.rest
+      }
+    }
+
+    prove every sent: List<u32> {
+      if (old input.rest).starts_with(slots_bytes(sent, sent.size)) {
+        input.rest.starts_with(leb128.encoding(gap(sent, at)))
+      }
+    } by {
+      gap_comes_next(sent, at, input.rest)
+    }
+
     last = last +% read_u32(edit input)
     slots.push(last)
   }
@@ -124,17 +234,61 @@ fn read_slots(edit input: Cursor) -> List<u32> {
 }
 
 fn put_token(edit out: List<u8>, token: Token) {
+  claim out == old out + token_bytes(token, token.due.size)
+
   put(edit out, token.due.size)
-  for count in token.due { leb128.put_zigzag(edit out, count) }
+  for at, count in token.due {
+    invariant out == old out + token_bytes(token, at)
+
+    put_signed(edit out, count)
+  }
 }
 
 fn read_token(edit input: Cursor) -> Token {
+  claim every sent: Token {
+    if (old input.rest).starts_with(token_bytes(sent, sent.due.size)) {
+      succeeds
+        and result == sent
+        and old input.rest == token_bytes(sent, sent.due.size) + input.rest
+    }
+  }
+
+  count = read_size(edit input)
   var due = List<Int>()
-  for _ in 0..input.varint_size() { due.push(input.zigzag_varint()) }
+  for at in 0..count {
+    invariant every sent: Token {
+      if (old input.rest).starts_with(token_bytes(sent, sent.due.size)) {
+        count == sent.due.size
+          and due == sent.due[..at]
+          and old input.rest == token_bytes(sent, at) + input.rest
+      }
+    }
+
+    due.push(read_signed(edit input))
+  }
+
   Token { due }
 }
 
+fn put_signed(edit out: List<u8>, number: Int) {
+  claim out == old out + signed_bytes(number)
+
+  leb128.put_zigzag(edit out, number)
+}
+
+fn read_signed(edit input: Cursor) -> Int {
+  claim every sent: Int {
+    if (old input.rest).starts_with(signed_bytes(sent)) {
+      succeeds and result == sent and old input.rest == signed_bytes(sent) + input.rest
+    }
+  }
+
+  input.zigzag_varint()
+}
+
 fn put_report(edit out: List<u8>, report: Report) {
+  claim out == old out + report_bytes(report)
+
   put(edit out, report.freed)
   put(edit out, report.kept)
   put(edit out, report.references)
@@ -146,14 +300,20 @@ fn put_report(edit out: List<u8>, report: Report) {
 }
 
 fn read_report(edit input: Cursor) -> Report {
+  claim every sent: Report {
+    if (old input.rest).starts_with(report_bytes(sent)) {
+      succeeds and result == sent and old input.rest == report_bytes(sent) + input.rest
+    }
+  }
+
   Report {
-    freed: input.varint_size(),
-    kept: input.varint_size(),
-    references: input.varint_size(),
-    batches: input.varint_size(),
-    token_hops: input.varint_size(),
-    control_messages: input.varint_size(),
-    bytes: input.varint_size(),
-    mail_awaited: input.varint_size(),
+    freed: read_size(edit input),
+    kept: read_size(edit input),
+    references: read_size(edit input),
+    batches: read_size(edit input),
+    token_hops: read_size(edit input),
+    control_messages: read_size(edit input),
+    bytes: read_size(edit input),
+    mail_awaited: read_size(edit input),
   }
 }
