@@ -18,7 +18,7 @@ test "objects never share a slot or a field" (steps: List<Step>) {
         edit object = model[Int(pick) % model.size]
         for index in 0..object.fields.size {
           object.fields[index] = Address { node: u32(name), slot: u32(index) }
-          arena.field(object.slot, index) = object.fields[index]
+          arena.set_field(object.slot, index, object.fields[index])
         }
       }
     }

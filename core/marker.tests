@@ -8,10 +8,10 @@ fn arena_of(objects: [Links]) -> Arena<Int> {
   for name, links in objects {
     slot = arena.allocate(name, links.size + 1)
     for index, (is_remote, pick) in links {
-      arena.field(slot, index) = Address {
+      arena.set_field(slot, index, Address {
         node: u32(Int(is_remote)),
         slot: if is_remote { pick } else { u32(Int(pick) % objects.size) },
-      }
+      })
     }
   }
 
@@ -47,7 +47,7 @@ test "a large object is scanned a slice at a time" {
   var arena = Arena<Int>.new(), marker = Marker.new(0, 2)
   slot = arena.allocate(0, 100)
   for index in 0..100 {
-    arena.field(slot, index) = Address { node: 1, slot: u32(index) }
+    arena.set_field(slot, index, Address { node: 1, slot: u32(index) })
   }
 
   marker.begin(arena)

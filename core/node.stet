@@ -128,7 +128,7 @@ pub fn Node.load(edit self, object: Handle, field: Size) -> Handle? {
 pub fn Node.store(edit self, object: Handle, field: Size, target: Handle?) {
   slot = @local_slot(object)
   address = if target is some(handle) { @address(handle) } else { nowhere }
-  overwritten = replace(edit @arena.field(slot, field), address)
+  overwritten = @arena.set_field(slot, field, address)
 
   // Marking has to follow the fields as they were when the node joined the round.
   if @marker.may_scan(slot) { @marker.shade(overwritten) }
