@@ -8,3 +8,14 @@ pub data Address { node: u32, slot: u32 }
 
 // What an empty field holds. An optional would make each field 12 bytes instead of 8.
 pub const nowhere = Address { node: 0xffff_ffff, slot: 0 }
+
+// Some objects, on any nodes. Claims use one to say what can't be reached, which needs no paths.
+pub spec data Group { members: List<Address> }
+
+pub spec fn Group.has(self, address: Address) -> Bool { @members.has(address) }
+
+pub spec fn Group.has_none_of(self, addresses: [Address]) -> Bool {
+  every address: Address {
+    if @has(address) { not addresses.has(address) }
+  }
+}

@@ -4,16 +4,19 @@
 // have been scanned. What's still white at the end is freed. An object that's made during a round
 // is never white.
 
+part proofs/marker
+
 import bitset { BitSet }
-import ./address { Address, nowhere }
+import ./address { Address, Group, NodeCount, nowhere }
 import ./arena { Arena, Span }
+import ./slot_bits { is_set }
 
 // How many places ahead in the grey queue an object's fields are prefetched. Its span says where
 // they are, so that's prefetched twice as far ahead.
 const lookahead = 8
 
 pub type Marker {
-  node: u32,
+  pub readonly node: u32,
   // A bit for each slot that there was at the round's start.
   white: List<u64> = [],
   // A queue, whose first `scanned` items have been taken. Unlike a stack, it says early what to
@@ -24,18 +27,28 @@ pub type Marker {
   unfinished: Span = Span { start: 0, count: 0 },
   peers: List<Peer>,
 }
+  claim @node < @peers.size <= nowhere.node and @peers[@node].outbox.is_empty()
+  claim @scanned <= @grey.size
 
 // The slots on another node that this round has found, and those of them that are yet to be sent. A
 // bit for every slot there makes marking twice as fast as a hash table does, if most links cross.
 type Peer { found: BitSet = BitSet.new(), outbox: List<u32> = [] }
+  claim every slot: u32 { @outbox.count_of(slot) <= Int(@found.has(slot)) }
 
-pub fn Marker.new(node: u32, node_count: Size) -> Marker {
+pub fn Marker.new(node: u32, node_count: NodeCount) -> Marker {
+  require node < node_count
+  claim result.node == node and result.node_count() == node_count
+  claim result.is_finished() and result.is_swept()
+
   Marker { node, peers: List.filled(node_count, Peer {}) }
 }
 
 // Makes every object white.
 pub fn Marker.begin<T: Owned>(edit self, arena: Arena<T>) {
   require @is_finished(), @white.is_empty()
+  claim @is_finished() and @node_count() == (old self).node_count()
+  claim every slot: u32 { @is_unmarked(slot) == arena.is_occupied(slot) }
+  claim every target: Address { not @has_found(target) }
 
   @white.extend(arena.occupied)
   for edit peer in @peers { peer.found.clear() }
@@ -51,12 +64,12 @@ pub fn Marker.is_finished(self) -> Bool {
 // This is false only if the object's fields won't be scanned later in this round.
 pub fn Marker.may_scan(self, slot: u32) -> Bool { @is_white(slot) or @has_grey() }
 
-inline fn Marker.is_white(self, slot: u32) -> Bool {
-  slot >> 6 < @white.size and (@white[slot >> 6] >> (slot & 63)) & 1 == 1
-}
+inline fn Marker.is_white(self, slot: u32) -> Bool { slot_bits.has(@white, slot) }
 
 // Records that an object is in use. This only queues work, and never scans or sends.
 pub inline fn Marker.shade(edit self, target: Address) {
+  claim @is_shaded_from(old self, [target])
+
   if target.node == @node {
     @shade_local(target.slot)
   } else if target.node != nowhere.node {
@@ -64,13 +77,28 @@ pub inline fn Marker.shade(edit self, target: Address) {
   }
 }
 
+pub inline fn Marker.shade_all(edit self, targets: [Address]) {
+  claim @is_shaded_from(old self, targets)
+
+  for at, target in targets {
+    invariant @is_shaded_from(old self, targets[..at])
+
+    @shade(target)
+  }
+}
+
 pub inline fn Marker.shade_local(edit self, slot: u32) {
+  claim @is_shaded_from(old self, [Address { node: @node, slot }])
+
   if not @is_white(slot) { return }
-  @white[slot >> 6] &= ~(u64(1) << (slot & 63))
+  slot_bits.remove(edit @white, slot)
   @grey.push(slot)
 }
 
 inline fn Marker.shade_remote(edit self, target: Address) {
+  proved require target.node != @node
+  claim @is_shaded_from(old self, [target])
+
   edit peer = @peers[target.node]
   if peer.found.add(target.slot) { peer.outbox.push(target.slot) }
 }
@@ -78,10 +106,30 @@ inline fn Marker.shade_remote(edit self, target: Address) {
 // Scans grey objects until there are none, or the budget is spent. Each object and each field
 // costs 1.
 pub fn Marker.scan<T: Owned>(edit self, arena: Arena<T>, budget: Size) {
+  // Scanning doesn't change what marking will have reached in the end.
+  claim if (old self).fits(arena) {
+    @fits(arena) and every group: Group {
+      @will_miss(arena, group) == (old self).will_miss(arena, group)
+    }
+  }
+
+  claim @follows(old self)
+
   var left: Int = budget, span = @unfinished
   loop {
+    invariant every group: Group {
+      if (old self).fits(arena) {
+        @will_miss_from(span, arena, group) == (old self).will_miss(arena, group)
+      }
+    }
+
+    invariant @follows(old self)
+      and if (old self).fits(arena) { @has_only_objects_of(arena) and arena.is_in_use(span) }
+
     count = u32(min(Int(span.count), left))
-    for target in arena.fields[span.start..span.start + count] { @shade(target) }
+    spec before = self
+    @shade_all(arena.fields[span.start..span.start + count])
+    proof shading_fields(before, self, arena, span, count)
     span = Span { start: span.start + count, count: span.count - count }
     left -= count
     if left == 0 or @scanned == @grey.size { break }
@@ -91,22 +139,39 @@ pub fn Marker.scan<T: Owned>(edit self, arena: Arena<T>, budget: Size) {
       arena.fields.prefetch(arena.spans[slot].start)
     }
 
+    spec waiting = self
     span = arena.spans[@grey[@scanned]]
     @scanned += 1
+    proof taking_next(waiting, self, arena)
     left -= 1
   }
 
   @unfinished = span
+  spec untidy = self
   if @scanned == @grey.size {
     @grey.clear()
     @scanned = 0
   }
+
+  prove every slot: u32 { @is_queued(slot) == untidy.is_queued(slot) }
 }
 
 pub fn Marker.waiting_for(self, node: Size) -> Size { @peers[node].outbox.size }
 
 // Removes up to `limit` of the slots that are waiting to go to a node, and returns them in order.
 pub fn Marker.take_batch(edit self, node: Size, limit: Size) -> List<u32> {
+  claim result.size <= limit and @is_marked_like(old self)
+
+  // No slot is sent twice in a round.
+  claim every slot: u32 { result.count_of(slot) <= 1 }
+  claim every target: Address {
+    if target.node == node and result.has(target.slot) {
+      @has_sent(target) and not (old self).has_sent(target)
+    } else {
+      @has_sent(target) == (old self).has_sent(target)
+    }
+  }
+
   edit outbox = @peers[node].outbox
   var batch = outbox.split_off(max(outbox.size - limit, 0))
   batch.sort()
@@ -120,18 +185,24 @@ pub fn Marker.is_swept(self) -> Bool { @white.is_empty() }
 // freed slots are reused in rising order.
 pub fn Marker.sweep<T: Owned>(edit self, edit arena: Arena<T>, budget: Size) -> Size {
   require @is_finished()
+  claim @is_swept_from(old self, arena, old arena)
+  claim result == (old arena).object_count() - arena.object_count() and result <= budget
 
   var freed: Size = 0
-  for _ in 0..budget {
+  for spent in 0..budget {
+    invariant @is_swept_from(old self, arena, old arena)
+    invariant freed == (old arena).object_count() - arena.object_count() and freed <= spent
+
     word = @white.last() else break
     if word == 0 {
       _ = @white.pop()
       continue
     }
 
-    bit = word.bit_width() - 1
-    @white[@white.size - 1] = word & ~(u64(1) << bit)
-    arena.free(u32(64 * (@white.size - 1) + bit))
+    slot = u32(64 * (@white.size - 1) + word.bit_width() - 1)
+    prove @is_unmarked(slot)
+    slot_bits.remove(edit @white, slot)
+    arena.free(slot)
     freed += 1
   }
 
