@@ -4,7 +4,7 @@
 // packets from `take_packets` to their receivers' `receive`. They may take any time and arrive in
 // any order, but each has to arrive exactly once.
 
-part rounds
+part rounds, proofs/packet, proofs/protocol
 
 import ./address { Address, NodeCount, nowhere }
 import ./arena { Arena, Full }
@@ -62,6 +62,13 @@ pub type Node<T: Owned> {
   // On the coordinator, how many other nodes haven't said that they've swept.
   reports_due: Size = 0,
 }
+  claim @id < @node_count and @marker.node == @id and @marker.node_count() == @node_count
+  claim @ledger.sent.size == @node_count and @next_ledger.sent.size == @node_count
+  claim @next_ledger.received > 0
+  // This covers any method that's added later. `receive` claims the same of its packet.
+  claim every pub method except [receive, take_packets, value] {
+    (old @outgoing).is_prefix_of(@outgoing) and @step_from(old self, none).keeps_protocol()
+  }
 
 pub fn Node.new(
   id: Size,
@@ -155,7 +162,14 @@ internal fn Node.newest_mail(edit self) -> Mail? { @inbox.pop_back() }
 
 // Returns the packet's size.
 fn Node.post(edit self, to: Size, take content: Content) -> Size {
-  bytes = wire.encode(Message { round: @round, content })
+  claim @outgoing.last() is some(packet)
+    and @outgoing == old @outgoing + [packet]
+    and packet.to == to
+    and packet.message() == Message { round: @round, content }
+
+  message = Message { round: @round, content }
+  bytes = wire.encode(message)
+  prove message_in(bytes) == message by { unfold message_in(bytes) }
   size = bytes.size
   @outgoing.push(Packet { to, bytes })
   size
@@ -166,7 +180,14 @@ pub fn Node.take_packets(edit self) -> List<Packet> { replace(edit @outgoing, []
 
 // Takes in a packet's bytes. One that's refused changes nothing.
 pub fn Node.receive(edit self, bytes: [u8]) fails BadPacket {
+  claim if fails { identical(self, old self) }
+  claim @outgoing == old @outgoing
+  claim if succeeds {
+    @step_from(old self, Packet { to: @id, bytes }).keeps_protocol()
+  }
+
   message = wire.decode(bytes) catch _ { fail BadPacket.malformed }
+  prove message_in(bytes) == message by { unfold message_in(bytes) }
   if not @knows_addresses(message.content) { fail BadPacket.unknown_address }
   if not @expects(message) { fail BadPacket.unexpected }
 

@@ -99,8 +99,14 @@ fn Node.mark_from_mail(edit self, round: Size, references: [Address]) {
 }
 
 fn Node.accept_batch(edit self, slots: [u32]) {
+  claim @marker.follows(old @marker) and @ledger.received == old @ledger.received + 1
+
   @ledger.count_received()
-  for slot in slots { @marker.shade_local(slot) }
+  for slot in slots {
+    invariant @marker.follows(old @marker)
+
+    @marker.shade_local(slot)
+  }
 }
 
 fn Node.has_scanning(self) -> Bool { @roots_left > 0 or @marker.has_grey() }
@@ -110,24 +116,50 @@ fn Node.can_pass_token(self) -> Bool {
 }
 
 fn Node.mark(edit self, budget: Size) {
+  proved require @phase == :marking and @ledger.received > 0
+  claim (old @outgoing).is_prefix_of(@outgoing) and @step_from(old self, none).keeps_protocol()
+
   root_count = min(@roots_left, budget)
-  for index in @roots_left - root_count..@roots_left { @marker.shade(@handles.target_at(index)) }
-  @roots_left -= root_count
+  @shade_roots(root_count)
   @marker.scan(@arena, budget - root_count)
 
   // A batch that isn't full waits for the token. Sending it whenever the node ran out of work would
   // answer each small batch with several smaller ones.
   if @can_pass_token() {
     @send_batches(smallest: 1)
+    spec flushed = self
     @pass_token()  // allow(slow-guard): it looks at each peer, as the token's visit does
+    proof flushing_then_passing(
+      flushed.step_from(old self, none),
+      @step_from(flushed, none),
+      @step_from(old self, none),
+    )
   } else {
     @send_batches(smallest: @batch_size)
   }
 }
 
+fn Node.shade_roots(edit self, count: Size) {
+  claim @marker.follows(old @marker)
+
+  for index in @roots_left - count..@roots_left {
+    invariant @marker.follows(old @marker)
+
+    @marker.shade(@handles.target_at(index))
+  }
+
+  @roots_left -= count
+}
+
 fn Node.send_batches(edit self, smallest: BatchSize) {
+  claim @has_sent_batches(old self)
+
   for to in 0..@node_count {
+    invariant @has_sent_batches(old self)
+
     while @marker.waiting_for(to) >= smallest {
+      invariant @has_sent_batches(old self)
+
       slots = @marker.take_batch(to, @batch_size)
       @ledger.count_sent(to)
       @tally.batches += 1
@@ -139,6 +171,12 @@ fn Node.send_batches(edit self, smallest: BatchSize) {
 
 fn Node.pass_token(edit self) {
   require @roots_left == 0, @marker.is_finished()
+  proved require @phase == :marking and @ledger.received > 0
+  claim (old @outgoing).is_prefix_of(@outgoing) and @step_from(old self, none).keeps_protocol()
+  claim @step_from(old self, none).gives_up_token()
+  claim every packet in @step_from(old self, none).sent {
+    packet.message().content is :token(_) | :sweep
+  }
 
   var token = @token.take() else panic("only the token's holder passes it")
   token.visit(@id, edit @ledger)
@@ -152,7 +190,11 @@ fn Node.pass_token(edit self) {
 }
 
 fn Node.broadcast(edit self, content: Content) {
+  claim @has_sent_only(old self, content)
+
   for to in 0..@node_count {
+    invariant @has_sent_only(old self, content)
+
     if to == @id { continue }
     @tally.control_messages += 1
     @tally.bytes += @post(to, content)

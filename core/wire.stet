@@ -160,6 +160,8 @@ fn read_addresses(edit input: Cursor) -> List<Address> {
   count = read_size(edit input)
   var addresses = List<Address>()
   for at in 0..count {
+    // A list is never longer than its bytes, which is how claims know that `decode` returns.
+    invariant addresses.size + input.rest.size <= old input.rest.size
     invariant every sent: List<Address> {
       if (old input.rest).starts_with(addresses_bytes(sent, sent.size)) {
         count == sent.size
@@ -209,6 +211,7 @@ fn read_slots(edit input: Cursor) -> List<u32> {
   count = read_size(edit input)
   var slots = List<u32>(), last: u32 = 0
   for at in 0..count {
+    invariant slots.size + input.rest.size <= old input.rest.size
     invariant every sent: List<u32> {
       if (old input.rest).starts_with(slots_bytes(sent, sent.size)) {
         count == sent.size
@@ -256,6 +259,7 @@ fn read_token(edit input: Cursor) -> Token {
   count = read_size(edit input)
   var due = List<Int>()
   for at in 0..count {
+    invariant due.size + input.rest.size <= old input.rest.size
     invariant every sent: Token {
       if (old input.rest).starts_with(token_bytes(sent, sent.due.size)) {
         count == sent.due.size
