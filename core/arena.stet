@@ -301,6 +301,10 @@ pub fn Arena.set_field(edit self, slot: u32, index: Int, target: Address) -> ign
   }
 
   // Only `target` is gained, and only the result is lost.
+  claim every each: Address {
+    if @refers_to(slot, each) { each == target or (old self).refers_to(slot, each) }
+  }
+
   claim every span: Span {
     every each: Address {
       (if @span_has(span, each) { each == target or (old self).span_has(span, each) })

@@ -8,6 +8,7 @@ import ./address { Address, nowhere }
 // Keeps an object alive until it's released. It's only good on the node that gave it out. Copies of
 // a handle are the same handle, so releasing one releases them all.
 pub type Handle { node: u32, index: Size, serial: Size }
+  claim @serial > 0
 
 Handle is Equal
 
@@ -22,15 +23,68 @@ pub type Handles {
   free_entries: List<Size> = [],
   last_serial: Size = 0,
 }
+  claim every entry in @entries { entry.serial <= @last_serial }
+  claim every index in @free_entries {
+    @entries.get(index) == unused and @free_entries.count_of(index) == 1
+  }
+
+pub spec fn Handles.refers_to(self, target: Address) -> Bool {
+  @has_between(0, @entries.size, target)
+}
+
+// Whether one of a range of entries refers to the address.
+pub spec fn Handles.has_between(self, start: Int, end: Int, target: Address) -> Bool {
+  target != nowhere
+    and any index in max(start, 0)..min(end, @entries.size) { @entries[index].target == target }
+}
+
+pub spec fn Handles.lookup(self, handle: Handle) -> Address? {
+  if @has(handle) { @entries[handle.index].target } else { none }
+}
+
+pub spec fn Handles.are_for(self, handles: [Handle], targets: [Address]) -> Bool {
+  handles.size == targets.size and every at, handle in handles { @lookup(handle) == targets[at] }
+}
+
+// Whether all the handles that there were earlier are still there, and any others are to `targets`.
+pub spec fn Handles.extends(self, earlier: Handles, targets: [Address]) -> Bool {
+  @entries.size >= earlier.entries.size
+    and (every handle: Handle {
+      if earlier.has(handle) { @lookup(handle) == earlier.lookup(handle) }
+    })
+    and (every index, entry in earlier.entries { entry == unused or @entries[index] == entry })
+    and every target: Address {
+      if @refers_to(target) { earlier.refers_to(target) or targets.has(target) }
+    }
+}
 
 pub fn Handles.new(node: u32) -> Handles { Handles { node } }
 
 pub fn Handles.add(edit self, target: Address) -> Handle {
+  claim @extends(old self, [target]) and not (old self).has(result)
+  claim every handle: Handle {
+    @lookup(handle) == if handle == result { some(target) } else { (old self).lookup(handle) }
+  }
+
   index = @free_entries.pop() else @entries.size
   if index == @entries.size { @entries.push(unused) }
   @last_serial += 1
   @entries[index] = Entry { target, serial: @last_serial }
   Handle { node: @node, index, serial: @last_serial }
+}
+
+pub fn Handles.add_all(edit self, targets: [Address]) -> List<Handle> {
+  claim @extends(old self, targets) and @are_for(result, targets)
+
+  var added = List<Handle>()
+  added.reserve(targets.size)
+  for at, target in targets {
+    invariant @extends(old self, targets) and @are_for(added, targets[..at])
+
+    added.push(@add(target))
+  }
+
+  added
 }
 
 pub fn Handles.has(self, handle: Handle) -> Bool {
@@ -47,6 +101,11 @@ pub fn Handles.target(self, handle: Handle) -> Address {
 
 // Releases a handle, and returns what it referred to.
 pub fn Handles.remove(edit self, handle: Handle) -> Address {
+  claim (old self).lookup(handle) == result
+  claim every other: Handle {
+    @lookup(other) == if other == handle { none } else { (old self).lookup(other) }
+  }
+
   target = @target(handle)
   @entries[handle.index] = unused
   @free_entries.push(handle.index)

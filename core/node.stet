@@ -4,9 +4,9 @@
 // packets from `take_packets` to their receivers' `receive`. They may take any time and arrive in
 // any order, but each has to arrive exactly once.
 
-part rounds, proofs/packet, proofs/protocol
+part rounds, proofs/packet, proofs/protocol, proofs/marking
 
-import ./address { Address, NodeCount, nowhere }
+import ./address { Address, Group, NodeCount, nowhere }
 import ./arena { Arena, Full }
 import ./handles { Handle, Handles }
 import ./marker { Marker }
@@ -65,9 +65,14 @@ pub type Node<T: Owned> {
   claim @id < @node_count and @marker.node == @id and @marker.node_count() == @node_count
   claim @ledger.sent.size == @node_count and @next_ledger.sent.size == @node_count
   claim @next_ledger.received > 0
+  claim @marker.fits(@arena) and @roots_left <= @handles.entry_count()
+  claim if @phase == :idle { @marker.is_swept() }
   // This covers any method that's added later. `receive` claims the same of its packet.
   claim every pub method except [receive, take_packets, value] {
     (old @outgoing).is_prefix_of(@outgoing) and @step_from(old self, none).keeps_protocol()
+  }
+  claim every pub method except [receive, take_packets, value] {
+    @step_from(old self, none).marks_soundly()
   }
 
 pub fn Node.new(
@@ -102,7 +107,10 @@ pub fn Node.release(edit self, handle: Handle) {
   target = @handles.remove(handle)
 
   // This was perhaps a root when the node joined the round, and marking hasn't got to it.
-  if @roots_left > 0 { @marker.shade(target) }
+  if @roots_left > 0 {
+    @marker.shade(target)
+    proof marker.shading(old @marker, @marker, @arena, [target])
+  }
 }
 
 // Whether this node gave out the handle, and it hasn't been released.
@@ -136,9 +144,20 @@ pub fn Node.store(edit self, object: Handle, field: Size, target: Handle?) {
   slot = @local_slot(object)
   address = if target is some(handle) { @address(handle) } else { nowhere }
   overwritten = @arena.set_field(slot, field, address)
+  prove every group: Group {
+    if (old self).knows(group) and (old self).avoids(group) {
+      not group.has(Address { node: @id, slot })
+        and not group.has(address)
+        and not group.has(overwritten)
+        and @avoids(group)
+    }
+  }
 
   // Marking has to follow the fields as they were when the node joined the round.
-  if @marker.may_scan(slot) { @marker.shade(overwritten) }
+  if @marker.may_scan(slot) {
+    @marker.shade(overwritten)
+    proof marker.shading(old @marker, @marker, @arena, [overwritten])
+  }
 }
 
 // These two include the garbage that hasn't been freed yet.
@@ -186,6 +205,10 @@ pub fn Node.receive(edit self, bytes: [u8]) fails BadPacket {
     @step_from(old self, Packet { to: @id, bytes }).keeps_protocol()
   }
 
+  claim if succeeds {
+    @step_from(old self, Packet { to: @id, bytes }).marks_soundly()
+  }
+
   message = wire.decode(bytes) catch _ { fail BadPacket.malformed }
   prove message_in(bytes) == message by { unfold message_in(bytes) }
   if not @knows_addresses(message.content) { fail BadPacket.unknown_address }
@@ -218,6 +241,6 @@ fn Node.may_exist(self, address: Address) -> Bool {
 
 fn Node.accept_mail(edit self, round: Size, take letter: Letter) {
   @mark_from_mail(round, letter.references)
-  handles = letter.references.map(address => @handles.add(address))
+  handles = @handles.add_all(letter.references)
   @inbox.push_back(Mail { from: letter.from, handles, body: letter.body })
 }

@@ -79,6 +79,12 @@ fn Node.is_plausible(self, token: Token) -> Bool {
 }
 
 fn Node.join_round(edit self) {
+  claim every group: Group {
+    if old @phase == :idle {
+      @will_miss(group) == ((old self).knows(group) and (old self).avoids(group))
+    }
+  }
+
   @round += 1
   @phase = :marking
   @marker.begin(@arena)  // allow(slow-guard): it looks at each peer once a round
@@ -95,18 +101,29 @@ fn Node.mark_from_mail(edit self, round: Size, references: [Address]) {
 
   @ledger.count_received()
   @tally.mail_awaited += 1
-  for address in references { @marker.shade(address) }
+  @marker.shade_all(references)
+  proof marker.shading(old @marker, @marker, @arena, references)
 }
 
 fn Node.accept_batch(edit self, slots: [u32]) {
+  spec targets = slots.map(slot => Address { node: old @id, slot })
+
   claim @marker.follows(old @marker) and @ledger.received == old @ledger.received + 1
+  claim every slot in slots { not @is_white(slot) }
+  claim every group: Group {
+    @will_miss(group)
+      == ((old self).will_miss(group)
+        and every slot in slots { not group.has(Address { node: @id, slot }) })
+  }
 
   @ledger.count_received()
-  for slot in slots {
-    invariant @marker.follows(old @marker)
+  for at, slot in slots {
+    invariant @marker.is_shaded_from(old @marker, targets[..at])
 
     @marker.shade_local(slot)
   }
+
+  proof marker.shading(old @marker, @marker, @arena, targets)
 }
 
 fn Node.has_scanning(self) -> Bool { @roots_left > 0 or @marker.has_grey() }
@@ -118,10 +135,20 @@ fn Node.can_pass_token(self) -> Bool {
 fn Node.mark(edit self, budget: Size) {
   proved require @phase == :marking and @ledger.received > 0
   claim (old @outgoing).is_prefix_of(@outgoing) and @step_from(old self, none).keeps_protocol()
+  claim @step_from(old self, none).marks_soundly()
 
   root_count = min(@roots_left, budget)
   @shade_roots(root_count)
   @marker.scan(@arena, budget - root_count)
+  spec scanned = self
+  @send_what_is_ready()
+  proof scanning_then_sending(old self, scanned, self)
+}
+
+fn Node.send_what_is_ready(edit self) {
+  proved require @phase == :marking and @ledger.received > 0
+  claim (old @outgoing).is_prefix_of(@outgoing) and @step_from(old self, none).keeps_protocol()
+  claim @has_only_sent(old self)
 
   // A batch that isn't full waits for the token. Sending it whenever the node ran out of work would
   // answer each small batch with several smaller ones.
@@ -140,25 +167,33 @@ fn Node.mark(edit self, budget: Size) {
 }
 
 fn Node.shade_roots(edit self, count: Size) {
-  claim @marker.follows(old @marker)
+  claim @has_marked_on(old self)
 
   for index in @roots_left - count..@roots_left {
-    invariant @marker.follows(old @marker)
+    invariant @marker.follows(old @marker) and @marker.fits(@arena)
+    invariant every group: Group {
+      @marker.will_miss(@arena, group)
+        == ((old @marker).will_miss(@arena, group) and every target: Address {
+          if group.has(target) { not @handles.has_between(@roots_left - count, index, target) }
+        })
+    }
 
+    spec before = @marker
     @marker.shade(@handles.target_at(index))
+    proof marker.shading(before, @marker, @arena, [@handles.target_at(index)])
   }
 
   @roots_left -= count
 }
 
 fn Node.send_batches(edit self, smallest: BatchSize) {
-  claim @has_sent_batches(old self)
+  claim @has_sent_batches(old self) and @has_emptied_outboxes(old self)
 
   for to in 0..@node_count {
-    invariant @has_sent_batches(old self)
+    invariant @has_sent_batches(old self) and @has_emptied_outboxes(old self)
 
     while @marker.waiting_for(to) >= smallest {
-      invariant @has_sent_batches(old self)
+      invariant @has_sent_batches(old self) and @has_emptied_outboxes(old self)
 
       slots = @marker.take_batch(to, @batch_size)
       @ledger.count_sent(to)

@@ -35,3 +35,17 @@ internal spec fn Packet.refers_to(self, target: Address) -> Bool {
     :begin | :token(_) | :sweep | :swept(_) => false
   }
 }
+
+internal spec fn times_batched(packets: [Packet], target: Address) -> Int {
+  packets.sum(packet => packet.times_in_batch(target))
+}
+
+spec fn Packet.times_in_batch(self, target: Address) -> Int {
+  claim result >= 0 and (result > 0) == (@is_batch() and @refers_to(target))
+
+  if @message().content is :batch(slots) and target.node == @to {
+    slots.count_of(target.slot)
+  } else {
+    0
+  }
+}

@@ -176,7 +176,11 @@ proof fn flushing_then_passing<T: Owned>(flush: Step<T>, pass: Step<T>, both: St
   require identical(both, Step { ..flush, after: pass.after, sent: flush.sent + pass.sent })
   require flush.keeps_protocol(), not flush.joins(), not flush.gives_up_token()
   require pass.keeps_protocol(), pass.gives_up_token()
+  require every packet in pass.sent { not packet.is_batch() }
   claim both.keeps_protocol()
+  claim every target: Address {
+    times_batched(both.sent, target) == times_batched(flush.sent, target)
+  }
 
   prove every to: Int {
     awaited_count(both.sent, both.after.round, to)
