@@ -81,6 +81,7 @@ pub fn Node.new(
   batch_size: BatchSize = default_batch_size,
 ) -> Node<T> {
   require id < node_count
+  claim result.is_new(id, node_count)
 
   Node {
     id: u32(id),

@@ -171,3 +171,19 @@ proof fn scanning_then_sending<T: Owned>(before: Node<T>, scanned: Node<T>, afte
     prove times_batched(step.sent, target) >= packet.times_in_batch(target)
   }
 }
+
+// No rule depends on which packets a node has handed over.
+internal proof fn taking_packets<T: Owned>(
+  before: Node<T>,
+  input: Packet?,
+  called: Node<T>,
+  after: Node<T>,
+) {
+  step = called.step_from(before, input)
+
+  require step.keeps_protocol(), step.marks_soundly()
+  require identical(after, Node { ..called, outgoing: [] })
+
+  claim Step { ..step, after }.keeps_protocol()
+  claim Step { ..step, after }.marks_soundly()
+}

@@ -15,6 +15,18 @@ internal spec fn Node.step_from(self, before: Node<T>, input: Packet?) -> Step<T
   Step { before, after: self, input, sent: @outgoing[min(before.outgoing.size, @outgoing.size)..] }
 }
 
+internal spec fn Node.is_new(self, id: Int, node_count: Int) -> Bool {
+  @id == id
+    and @node_count == node_count
+    and @round == 0
+    and @phase == :idle
+    and @token is none
+    and @reports_due == 0
+    and @outgoing.is_empty()
+    and @next_ledger.received == 1
+    and every count in @next_ledger.sent { count == 0 }
+}
+
 internal spec fn Node.unsent(self) -> List<Packet> { @outgoing }
 
 internal spec fn Node.held_token(self) -> Token? { @token }
@@ -80,6 +92,7 @@ internal spec fn Step.moves_in_order(self) -> Bool {
     and every packet in @sent {
       packet.to < @after.node_count
         and packet.message().round == @after.round
+        and (if packet.is_batch() { @before.phase == :marking })
         and (if packet.message().content is :sweep { @ends_marking() })
         and if packet.is_share() { packet.to == coordinator }
     }

@@ -1,0 +1,118 @@
+// Real nodes, and the packets between them, for the claims in proved.stet. Unlike a Cluster, it
+// leaves every choice to its events, so a claim covers every application and order of delivery.
+
+part proofs/order
+
+import ./address { Address, NodeCount }
+import ./handles { Handle }
+import ./node { BatchSize, Node, Packet, Step, coordinator, taking_packets }
+
+pub data World { nodes: List<Node<Int>>, in_transit: List<Packet> }
+
+// A call on one node. `receive` picks a packet by its position among those in transit.
+pub data Event { node: Size, call: Call }
+
+pub type Call =
+  | create(Int, Size)
+  | duplicate(Handle)
+  | release(Handle)
+  | set_value(Handle, Int)
+  | load(Handle, Size)
+  | store(Handle, Size, Handle?)
+  | send(Size, List<Handle>, List<u8>)
+  | next_mail
+  | begin_round
+  | work(Size)
+  | receive(Size)
+
+pub fn World.new(node_count: NodeCount, batch_size: BatchSize) -> World {
+  claim result.is_new()
+
+  nodes = List.filled_by(node_count, id => Node<Int>.new(id, node_count, batch_size))
+  World { nodes, in_transit: [] }
+}
+
+// A packet that's refused stays in transit.
+pub fn World.apply(edit self, event: Event) -> ProofOnly<Move> {
+  proved require @has_taken_packets()
+  claim @has_taken_packets()
+  claim identical(result.before, old self) and identical(result.after, self) and result.is_lawful()
+
+  var node = copy @nodes[event.node], input: Packet? = none, position = 0
+  match event.call {
+    :create(value, field_count) => _ = node.create(value, field_count) catch _ {}
+    :duplicate(handle) => _ = node.duplicate(handle)
+    :release(handle) => node.release(handle)
+    :set_value(handle, value) => node.value(handle) = value
+    :load(object, field) => _ = node.load(object, field)
+    :store(object, field, target) => node.store(object, field, target)
+    :send(to, handles, body) => node.send(to, handles, body)
+    :next_mail => _ = node.next_mail()
+    :begin_round => node.begin_round()
+    :work(budget) => node.work(budget)
+    :receive(at) => if @in_transit[at].to == event.node and accepts(edit node, @in_transit[at]) {
+      (input, position) = (@in_transit.remove(at), at)
+    }
+  }
+
+  spec called = node
+  sent = node.take_packets()
+  proof taking_packets(@nodes[event.node], input, called, node)
+  @in_transit.extend(sent)
+  @nodes[event.node] = node
+  proof_only(
+    Move {
+      before: old self,
+      after: self,
+      position,
+      step: Step { before: (old @nodes)[event.node], after: @nodes[event.node], input, sent },
+    }
+  )
+}
+
+fn accepts(edit node: Node<Int>, packet: Packet) -> Bool {
+  node.receive(packet.bytes) catch _ { return false }
+  true
+}
+
+// The latest round that has begun, or 0.
+pub spec fn World.round(self) -> Int { @nodes.get(coordinator)?.round else 0 }
+
+pub spec fn World.is_collecting(self) -> Bool {
+  @nodes.get(coordinator) is some(first) and first.id == coordinator and first.is_collecting()
+}
+
+pub spec fn World.has_taken_packets(self) -> Bool {
+  every id, node in @nodes { node.id == id and node.unsent().is_empty() }
+}
+
+pub spec fn World.is_new(self) -> Bool {
+  @nodes.size > 0
+    and @in_transit.is_empty()
+    and every id, node in @nodes { node.is_new(id, @nodes.size) }
+}
+
+// One event. `position` is where its packet was in transit, if it received one.
+pub spec data Move { before: World, after: World, step: Step<Int>, position: Int }
+
+pub spec fn Move.is_lawful(self) -> Bool { @is_in_order() and @step.marks_soundly() }
+
+spec fn Move.is_in_order(self) -> Bool {
+  @changes_one_node() and @carries_packets() and @step.keeps_protocol()
+}
+
+spec fn Move.id(self) -> Int { @step.before.id }
+
+spec fn Move.changes_one_node(self) -> Bool {
+  @id() < @before.nodes.size
+    and identical(@before.nodes[@id()], @step.before)
+    and identical(@after.nodes, @before.nodes.with_item_at(@id(), @step.after))
+}
+
+spec fn Move.carries_packets(self) -> Bool {
+  packet = @step.input else return @after.in_transit == @before.in_transit + @step.sent
+  @before.in_transit.get(@position) == packet
+    and packet.to == @id()
+    and @step.sent.is_empty()
+    and @after.in_transit == @before.in_transit.without(@position)
+}
