@@ -1,11 +1,12 @@
 // Real nodes, and the packets between them, for the claims in proved.stet. Unlike a Cluster, it
 // leaves every choice to its events, so a claim covers every application and order of delivery.
 
-part proofs/order
+part proofs/order, proofs/ending
 
 import ./address { Address, NodeCount }
 import ./handles { Handle }
-import ./node { BatchSize, Node, Packet, Step, coordinator, taking_packets }
+import ./node { BatchSize, Node, Packet, Step, awaited_count, coordinator, taking_packets }
+import ./termination { Counts, Member }
 
 pub data World { nodes: List<Node<Int>>, in_transit: List<Packet> }
 

@@ -133,6 +133,7 @@ spec fn Step.reports_to(self, token: Token) -> Bool {
   (every packet in @sent {
     if packet.message().content is :token(passed) {
       passed.due.size == @after.node_count
+        and (passed.due.get(packet.to) else 0) > 0
         and every to in 0..passed.due.size { passed.due[to] == @due_after(token, to) }
     }
   })
