@@ -1,41 +1,47 @@
 // The spec's guarantees, proved of real nodes: for any number of them, any calls by the
 // application, and any delay and order of their packets. This file is only here for its claims.
 
-import ./core/address { NodeCount }
+import ./core/address { Address, NodeCount }
 import ./core/node { BatchSize }
-import ./core/world { Event, World }
+import ./core/world { Event, Move, Run, World, frees }
 
 // Returns the cluster as it starts, and as it is after each event.
 pub fn replay(node_count: NodeCount, batch_size: BatchSize, events: [Event]) -> List<World> {
   claim result.size == events.size + 1
 
-  // No node sweeps before marking has ended everywhere.
+  // Nothing that can be reached is freed, even if only mail in transit refers to it.
+  claim every at, state in result {
+    every object: Address {
+      if frees(result, at, object) { not state.can_reach(object) }
+    }
+  }
+
+  // No node sweeps, or frees anything, before marking has ended everywhere.
   claim every state in result {
-    if any node in state.nodes { node.phase == :sweeping } { state.is_quiet() }
+    if any node in state.nodes { node.phase == :sweeping } { state.has_marking_ended() }
+  }
+
+  claim every at, state in result {
+    every object: Address {
+      if frees(result, at, object) { state.has_marking_ended() }
+    }
   }
 
   // The token never goes to a node for nothing.
   claim every state in result { state.token_has_cause() }
 
-  var state = World.new(node_count, batch_size)
-  var history: List<World> = [state]
-  spec var counts = state.first_counts()
-  proof world.order_at_first(state)
-  proof world.counted_at_first(state)
+  var latest = World.new(node_count, batch_size)
+  var states: List<World> = [latest]
+  spec var moves = List<Move>()
   for done, event in events {
-    invariant history.size == done + 1
-    invariant state.has_taken_packets() and state.is_orderly() and state.is_counted(counts)
-    invariant every past in history {
-      past.token_has_cause()
-        and if any node in past.nodes { node.phase == :sweeping } { past.is_quiet() }
-    }
+    invariant states.size == done + 1 and identical(states[done], latest)
+    invariant latest.has_taken_packets() and Run { states, moves }.is_lawful()
 
-    move = state.apply(event)
-    proof world.counts_are_kept(move, counts)
-    spec counts = move.next_counts(counts)
-    proof world.token_has_cause(state, counts)
-    history.push(state)
+    move = latest.apply(event)
+    spec moves = moves + [move]
+    states.push(latest)
   }
 
-  history
+  proof world.guarantees(Run { states, moves })
+  states
 }

@@ -1,11 +1,14 @@
 // Real nodes, and the packets between them, for the claims in proved.stet. Unlike a Cluster, it
 // leaves every choice to its events, so a claim covers every application and order of delivery.
 
-part proofs/order, proofs/ending
+part proofs/order, proofs/ending, proofs/reach, proofs/safety, proofs/run
 
-import ./address { Address, NodeCount }
+import ./address { Address, Group, NodeCount }
 import ./handles { Handle }
-import ./node { BatchSize, Node, Packet, Step, awaited_count, coordinator, taking_packets }
+import ./node {
+  BatchSize, Node, Packet, Step, awaited_count, coordinator, settled_node_misses, taking_packets,
+  times_batched,
+}
 import ./termination { Counts, Member }
 
 pub data World { nodes: List<Node<Int>>, in_transit: List<Packet> }
@@ -37,7 +40,7 @@ pub fn World.new(node_count: NodeCount, batch_size: BatchSize) -> World {
 pub fn World.apply(edit self, event: Event) -> ProofOnly<Move> {
   proved require @has_taken_packets()
   claim @has_taken_packets()
-  claim identical(result.before, old self) and identical(result.after, self) and result.is_lawful()
+  claim result.leads(old self, self)
 
   var node = copy @nodes[event.node], input: Packet? = none, position = 0
   match event.call {
@@ -83,6 +86,49 @@ pub spec fn World.is_collecting(self) -> Bool {
   @nodes.get(coordinator) is some(first) and first.id == coordinator and first.is_collecting()
 }
 
+pub spec fn World.has_object(self, object: Address) -> Bool {
+  @nodes.get(object.node) is some(home) and home.has_object(object.slot)
+}
+
+// Whether the event that follows `states[at]` frees the object.
+pub spec fn frees(states: [World], at: Int, object: Address) -> Bool {
+  0 <= at < states.size - 1
+    and states[at].has_object(object)
+    and not states[at + 1].has_object(object)
+}
+
+// Whether a chain of fields leads to the object from a handle, or from mail in transit.
+pub spec fn World.can_reach(self, object: Address) -> Bool {
+  any length: Length { @is_within(length.links, object) }
+}
+
+spec data Length { links: Int }
+
+spec fn World.is_within(self, links: Int, object: Address) -> Bool {
+  decreases links
+
+  if links <= 0 { return @is_root(object) }
+  any source: Address { @has_link(source, object) and @is_within(links - 1, source) }
+}
+
+spec fn World.is_root(self, object: Address) -> Bool {
+  (any node in @nodes { node.has_handle_to(object) })
+    or any packet in @in_transit { packet.is_mail() and packet.refers_to(object) }
+}
+
+spec fn World.has_link(self, source: Address, target: Address) -> Bool {
+  @nodes.get(source.node) is some(home) and home.has_link(source.slot, target)
+}
+
+// Every node has joined the round and has nothing left to scan or to send, and no batch or mail
+// from before the round is in transit.
+pub spec fn World.has_marking_ended(self) -> Bool {
+  (every node in @nodes { node.round == @round() and node.is_settled() })
+    and every packet in @in_transit {
+      not packet.is_batch() and if packet.is_mail() { packet.message().round == @round() }
+    }
+}
+
 pub spec fn World.has_taken_packets(self) -> Bool {
   every id, node in @nodes { node.id == id and node.unsent().is_empty() }
 }
@@ -96,7 +142,11 @@ pub spec fn World.is_new(self) -> Bool {
 // One event. `position` is where its packet was in transit, if it received one.
 pub spec data Move { before: World, after: World, step: Step<Int>, position: Int }
 
-pub spec fn Move.is_lawful(self) -> Bool { @is_in_order() and @step.marks_soundly() }
+pub spec fn Move.leads(self, from: World, to: World) -> Bool {
+  identical(@before, from) and identical(@after, to) and @is_lawful()
+}
+
+spec fn Move.is_lawful(self) -> Bool { @is_in_order() and @step.marks_soundly() }
 
 spec fn Move.is_in_order(self) -> Bool {
   @changes_one_node() and @carries_packets() and @step.keeps_protocol()

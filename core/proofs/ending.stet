@@ -3,7 +3,7 @@
 
 part of world
 
-pub spec fn World.is_counted(self, counts: Counts) -> Bool {
+spec fn World.is_counted(self, counts: Counts) -> Bool {
   @counts_new_mail()
     and if @is_marking() {
       counts.is_sound() and @matches(counts) and @has_token_of(counts)
@@ -55,12 +55,12 @@ pub spec fn World.token_has_cause(self) -> Bool {
   }
 }
 
-pub spec fn World.first_counts(self) -> Counts {
+spec fn World.first_counts(self) -> Counts {
   members = @nodes.map(node => Member { ledger: node.ledger_of(@round()), opened_at: 0 })
   Counts { due: @nodes.map(_ => 1), members, in_flight: @awaited_counts(), clock: 1 }
 }
 
-pub spec fn Move.next_counts(self, counts: Counts) -> Counts {
+spec fn Move.next_counts(self, counts: Counts) -> Counts {
   if @step.begins() { return @after.first_counts() }
   was = counts.members.get(@id()) else return counts
   opened_at = if was.ledger.received == 0 { counts.clock } else { was.opened_at }
@@ -85,14 +85,14 @@ spec fn Move.is_orderly(self) -> Bool {
   @is_in_order() and @before.is_orderly() and @after.is_orderly()
 }
 
-pub proof fn counted_at_first(world: World) {
+proof fn counted_at_first(world: World) {
   require world.is_new()
   claim world.is_counted(world.first_counts())
 
   order_at_first(world)
 }
 
-pub proof fn counts_are_kept(move: Move, counts: Counts) {
+proof fn counts_are_kept(move: Move, counts: Counts) {
   require move.is_in_order(), move.before.is_orderly(), move.before.is_counted(counts)
   claim move.after.is_orderly() and move.after.is_counted(move.next_counts(counts))
 
@@ -214,7 +214,7 @@ proof fn quiet_if_nothing_is_due(world: World, counts: Counts) {
   }
 }
 
-pub proof fn token_has_cause(world: World, counts: Counts) {
+proof fn token_has_cause(world: World, counts: Counts) {
   require world.is_orderly(), world.is_counted(counts)
   claim world.token_has_cause()
 

@@ -116,7 +116,8 @@ internal spec fn Step.batches_once(self) -> Bool {
 // The token only leaves a node that has nothing left to do. Until a packet reopens its ledger, it
 // could only get more by holding one of its own objects that's still white.
 internal spec fn Step.settles(self) -> Bool {
-  stays_closed = @before.ledger.received == 0 and @after.ledger.received == 0
+  stays_closed =
+    (@before.ledger.received == 0 and @after.ledger.received == 0) or @after.phase == :idle
   holds_no_white = every slot: u32 {
     if @before.is_white(slot) {
       not @before.has_handle_to(Address { node: @before.id, slot })
@@ -186,4 +187,19 @@ internal proof fn taking_packets<T: Owned>(
 
   claim Step { ..step, after }.keeps_protocol()
   claim Step { ..step, after }.marks_soundly()
+}
+
+internal proof fn settled_node_misses<T: Owned>(node: Node<T>, group: Group) {
+  require node.is_settled()
+  require every slot: u32 {
+    node.is_white(slot) == group.has(Address { node: node.id, slot })
+  }
+
+  require every target: Address {
+    if group.has(target) {
+      target.node < node.node_count and not node.has_batched(target)
+    }
+  }
+
+  claim node.will_miss(group)
 }

@@ -14,7 +14,7 @@ spec fn owes_share(node: Node<Int>, round: Int) -> Bool {
   node.id != coordinator and (node.round != round or node.phase != :idle)
 }
 
-pub spec fn World.is_orderly(self) -> Bool {
+spec fn World.is_orderly(self) -> Bool {
   @nodes.size > 0
     and @token_count() <= 1
     and (every id, node in @nodes { node.id == id and @fits_node(node) })
@@ -47,18 +47,18 @@ spec fn World.fits_packet(self, packet: Packet) -> Bool {
 }
 
 // Every node has joined the round and may send no more batches, and nothing is awaited.
-pub spec fn World.is_quiet(self) -> Bool {
+spec fn World.is_quiet(self) -> Bool {
   (every node in @nodes {
     node.round == @round() and (node.round == 0 or node.received_in(node.round) == 0)
   }) and every packet in @in_transit { not packet.is_awaited_by(@round()) }
 }
 
-pub proof fn order_at_first(world: World) {
+proof fn order_at_first(world: World) {
   require world.is_new()
   claim world.is_orderly() and world.is_quiet() and not world.is_marking()
 }
 
-pub proof fn round_has_ended(world: World) {
+proof fn round_has_ended(world: World) {
   require world.is_orderly()
   claim if not world.is_collecting() {
     not world.is_marking()
@@ -80,7 +80,7 @@ proof fn token_is_kept(move: Move) {
   round_has_ended(move.before)
 }
 
-pub proof fn order_is_kept(move: Move) {
+proof fn order_is_kept(move: Move) {
   require move.is_in_order(), move.before.is_orderly()
   require move.before.is_marking() or move.before.is_quiet()
   claim move.after.is_orderly()

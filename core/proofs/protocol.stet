@@ -23,6 +23,7 @@ internal spec fn Node.is_new(self, id: Int, node_count: Int) -> Bool {
     and @token is none
     and @reports_due == 0
     and @outgoing.is_empty()
+    and @is_settled()
     and @next_ledger.received == 1
     and every count in @next_ledger.sent { count == 0 }
 }

@@ -1,0 +1,76 @@
+// The induction over a whole run.
+
+part of world
+
+pub spec data Run { states: List<World>, moves: List<Move> }
+
+pub spec fn Run.is_lawful(self) -> Bool {
+  @states.size == @moves.size + 1
+    and @states[0].is_new()
+    and every at, move in @moves { move.leads(@states[at], @states[at + 1]) }
+}
+
+spec fn Run.counts_at(self, at: Int) -> Counts {
+  require 0 <= at <= @moves.size, @states.size > 0
+  decreases at
+
+  if at == 0 { @states[0].first_counts() } else { @moves[at - 1].next_counts(@counts_at(at - 1)) }
+}
+
+spec fn Run.marks_at(self, at: Int) -> Marks {
+  require 0 <= at <= @moves.size
+  decreases at
+
+  if at == 0 { first_marks() } else { @moves[at - 1].next_marks(@marks_at(at - 1)) }
+}
+
+proof fn sound_at(run: Run, at: Int) {
+  require run.is_lawful(), 0 <= at < run.states.size
+
+  state = run.states[at]
+  claim state.is_orderly()
+    and state.is_counted(run.counts_at(at))
+    and state.is_safe(run.marks_at(at))
+
+  decreases at
+
+  if at == 0 {
+    order_at_first(state)
+    counted_at_first(state)
+    safe_at_first(state)
+  } else {
+    sound_at(run, at - 1)
+    counts_are_kept(run.moves[at - 1], run.counts_at(at - 1))
+    safety_is_kept(run.moves[at - 1], run.marks_at(at - 1))
+  }
+}
+
+pub proof fn guarantees(run: Run) {
+  require run.is_lawful()
+  claim every at in 0..run.states.size { run.is_safe_at(at) } by { guarantees_at(run, at) }
+}
+
+spec fn Run.is_safe_at(self, at: Int) -> Bool {
+  state = @states[at]
+  state.token_has_cause()
+    and (if any node in state.nodes { node.phase == :sweeping } { state.has_marking_ended() })
+    and every object: Address {
+      if frees(@states, at, object) { not state.can_reach(object) and state.has_marking_ended() }
+    }
+}
+
+proof fn guarantees_at(run: Run, at: Int) {
+  require run.is_lawful(), 0 <= at < run.states.size
+  claim run.is_safe_at(at)
+
+  state = run.states[at]
+  sound_at(run, at)
+  token_has_cause(state, run.counts_at(at))
+  sweeps_after_marking(state, run.counts_at(at), run.marks_at(at))
+  if at < run.moves.size { only_garbage_is_freed(run.moves[at], run.marks_at(at)) }
+}
+
+proof fn sweeps_after_marking(world: World, counts: Counts, marks: Marks) {
+  require world.is_orderly(), world.is_counted(counts), world.is_safe(marks)
+  claim if any node in world.nodes { node.phase == :sweeping } { world.has_marking_ended() }
+}
