@@ -3,7 +3,7 @@
 
 import ./core/address { Address, NodeCount }
 import ./core/node { BatchSize }
-import ./core/world { Event, Move, Run, World, frees }
+import ./core/world { Event, Move, Run, World, frees, spans_round }
 
 // Returns the cluster as it starts, and as it is after each event.
 pub fn replay(node_count: NodeCount, batch_size: BatchSize, events: [Event]) -> List<World> {
@@ -24,6 +24,17 @@ pub fn replay(node_count: NodeCount, batch_size: BatchSize, events: [Event]) -> 
   claim every at, state in result {
     every object: Address {
       if frees(result, at, object) { state.has_marking_ended() }
+    }
+  }
+
+  // Everything that's unreachable when a round begins is freed by that round's end.
+  claim every start, state in result {
+    every end in 0..result.size {
+      every object: Address {
+        if spans_round(result, start, end) and state.is_garbage(object) {
+          any at in start..end { frees(result, at, object) }
+        }
+      }
     }
   }
 

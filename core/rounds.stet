@@ -25,6 +25,7 @@ pub fn Node.is_collecting(self) -> Bool {
 
 pub fn Node.begin_round(edit self) {
   require @id == coordinator, not @is_collecting()
+  claim @round == old @round + 1
 
   @join_round()
   @reports_due = @node_count - 1

@@ -1,7 +1,7 @@
 // Real nodes, and the packets between them, for the claims in proved.stet. Unlike a Cluster, it
 // leaves every choice to its events, so a claim covers every application and order of delivery.
 
-part proofs/order, proofs/ending, proofs/reach, proofs/safety, proofs/run
+part proofs/order, proofs/ending, proofs/reach, proofs/safety, proofs/garbage, proofs/run
 
 import ./address { Address, Group, NodeCount }
 import ./handles { Handle }
@@ -95,6 +95,17 @@ pub spec fn frees(states: [World], at: Int, object: Address) -> Bool {
   0 <= at < states.size - 1
     and states[at].has_object(object)
     and not states[at + 1].has_object(object)
+}
+
+// Whether the event that follows `states[start]` begins a round, which has ended by `states[end]`.
+pub spec fn spans_round(states: [World], start: Int, end: Int) -> Bool {
+  0 <= start < end < states.size
+    and states[start + 1].round() > states[start].round()
+    and not states[end].is_collecting()
+}
+
+pub spec fn World.is_garbage(self, object: Address) -> Bool {
+  @has_object(object) and not @can_reach(object)
 }
 
 // Whether a chain of fields leads to the object from a handle, or from mail in transit.

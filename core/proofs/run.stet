@@ -48,6 +48,17 @@ proof fn sound_at(run: Run, at: Int) {
 pub proof fn guarantees(run: Run) {
   require run.is_lawful()
   claim every at in 0..run.states.size { run.is_safe_at(at) } by { guarantees_at(run, at) }
+  claim every start, state in run.states {
+    every end in 0..run.states.size {
+      every object: Address {
+        if spans_round(run.states, start, end) and state.is_garbage(object) {
+          any at in start..end { frees(run.states, at, object) }
+        }
+      }
+    }
+  } by {
+    garbage_is_freed(run, start, end, object)
+  }
 }
 
 spec fn Run.is_safe_at(self, at: Int) -> Bool {
