@@ -79,6 +79,16 @@ pub spec fn Arena.is_in_use(self, span: Span) -> Bool {
   }
 }
 
+// Whether each object that's in both has the same value and refers to the same objects.
+pub spec fn Arena.keeps_objects_of(self, earlier: Arena<T>) -> Bool {
+  every slot: u32 {
+    if @is_occupied(slot) and earlier.is_occupied(slot) {
+      identical(@values.get(slot), earlier.values.get(slot))
+        and every target: Address { @refers_to(slot, target) == earlier.refers_to(slot, target) }
+    }
+  }
+}
+
 // An object by its slot, or an unused run by its class and its position there.
 spec type Owner = object(u32) | unused(Int, Int)
 spec data Room { start: Int, end: Int }
@@ -156,7 +166,7 @@ pub fn Arena.allocate(edit self, take value: T, field_count: Size) -> u32 fails 
     }
   }
 
-  claim @keeps_fields_of(old self)
+  claim @keeps_fields_of(old self) and @keeps_objects_of(old self)
 
   // It takes no more memory while there's some to reuse.
   claim if not (old @free_slots).is_empty() { @spans.size == old @spans.size }
@@ -254,7 +264,7 @@ pub fn Arena.free(edit self, slot: u32) {
     @is_occupied(other) == (other != slot and (old self).is_occupied(other))
   }
 
-  claim @spans == old @spans and @fields == old @fields
+  claim @spans == old @spans and @fields == old @fields and @keeps_objects_of(old self)
   claim @free_slots == old @free_slots + [slot] and @has_unused_run(@spans[slot].count)
 
   span = @spans[slot]

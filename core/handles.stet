@@ -102,6 +102,7 @@ pub fn Handles.target(self, handle: Handle) -> Address {
 // Releases a handle, and returns what it referred to.
 pub fn Handles.remove(edit self, handle: Handle) -> Address {
   claim (old self).lookup(handle) == result
+  claim @entries == (old @entries).with_item_at(handle.index, unused)
   claim every other: Handle {
     @lookup(other) == if other == handle { none } else { (old self).lookup(other) }
   }

@@ -58,6 +58,12 @@ pub fn Marker.has_grey(self) -> Bool { @scanned < @grey.size or @unfinished.coun
 
 // Whether there's nothing left to scan or to send.
 pub fn Marker.is_finished(self) -> Bool {
+  claim if result {
+    @unfinished.count == 0
+      and (every slot: u32 { not @is_queued(slot) })
+      and every target: Address { @has_sent(target) == @has_found(target) }
+  }
+
   not @has_grey() and @peers.all(peer => peer.outbox.is_empty())
 }
 
@@ -114,6 +120,7 @@ pub fn Marker.scan<T: Owned>(edit self, arena: Arena<T>, budget: Size) {
   }
 
   claim @follows(old self)
+  claim Marker.shade.calls.size <= budget
 
   var left: Int = budget, span = @unfinished
   loop {
@@ -125,6 +132,8 @@ pub fn Marker.scan<T: Owned>(edit self, arena: Arena<T>, budget: Size) {
 
     invariant @follows(old self)
       and if (old self).fits(arena) { @has_only_objects_of(arena) and arena.is_in_use(span) }
+
+    invariant left >= 0 and Marker.shade.calls.size + left <= budget
 
     count = u32(min(Int(span.count), left))
     spec before = self
@@ -185,12 +194,12 @@ pub fn Marker.is_swept(self) -> Bool { @white.is_empty() }
 // freed slots are reused in rising order.
 pub fn Marker.sweep<T: Owned>(edit self, edit arena: Arena<T>, budget: Size) -> Size {
   require @is_finished()
-  claim @is_swept_from(old self, arena, old arena)
+  claim @is_swept_from(old self, arena, old arena) and arena.keeps_objects_of(old arena)
   claim result == (old arena).object_count() - arena.object_count() and result <= budget
 
   var freed: Size = 0
   for spent in 0..budget {
-    invariant @is_swept_from(old self, arena, old arena)
+    invariant @is_swept_from(old self, arena, old arena) and arena.keeps_objects_of(old arena)
     invariant freed == (old arena).object_count() - arena.object_count() and freed <= spent
 
     word = @white.last() else break

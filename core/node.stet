@@ -74,6 +74,9 @@ pub type Node<T: Owned> {
   claim every pub method except [receive, take_packets, value] {
     @step_from(old self, none).marks_soundly()
   }
+  // Only the application lets go of a handle, or changes an object.
+  claim every pub method except [release, value] { @keeps_handles_of(old self) }
+  claim every pub method except [store, value] { @arena.keeps_objects_of(old @arena) }
 
 pub fn Node.new(
   id: Size,
@@ -97,14 +100,30 @@ pub fn Node.new(
 
 // Makes an object on this node, with all its fields empty.
 pub fn Node.create(edit self, take value: T, field_count: Size = 0) -> Handle fails Full {
+  claim if fails { identical(self, old self) }
+  claim if succeeds {
+    @target_of(result) is some(made)
+      and made.node == @id
+      and @has_object(made.slot)
+      and not (old self).has_object(made.slot)
+  }
+
   slot = @arena.allocate(value, field_count)
   @handles.add(Address { node: @id, slot })
 }
 
 // Returns a second handle to the same object, which is released separately.
-pub fn Node.duplicate(edit self, handle: Handle) -> Handle { @handles.add(@address(handle)) }
+pub fn Node.duplicate(edit self, handle: Handle) -> Handle {
+  claim @target_of(result) == (old self).target_of(handle) and not (old self).holds(result)
+
+  @handles.add(@address(handle))
+}
 
 pub fn Node.release(edit self, handle: Handle) {
+  claim every other: Handle {
+    @target_of(other) == if other == handle { none } else { (old self).target_of(other) }
+  }
+
   target = @handles.remove(handle)
 
   // This was perhaps a root when the node joined the round, and marking hasn't got to it.
@@ -136,12 +155,16 @@ pub fn Node.field_count(self, object: Handle) -> Size { @arena.spans[@local_slot
 
 // Returns a new handle to what a field refers to, or none if it's empty.
 pub fn Node.load(edit self, object: Handle, field: Size) -> Handle? {
+  claim @field_holds(object, field, result)
+
   target = @arena.field(@local_slot(object), field)
   if target == nowhere { none } else { @handles.add(target) }
 }
 
 // Makes a field refer to an object on any node, or empties it.
 pub fn Node.store(edit self, object: Handle, field: Size, target: Handle?) {
+  claim @field_holds(object, field, target)
+
   slot = @local_slot(object)
   address = if target is some(handle) { @address(handle) } else { nowhere }
   overwritten = @arena.set_field(slot, field, address)
@@ -169,6 +192,10 @@ pub fn Node.each_value(self, visit: fn(T)) { @arena.each_value(visit) }
 // Sends mail, which keeps its objects alive on the way. The sender still has its own handles.
 pub fn Node.send(edit self, to: Size, handles: [Handle], body: [u8] = []) {
   require to < @node_count
+  claim @step_from(old self, none).sent is [packet]
+    and packet.to == to
+    and packet.message().content is :mail(letter)
+    and @stands_for(Mail { from: @id, handles, body }, letter)
 
   letter = Letter { from: @id, references: handles.map(handle => @address(handle)), body }
   @next_ledger.count_sent(to)
@@ -202,6 +229,19 @@ pub fn Node.take_packets(edit self) -> List<Packet> { replace(edit @outgoing, []
 pub fn Node.receive(edit self, bytes: [u8]) fails BadPacket {
   claim if fails { identical(self, old self) }
   claim @outgoing == old @outgoing
+  claim every slot: u32 {
+    if Packet { to: @id, bytes }.refers_to(Address { node: @id, slot })
+        and not (old self).has_object(slot) {
+      fails
+    }
+  }
+
+  claim if succeeds and message_in(bytes).content is :mail(letter) {
+    @inbox.items().last() is some(mail)
+      and @inbox.items() == (old @inbox).items() + [mail]
+      and @stands_for(mail, letter)
+  }
+
   claim if succeeds {
     @step_from(old self, Packet { to: @id, bytes }).keeps_protocol()
   }

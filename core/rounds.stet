@@ -54,6 +54,10 @@ pub fn Node.has_work(self) -> Bool {
 
 // Does a slice of the round. The budget is about how many handles, objects and fields to look at.
 pub fn Node.work(edit self, budget: Size) {
+  // It follows no more references than its budget, and frees no more objects.
+  claim Marker.shade.calls.size <= budget
+  claim (old self).object_count() - @object_count() <= budget
+
   if not @has_work() { return }
   if @phase == :marking { @mark(budget) } else { @sweep(budget) }
 }

@@ -5,6 +5,27 @@ part of node
 
 internal spec fn Node.has_object(self, slot: u32) -> Bool { @arena.is_occupied(slot) }
 
+spec fn Node.target_of(self, handle: Handle) -> Address? { @handles.lookup(handle) }
+
+spec fn Node.keeps_handles_of(self, before: Node<T>) -> Bool {
+  every handle: Handle {
+    if before.holds(handle) { @target_of(handle) == before.target_of(handle) }
+  }
+}
+
+spec fn Node.field_holds(self, object: Handle, field: Int, target: Handle?) -> Bool {
+  slot = @target_of(object)?.slot else return false
+  span = @arena.spans.get(slot) else return false
+  @arena.fields.get(span.start + field)
+    == if target is some(handle) { @target_of(handle) } else { some(nowhere) }
+}
+
+spec fn Node.stands_for(self, mail: Mail, letter: Letter) -> Bool {
+  mail.from == letter.from
+    and mail.body == letter.body
+    and @handles.are_for(mail.handles, letter.references)
+}
+
 // This includes the handles in mail that hasn't been read.
 internal spec fn Node.has_handle_to(self, target: Address) -> Bool { @handles.refers_to(target) }
 
