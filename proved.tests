@@ -4,20 +4,20 @@ test "a replay can wait for mail, free garbage and end a round" {
   var twin = node.Node<Int>.new(1, 2)
   (mailed, dropped) = (twin.create(0), twin.create(0))
   var events: List<Event> = [
-    Event { node: 1, call: :create(0, 0) },
-    Event { node: 1, call: :create(0, 0) },
-    Event { node: 1, call: :send(0, [mailed], []) },
-    Event { node: 1, call: :release(mailed) },
-    Event { node: 1, call: :release(dropped) },
-    Event { node: 0, call: :begin_round },
+    :call(1, :create(0, 0)),
+    :call(1, :create(0, 0)),
+    :call(1, :send(0, [mailed], [])),
+    :call(1, :release(mailed)),
+    :call(1, :release(dropped)),
+    :call(0, :begin_round),
   ]
 
   // The newest packet is delivered first, so the mail is as late as it can be.
   for _ in 0..20 {
-    for id in 0..2 { events.push(Event { node: id, call: :work(10) }) }
+    for id in 0..2 { events.push(:call(id, :work(10))) }
     packets = replay(2, 1, events)[events.size].in_transit
-    newest = packets.last() else break
-    events.push(Event { node: newest.to, call: :receive(packets.size - 1) })
+    if packets.is_empty() { break }
+    events.push(:deliver(packets.size - 1))
   }
 
   states = replay(2, 1, events)

@@ -67,7 +67,8 @@ pub type Node<T: Owned> {
   claim @next_ledger.received > 0
   claim @marker.fits(@arena) and @roots_left <= @handles.entry_count()
   claim if @phase == :idle { @marker.is_swept() }
-  // This covers any method that's added later. `receive` claims the same of its packet.
+  // The guarantees in proved.stet follow from these two, which also cover any method that's added
+  // later. `receive` claims the same, given its packet.
   claim every pub method except [receive, take_packets, value] {
     (old @outgoing).is_prefix_of(@outgoing) and @step_from(old self, none).keeps_protocol()
   }
@@ -257,6 +258,20 @@ pub fn Node.receive(edit self, bytes: [u8]) fails BadPacket {
 
   // Any message can overtake the one that begins its round.
   if message.round > @round { @join_round() }
+  spec joined = self
+  @accept(message, bytes)
+  proof joining_then_accepting(old self, @step_from(joined, Packet { to: @id, bytes }))
+}
+
+fn Node.accept(edit self, take message: Message, bytes: [u8]) {
+  proved require message_in(bytes) == message and message.round <= @round
+  proved require if message.content is :batch(_)
+      or (message.content is :mail(_) and message.round < @round) {
+    @phase == :marking and Packet { to: @id, bytes }.is_awaited_by(@round)
+  }
+
+  claim @step_from(old self, Packet { to: @id, bytes }).marks_soundly()
+
   match take message.content {
     :mail(letter) => @accept_mail(message.round, letter)
     :begin => {}

@@ -84,11 +84,7 @@ fn Node.is_plausible(self, token: Token) -> Bool {
 }
 
 fn Node.join_round(edit self) {
-  claim every group: Group {
-    if old @phase == :idle {
-      @will_miss(group) == ((old self).knows(group) and (old self).avoids(group))
-    }
-  }
+  claim if old @phase == :idle { @has_just_joined(old self) }
 
   @round += 1
   @phase = :marking

@@ -13,8 +13,8 @@ import ./termination { Counts, Member }
 
 pub data World { nodes: List<Node<Int>>, in_transit: List<Packet> }
 
-// A call on one node. `receive` picks a packet by its position among those in transit.
-pub data Event { node: Size, call: Call }
+// A call on one node, or the delivery of the packet at some position among those in transit.
+pub type Event = call(Size, Call) | deliver(Size)
 
 pub type Call =
   | create(Int, Size)
@@ -27,7 +27,6 @@ pub type Call =
   | next_mail
   | begin_round
   | work(Size)
-  | receive(Size)
 
 pub fn World.new(node_count: NodeCount, batch_size: BatchSize) -> World {
   claim result.is_new()
@@ -42,8 +41,26 @@ pub fn World.apply(edit self, event: Event) -> ProofOnly<Move> {
   claim @has_taken_packets()
   claim result.leads(old self, self)
 
-  var node = copy @nodes[event.node], input: Packet? = none, position = 0
-  match event.call {
+  match event {
+    :call(id, call) => {
+      var node = copy @nodes[id]
+      perform(edit node, call)
+      @update(node, none)
+    }
+    :deliver(position) => {
+      packet = @in_transit[position]
+      var node = copy @nodes[packet.to]
+      node.receive(packet.bytes) catch _ { return @update(node, none) }
+      @update(node, position)
+    }
+  }
+}
+
+fn perform(edit node: Node<Int>, call: Call) {
+  claim node.step_from(old node, none).keeps_protocol()
+  claim node.step_from(old node, none).marks_soundly()
+
+  match call {
     :create(value, field_count) => _ = node.create(value, field_count) catch _ {}
     :duplicate(handle) => _ = node.duplicate(handle)
     :release(handle) => node.release(handle)
@@ -54,29 +71,28 @@ pub fn World.apply(edit self, event: Event) -> ProofOnly<Move> {
     :next_mail => _ = node.next_mail()
     :begin_round => node.begin_round()
     :work(budget) => node.work(budget)
-    :receive(at) => if @in_transit[at].to == event.node and accepts(edit node, @in_transit[at]) {
-      (input, position) = (@in_transit.remove(at), at)
-    }
   }
+}
+
+// Puts a node back after a call, in which it may have received a packet, and launches what it sent.
+fn World.update(edit self, take node: Node<Int>, received: Size?) -> ProofOnly<Move> {
+  spec input = (old @in_transit).get(received else -1)
+
+  proved require @has_taken_packets() and node.id < @nodes.size
+  proved require node.step_from(@nodes[node.id], input).keeps_protocol()
+  proved require node.step_from(@nodes[node.id], input).marks_soundly()
+  proved require if input is some(packet) { packet.to == node.id and node.unsent().is_empty() }
+  claim @has_taken_packets() and result.leads(old self, self)
 
   spec called = node
   sent = node.take_packets()
-  proof taking_packets(@nodes[event.node], input, called, node)
+  spec step = Step { before: @nodes[node.id], after: node, input, sent }
+  proof taking_packets(step.before, input, called, node)
+  if received is some(position) { _ = @in_transit.remove(position) }
   @in_transit.extend(sent)
-  @nodes[event.node] = node
-  proof_only(
-    Move {
-      before: old self,
-      after: self,
-      position,
-      step: Step { before: (old @nodes)[event.node], after: @nodes[event.node], input, sent },
-    }
-  )
-}
-
-fn accepts(edit node: Node<Int>, packet: Packet) -> Bool {
-  node.receive(packet.bytes) catch _ { return false }
-  true
+  id = node.id
+  @nodes[id] = node
+  proof_only(Move { before: old self, after: self, step, position: received else 0 })
 }
 
 // The latest round that has begun, or 0.

@@ -150,6 +150,21 @@ internal spec fn Step.settles(self) -> Bool {
   }
 }
 
+spec fn Node.has_just_joined(self, before: Node<T>) -> Bool {
+  @id == before.id
+    and @node_count == before.node_count
+    and @round == before.round + 1
+    and before.phase == :idle
+    and @phase == :marking
+    and @token == before.token
+    and identical(@arena, before.arena)
+    and identical(@handles, before.handles)
+    and (every target: Address { not @has_batched(target) })
+    and every group: Group {
+      @will_miss(group) == (before.knows(group) and before.avoids(group))
+    }
+}
+
 // Whether marking has gone on since `before` without changing where it will end up.
 spec fn Node.has_marked_on(self, before: Node<T>) -> Bool {
   @marker.follows(before.marker)
@@ -223,4 +238,15 @@ internal proof fn settled_node_misses<T: Owned>(node: Node<T>, group: Group) {
   }
 
   claim node.will_miss(group)
+}
+
+proof fn joining_then_accepting<T: Owned>(before: Node<T>, accept: Step<T>) {
+  joined = accept.before
+
+  require identical(joined, before) or joined.has_just_joined(before)
+  require accept.marks_soundly(), not accept.joins(), not accept.gives_up_token()
+  require joined.round == before.round
+    or (accept.after.phase == :marking and accept.after.ledger.received > 0)
+
+  claim Step { ..accept, before }.marks_soundly()
 }
