@@ -46,6 +46,8 @@ pub fn replay(node_count: NodeCount, batch_size: BatchSize, events: [Event]) -> 
   spec var moves = List<Move>()
   for done, event in events {
     invariant states.size == done + 1 and identical(states[done], latest)
+
+    // Each event keeps the rules that Node claims, and the guarantees follow from those alone.
     invariant latest.has_taken_packets() and Run { states, moves }.is_lawful()
 
     move = latest.apply(event)

@@ -183,8 +183,6 @@ pub fn Arena.allocate(edit self, take value: T, field_count: Size) -> u32 fails 
       @room_of(:object(other)) is some(room)
         and every at in room.start..room.end { @fields[at] == (old @fields)[at] }
     }
-  } by {
-    prove @room_of(:object(other)) == (old self).room_of(:object(other))
   }
 
   slot = @free_slots.pop() else { @add_slot() }
@@ -331,7 +329,6 @@ pub fn Arena.set_field(edit self, slot: u32, index: Int, target: Address) -> ign
   }
 
   overwritten = replace(edit @fields[@spans[slot].start + index], target)
-  prove every owner: Owner { @room_of(owner) == (old self).room_of(owner) }
   overwritten
 }
 

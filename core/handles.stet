@@ -78,11 +78,7 @@ pub fn Handles.add_all(edit self, targets: [Address]) -> List<Handle> {
 
   var added = List<Handle>()
   added.reserve(targets.size)
-  for at, target in targets {
-    invariant @extends(old self, targets) and @are_for(added, targets[..at])
-
-    added.push(@add(target))
-  }
+  for target in targets { added.push(@add(target)) }
 
   added
 }

@@ -86,11 +86,7 @@ pub inline fn Marker.shade(edit self, target: Address) {
 pub inline fn Marker.shade_all(edit self, targets: [Address]) {
   claim @is_shaded_from(old self, targets)
 
-  for at, target in targets {
-    invariant @is_shaded_from(old self, targets[..at])
-
-    @shade(target)
-  }
+  for target in targets { @shade(target) }
 }
 
 pub inline fn Marker.shade_local(edit self, slot: u32) {

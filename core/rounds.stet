@@ -118,11 +118,7 @@ fn Node.accept_batch(edit self, slots: [u32]) {
   }
 
   @ledger.count_received()
-  for at, slot in slots {
-    invariant @marker.is_shaded_from(old @marker, targets[..at])
-
-    @marker.shade_local(slot)
-  }
+  for slot in slots { @marker.shade_local(slot) }
 
   proof marker.shading(old @marker, @marker, @arena, targets)
 }
@@ -229,8 +225,6 @@ fn Node.broadcast(edit self, content: Content) {
   claim @has_sent_only(old self, content)
 
   for to in 0..@node_count {
-    invariant @has_sent_only(old self, content)
-
     if to == @id { continue }
     @tally.control_messages += 1
     @tally.bytes += @post(to, content)

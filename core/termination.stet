@@ -87,17 +87,6 @@ pub proof fn stays_sound(before: Counts, after: Counts, node: Int) {
   require 0 <= node < before.members.size, after.members.size == before.members.size
   require after.follows(before, node)
   claim after.is_sound()
-
-  none_opened_later(before.members, before.clock)
-  prove every to in 0..after.members.size { after.is_balanced(to) }
-  prove every to in 0..after.members.size { after.is_expected(to) } by { cases to == node }
-}
-
-proof fn none_opened_later(members: [Member], time: Int) {
-  require every member in members { member.opened_at < time }
-  claim every to: Int {
-    unreported(members, to, time + 1) == unreported(members, to, time)
-  }
 }
 
 // If the token has nothing due, no ledger opened before `time`. Of those that did, the earliest

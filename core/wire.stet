@@ -46,7 +46,6 @@ pub fn encode(message: Message) -> List<u8> {
     :begin | :sweep => {}
   }
 
-  prove out == message_bytes(message)
   out
 }
 

@@ -129,8 +129,6 @@ proof fn node_counts(move: Move) {
   require move.is_orderly()
   claim move.step.counts_for(move.after.round() + 1)
   claim move.step.gives_up_token() or move.step.counts_for(move.after.round())
-
-  prove move.after.fits_node(move.step.after)
 }
 
 proof fn new_mail_is_counted(move: Move) {

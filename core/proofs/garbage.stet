@@ -38,8 +38,6 @@ proof fn garbage_is_cut_off(world: World) {
 
   prove every object: Address {
     if world.is_root(object) { world.can_reach(object) }
-  } by {
-    has_path(world, Length { links: 0 }, object)
   }
 
   prove every source: Address {

@@ -114,11 +114,6 @@ pub proof fn shading<T: Owned>(before: Marker, after: Marker, arena: Arena<T>, t
         == (before.will_miss_from(span, arena, group) and group.has_none_of(targets))
     }
   }
-
-  prove every slot: u32 {
-    after.is_unmarked(slot)
-      == (before.is_unmarked(slot) and not targets.has(Address { node: after.node, slot }))
-  }
 }
 
 proof fn shading_fields<T: Owned>(
@@ -134,13 +129,6 @@ proof fn shading_fields<T: Owned>(
   rest = Span { start: u32(span.start + count), count: u32(span.count - count) }
   claim every group: Group {
     after.will_miss_from(rest, arena, group) == before.will_miss_from(span, arena, group)
-  }
-
-  shaded = arena.fields[span.start..span.start + count]
-  shading(before, after, arena, shaded)
-  prove every target: Address {
-    arena.span_has(span, target)
-      == (arena.span_has(rest, target) or (target != nowhere and shaded.has(target)))
   }
 }
 

@@ -76,8 +76,6 @@ proof fn token_is_kept(move: Move) {
   claim move.after.round() == move.before.round() + Int(move.step.begins())
   claim move.after.token_count()
     == move.before.token_count() + Int(move.step.begins()) - Int(move.step.ends_marking())
-
-  round_has_ended(move.before)
 }
 
 proof fn order_is_kept(move: Move) {

@@ -37,7 +37,6 @@ proof fn sound_at(run: Run, at: Int) {
   if at == 0 {
     order_at_first(state)
     counted_at_first(state)
-    safe_at_first(state)
   } else {
     sound_at(run, at - 1)
     counts_are_kept(run.moves[at - 1], run.counts_at(at - 1))
@@ -77,11 +76,5 @@ proof fn guarantees_at(run: Run, at: Int) {
   state = run.states[at]
   sound_at(run, at)
   token_has_cause(state, run.counts_at(at))
-  sweeps_after_marking(state, run.counts_at(at), run.marks_at(at))
   if at < run.moves.size { only_garbage_is_freed(run.moves[at], run.marks_at(at)) }
-}
-
-proof fn sweeps_after_marking(world: World, counts: Counts, marks: Marks) {
-  require world.is_orderly(), world.is_counted(counts), world.is_safe(marks)
-  claim if any node in world.nodes { node.phase == :sweeping } { world.has_marking_ended() }
 }

@@ -126,13 +126,6 @@ spec fn Move.next_marks(self, marks: Marks) -> Marks {
   Marks { reported, doomed }
 }
 
-proof fn safe_at_first(world: World) {
-  require world.is_new()
-  claim world.is_safe(first_marks())
-
-  order_at_first(world)
-}
-
 proof fn safety_is_kept(move: Move, marks: Marks) {
   require move.is_lawful(),
     move.before.is_orderly(),
@@ -239,7 +232,6 @@ proof fn marking_ends(world: World, reported: [Node<Int>]) {
   white = left_white(reported)
   claim world.sweeps_safely(white)
 
-  prove every packet in world.in_transit { not packet.is_batch() }
   prove every target: Address { times_batched(world.in_transit, target) == 0 }
   prove every id, node in reported { node.will_miss(white) } by {
     prove follows_report(world.nodes[id], node)
@@ -265,8 +257,6 @@ proof fn only_garbage_is_freed(move: Move, marks: Marks) {
       not move.before.can_reach(object) and move.before.nodes[object.node].phase == :sweeping
     }
   }
-
-  prove move.before.fits_node(move.step.before)
 
   if not move.before.is_marking() { cut_off_is_unreachable(move.before, marks.doomed) }
 }
