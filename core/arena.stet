@@ -103,7 +103,15 @@ pub fn Arena.allocate(edit self, take value: T, field_count: Size) -> u32 fails 
 
   claim @keeps_fields_of(old self) and @keeps_objects_of(old self)
 
-  // It takes no more memory while there's some to reuse.
+  // It takes no more memory while there's some to reuse, and forgets none of the rest.
+  claim @free_slots.size >= old @free_slots.size - 1
+  claim every class: Int {
+    if succeeds {
+      @unused_runs(class)
+        >= (old self).unused_runs(class) - Int(class == size_class(u32(field_count)))
+    }
+  }
+
   claim if not (old @free_slots).is_empty() { @spans.size == old @spans.size }
   claim if succeeds and (old self).has_unused_run(u32(field_count)) {
     @fields.size == old @fields.size
@@ -189,7 +197,11 @@ pub fn Arena.free(edit self, slot: u32) {
   }
 
   claim @spans == old @spans and @fields == old @fields and @keeps_objects_of(old self)
-  claim @free_slots == old @free_slots + [slot] and @has_unused_run(@spans[slot].count)
+  claim @free_slots == old @free_slots + [slot]
+  claim every class: Int {
+    @unused_runs(class)
+      == (old self).unused_runs(class) + Int(class > 0 and class == size_class(@spans[slot].count))
+  }
 
   span = @spans[slot]
   if span.count > 0 { @free_runs[size_class(span.count)].push(span.start) }

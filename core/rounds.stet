@@ -185,11 +185,14 @@ fn Node.shade_roots(edit self, count: Size) {
 
 fn Node.send_batches(edit self, smallest: BatchSize) {
   claim @has_sent_batches(old self) and @has_emptied_outboxes(old self)
+  claim @marker.has_outboxes_below(smallest, @node_count)
 
   for to in 0..@node_count {
+    invariant @marker.has_outboxes_below(smallest, to)
     invariant @has_sent_batches(old self) and @has_emptied_outboxes(old self)
 
     while @marker.waiting_for(to) >= smallest {
+      invariant @marker.has_outboxes_below(smallest, to)
       invariant @has_sent_batches(old self) and @has_emptied_outboxes(old self)
 
       slots = @marker.take_batch(to, @batch_size)
@@ -203,6 +206,7 @@ fn Node.send_batches(edit self, smallest: BatchSize) {
 
 fn Node.pass_token(edit self) {
   require @roots_left == 0, @marker.is_finished()
+  proved require @is_settled()
   proved require @phase == :marking and @ledger.received > 0
   claim (old @outgoing).is_prefix_of(@outgoing) and @step_from(old self, none).keeps_protocol()
   claim @step_from(old self, none).gives_up_token()

@@ -74,7 +74,9 @@ spec fn class_room(class: Int) -> Int {
 
 spec fn are_apart(a: Room, b: Room) -> Bool { a.end <= b.start or b.end <= a.start }
 
+spec fn Arena.unused_runs(self, class: Int) -> Int { @free_runs.get(class)?.size else 0 }
+
 // Whether an object with this many fields would fit in a freed one's room.
 spec fn Arena.has_unused_run(self, field_count: u32) -> Bool {
-  field_count == 0 or @room_of(:unused(size_class(field_count), 0)) is not none
+  field_count == 0 or @unused_runs(size_class(field_count)) > 0
 }

@@ -19,6 +19,11 @@ pub spec fn Marker.has_sent(self, target: Address) -> Bool {
   @has_found(target) and not @peers[target.node].outbox.has(target.slot)
 }
 
+// Whether fewer than `limit` slots are waiting for each of the first `node_count` nodes.
+pub spec fn Marker.has_outboxes_below(self, limit: Int, node_count: Int) -> Bool {
+  every node, peer in @peers { node >= node_count or peer.outbox.size < limit }
+}
+
 // Whether shading the address would do nothing.
 pub spec fn Marker.has_reached(self, target: Address) -> Bool {
   if target.node == @node { return not @is_unmarked(target.slot) }
