@@ -21,6 +21,7 @@
 - Mail that has arrived keeps its objects alive until it's read and its handles are released.
 - `next_mail` gives mail in the order that it arrived, which needn't be the order that it was sent.
 - A round waits for all the mail that was sent before it, even mail with no references.
+- The budget of `work` covers scanning and sweeping. Sending the batches that are ready is extra.
 - A round ends when node 0 has heard that every node has swept.
 - `receive` fails with `BadPacket` if the bytes aren't a message, name a node or a local object that
   doesn't exist, or don't fit the stage of the round. It can't notice every repeat or all damage.

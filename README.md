@@ -104,16 +104,38 @@ The list is the worst case, since no link is known until the one before it has b
 An object takes about 8 bytes, 8 more for each field, and its value as an optional. For each other node that it refers to, a node also keeps up to a bit for every object there. Freed memory is reused but isn't given back.
 
 ## What's proved, and what's tested
-Proved:
-- **The token says that marking has ended exactly when no counted message is in flight and no node may send another,** for any number of nodes and any order of sends, receipts and visits. It's also only sent to a node that has received a message since its last visit, or has one on the way. The proof (proved.stet) runs the real token and counters, and assumes that they don't overflow. That a node counts the right messages is only tested.
-- Decoding a packet ends and never panics, whatever its bytes.
+### Proved of a whole cluster
+proved.stet makes these claims of real `Node`s and the bytes that they send, for any number of nodes and rounds, any calls by the application, and any delay and order of packets:
+- **Nothing that can be reached is freed,** even if only mail in transit, or unread mail, refers to it.
+- **No node sweeps before marking has ended everywhere.** While any node is sweeping, every node has joined the round and has nothing left to scan or send, and no batch or mail from before the round is in transit.
+- **Everything that's unreachable when a round begins has been freed once node 0 says that the round has ended.**
+- The token is only sent to a node that it hasn't visited yet, that has received a batch or awaited mail since its last visit, or that has one on the way.
 
-Checked at run time, on every call: a node only sends a batch while the token is sure to come back, and doesn't pass the token or sweep while it has anything left to scan or send.
+Where that proof stops:
+- It doesn't say that a round ever ends, that a node accepts the packets that it's sent, or that no call panics. Those are only tested.
+- It assumes that no packet is repeated, damaged or given to the wrong node.
+- It's of nodes whose values are Ints. The collector never looks at a value.
+- It drives the nodes itself (core/world.stet, which also defines its words). `Cluster` is only tested.
 
-Only tested, against a plain graph, in thousands of runs with random delivery and a random application (tests/model.tests):
-- Nothing that can be reached is freed, even if only mail in transit refers to it.
-- No node sweeps before marking has ended everywhere.
-- Everything that's unreachable when a round begins is freed by its end.
-- The report matches the packets that were really sent, the traffic is within the bounds above, and no node sends a reference twice in a round.
+### Proved of each call that returns
+- `work` follows no more references than its budget, and frees no more objects. That scanning an object counts against the budget too is only tested. Sending batches doesn't count against it.
+- A node never puts a reference in a batch if it has already sent it in that round.
+- Only `release` ends a handle. Only `store` and `value` change what a surviving object refers to, or its value.
+- `load` gives what's in the field, `store` puts its target there, and `duplicate` gives a new handle to the same object. Mail arrives with the sender, the body and the objects that it was sent with. That `next_mail` hands it over, in order, is only tested.
+- Objects never share a slot or a field. A freed object's slot and fields are reused before more are taken for an object of that size.
+- A refused packet changes nothing. Mail or a batch is refused if it names an object of the receiver's that doesn't exist.
+- Every message reads back as it was written. Decoding ends and never panics, whatever the bytes.
 
-Other tests cover that rounds end while the application never stops, that messages read back as written, and that a refused packet changes nothing.
+### Checked at run time, on every call
+A handle is the node's own and hasn't been released, an object that's read is local and has the field, and a round only begins on node 0, once the last has ended. A node also checks that the token is sure to come back before it sends a batch, and that it has nothing left to scan or send before it passes the token, sweeps or joins a round.
+
+### Only tested
+tests/model.tests runs nodes against a plain graph, with random delivery and a random application that leaves some mail unread. It has thousands of small worlds, 30 of up to 48 nodes, and 30 whose objects have up to 40 fields. Besides the three guarantees, it checks that:
+- Every round ends, with no panic and no packet refused.
+- The report matches the packets that were really sent and the objects that were really freed.
+- The token's hops and the control messages are within the bounds above.
+
+Other tests cover that rounds end while the application never stops, that `work` spends its budget exactly, that a mesh that's refined again and again needs no more slots, fields or handles, and that a `Cluster` follows each of its options.
+
+### Finding your way in the proof
+Each call on a `Node` claims to keep the rules in core/proofs/protocol.stet and marking.stet. The rest follows from those alone, and is best read in this order: order.stet, ending.stet (with core/termination.stet), reach.stet, safety.stet, garbage.stet and run.stet. So a change to a node that keeps those rules leaves these files alone.
