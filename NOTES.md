@@ -1,6 +1,10 @@
 # Notes
 
 ## Open questions about the spec
+- **Should a handle from another cluster be refused?** A handle only records its node's number, so
+  the node with that number in another cluster can take it for one of its own. Releasing it there
+  lets an object that's in use be freed, with no warning. To tell clusters apart, either every
+  importer has to grant the package `Random`, or callers have to name each cluster.
 - **How small is "small" traffic?** The spec gives no number. Rule 5 is the reading used here.
 - **Can the network lose or repeat a message, and can a node crash?** The spec only speaks of delay
   and reordering, so every packet is taken to arrive exactly once, and no node fails.

@@ -58,7 +58,9 @@ An object has a value of your own type, and a fixed number of fields that refer 
 
 A `Report` counts the objects `freed` and `kept`, and the collector's traffic: `references`, `batches`, `token_hops`, `control_messages`, `messages()` and `bytes`. `mail_awaited` is the application's messages that the round had to wait for.
 
-It's a panic to use a handle that was released or is another node's, to read a remote object or a field that isn't there, or to begin a round while one is running.
+It's a panic to use a handle that was released or is from another node of the cluster, to read a remote object or a field that isn't there, or to begin a round while one is running.
+
+**Don't use one cluster's handles in another.** That isn't always noticed, and can read, change or release a different object.
 
 ### On a network of your own
 A Node does no input or output. Call `work` when there's time, and carry its packets. They can be delayed and reordered, but each has to arrive once and intact. Node 0 begins each round and has its report.
@@ -127,7 +129,7 @@ Where that proof stops:
 - Every message reads back as it was written. Decoding ends and never panics, whatever the bytes.
 
 ### Checked at run time, on every call
-A handle is the node's own and hasn't been released, an object that's read is local and has the field, and a round only begins on node 0, once the last has ended. A node also checks that the token is sure to come back before it sends a batch, and that it has nothing left to scan or send before it passes the token, sweeps or joins a round.
+A handle has the node's number and hasn't been released, an object that's read is local and has the field, and a round only begins on node 0, once the last has ended. A node also checks that the token is sure to come back before it sends a batch, and that it has nothing left to scan or send before it passes the token, sweeps or joins a round.
 
 ### Only tested
 tests/model.tests runs nodes against a plain graph, with random delivery and a random application that leaves some mail unread. It has thousands of small worlds, 30 of up to 48 nodes, and 30 whose objects have up to 40 fields. Besides the three guarantees, it checks that:

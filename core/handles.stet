@@ -6,7 +6,8 @@
 import ./address { Address, nowhere }
 
 // Keeps an object alive until it's released. It's only good on the node that gave it out. Copies of
-// a handle are the same handle, so releasing one releases them all.
+// a handle are the same handle, so releasing one releases them all. Nothing ties it to one cluster,
+// so a node with the same number in another may take it for its own.
 pub type Handle { node: u32, index: Size, serial: Size }
   claim @serial > 0
 

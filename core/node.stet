@@ -134,7 +134,7 @@ pub fn Node.release(edit self, handle: Handle) {
   }
 }
 
-// Whether this node gave out the handle, and it hasn't been released.
+// Whether a handle from this cluster was given out by this node, and hasn't been released.
 pub fn Node.holds(self, handle: Handle) -> Bool { @handles.has(handle) }
 
 // Says where an object lives. Two handles refer to the same object if their addresses are equal.
