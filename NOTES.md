@@ -17,7 +17,7 @@
    that span several nodes.
 4. The nodes keep working during a round, and the round ends even if they never stop.
 5. Traffic stays small. A node sends each remote reference at most once a round, in a batch, and a
-   slow message causes no extra token hops.
+   slow message causes at most one extra token hop, however long it takes.
 6. The report's counts are what really crossed the network and what was really freed.
 
 ## Other rules

@@ -157,6 +157,18 @@ test "an object that only a message in transit refers to survives, and nobody sw
   expect rig.nodes[1].object_count() == 1
 }
 
+test "mail that arrives after the token has left brings it back once" {
+  is_slow = each(false, true)
+  var rig = Rig.new(2)
+  rig.nodes[1].send(0, [])
+  [packet] = rig.nodes[1].take_packets() else panic("one packet was sent")
+  rig.nodes[0].begin_round()
+  if is_slow { rig.settle() }
+  rig.nodes[0].receive(packet.bytes)
+  rig.settle()
+  expect rig.nodes[0].report()?.token_hops == 1 + Int(is_slow)
+}
+
 test "mail that's sent during a round doesn't hold it up, and is waited for by the next" {
   var rig = Rig.new(2)
   object = rig.nodes[0].create("in transit")
