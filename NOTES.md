@@ -6,8 +6,12 @@
   lets an object that's in use be freed, with no warning. To tell clusters apart, either every
   importer has to grant the package `Random`, or callers have to name each cluster.
 - **How small is "small" traffic?** The spec gives no number. Rule 5 is the reading used here.
+  It depends on neighbors sharing a node. A mesh of a million cells on 48 nodes takes 94 batches if
+  it's cut into strips, and about 900,000 if its cells are dealt out at random.
 - **Can the network lose or repeat a message, and can a node crash?** The spec only speaks of delay
-  and reordering, so every packet is taken to arrive exactly once, and no node fails.
+  and reordering, so every packet is taken to arrive exactly once, and no node fails. If a letter
+  arrives twice, it's counted in place of one that's still in transit, and that one's objects can be
+  freed with no warning. If one is lost, the round never ends, and no other can begin.
 
 ## Rules that must always hold
 1. Nothing that the application can still reach is freed, even if its only reference is in a message

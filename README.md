@@ -63,7 +63,7 @@ It's a panic to use a handle that was released or is from another node of the cl
 **Don't use one cluster's handles in another.** That isn't always noticed, and can read, change or release a different object.
 
 ### On a network of your own
-A Node does no input or output. Call `work` when there's time, and carry its packets. They can be delayed and reordered, but each has to arrive once and intact. Node 0 begins each round and has its report.
+A Node does no input or output. Call `work` when there's time, and carry its packets. They can be delayed and reordered, but **each has to arrive once, intact and at its own node.** A node can't always tell if one doesn't: a repeat can get a live object freed, and a loss can keep the round from ever ending. Node 0 begins each round and has its report.
 
 ```stet
 import lab/clustergc { Node, Packet }
