@@ -34,3 +34,4 @@
 - `receive` fails with `BadPacket` if the bytes aren't a message, name a node or a local object that
   doesn't exist, or don't fit the stage of the round. It can't notice every repeat or all damage.
 - A node holds at most 2^32 − 1 objects, and as many fields. Past that, `create` fails with `Full`.
+  Room that's rounded up or waiting to be reused counts too, so no object has over 2^31 fields.

@@ -103,7 +103,7 @@ These are single rounds from bench/, with 64 nodes simulated on one core:
 
 The list is the worst case, since no link is known until the one before it has been followed.
 
-An object takes about 8 bytes, 8 more for each field, and its value as an optional. For each other node that it refers to, a node also keeps up to a bit for every object there. Freed memory is reused but isn't given back.
+An object takes about 8 bytes, 8 more for each field, and its value as an optional. Room for more than 16 fields is rounded up to a power of two. For each other node that it refers to, a node also keeps up to a bit for every object there. Freed memory isn't given back, and freed fields are only reused by an object that needs the same room.
 
 ## What's proved, and what's tested
 ### Proved of a whole cluster
