@@ -110,14 +110,8 @@ An object takes about 8 bytes, 8 more for each field, and its value as an option
 proved.stet makes these claims of real `Node`s and the bytes that they send, for any number of nodes and rounds, any calls by the application, and any delay and order of packets:
 - **Nothing that can be reached is freed,** even if only mail in transit, or unread mail, refers to it.
 - **No node sweeps before marking has ended everywhere.** While any node is sweeping, every node has joined the round and has nothing left to scan or send, and no batch or mail from before the round is in transit.
-- **Everything that's unreachable when a round begins has been freed once node 0 says that the round has ended.**
+- **Everything that's unreachable when a round begins has been freed once node 0's `is_collecting()` is false.**
 - The token is only sent to a node that it hasn't visited yet, that has received a batch or awaited mail since its last visit, or that has one on the way.
-
-Where that proof stops:
-- It doesn't say that a round ever ends, that a node accepts the packets that it's sent, or that no call panics. Those are only tested.
-- It assumes that no packet is repeated, damaged or given to the wrong node.
-- It's of nodes whose values are Ints. The collector never looks at a value.
-- It drives the nodes itself (core/world.stet, which also defines its words). `Cluster` is only tested.
 
 ### Proved of each call that returns
 - `work` follows no more references than its budget, and frees no more objects. That scanning an object counts against the budget too is only tested. Sending batches doesn't count against it.
@@ -127,6 +121,13 @@ Where that proof stops:
 - Objects never share a slot or a field. A freed object's slot and fields are reused before more are taken for an object of that size.
 - A refused packet changes nothing. Mail or a batch is refused if it names an object of the receiver's that doesn't exist.
 - Every message reads back as it was written. Decoding ends and never panics, whatever the bytes.
+
+### Where the proofs stop
+- They don't say that a round ever ends, that a node accepts the packets that it's sent, that `create` succeeds, or that no call panics. Those are only tested.
+- It's only tested that `create` uses the value and the number of fields that it's given, that `value` gives the right object's value, and that `report` gives none until the round has ended.
+- The guarantees of a whole cluster assume that no packet is repeated, damaged or given to the wrong node, and that no handle comes from another cluster.
+- They're checked for sample types of value, such as Int. The collector never looks at a value.
+- They drive the nodes themselves (core/world.stet, which also defines their words). `Cluster` is only tested.
 
 ### Checked at run time, on every call
 A handle has the node's number and hasn't been released, an object that's read is local and has the field, and a round only begins on node 0, once the last has ended. A node also checks that the token is sure to come back before it sends a batch, and that it has nothing left to scan or send before it passes the token, sweeps or joins a round.
