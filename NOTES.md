@@ -1,28 +1,29 @@
 # Notes
 
 ## Open questions about the spec
-- **Should a handle from another cluster be refused?** A handle only records its node's number, so
-  the node with that number in another cluster can take it for one of its own. Releasing it there
-  lets an object that's in use be freed, with no warning. To tell clusters apart, either every
-  importer has to grant the package `Random`, or callers have to name each cluster.
-- **How small is "small" traffic?** The spec gives no number. Rule 5 is the reading used here.
-  It depends on neighbors sharing a node. A mesh of a million cells on 48 nodes takes 94 batches if
-  it's cut into strips, and about 900,000 if its cells are dealt out at random.
-- **Can the network lose or repeat a message, and can a node crash?** The spec only speaks of delay
-  and reordering, so every packet is taken to arrive exactly once, and no node fails. If a letter
-  arrives twice, it's counted in place of one that's still in transit, and that one's objects can be
-  freed with no warning. If one is lost, the round never ends, and no other can begin.
+None.
 
 ## Rules that must always hold
+These take it that every packet arrives exactly once, and that no node crashes.
 1. Nothing that the application can still reach is freed, even if its only reference is in a message
-   in transit, and whatever the application does during a round.
+   in transit, and whatever the application does or moves during a round.
 2. No node sweeps before marking has ended everywhere, however messages are delayed or reordered.
 3. Everything that's unreachable when a round begins is freed by that round's end, including patches
-   that span several nodes.
-4. The nodes keep working during a round, and the round ends even if they never stop.
+   that span several nodes, and objects that have moved.
+4. The nodes keep working during a round, and the round ends even if they never stop, or never stop
+   moving objects.
 5. Traffic stays small. A node sends each remote reference at most once a round, in a batch, and a
    slow message causes at most one extra token hop, however long it takes.
-6. The report's counts are what really crossed the network and what was really freed.
+6. The report's counts are what really crossed the network and what was really freed. A moved object
+   is freed once. `kept` is exact for a round during which no object is on its way.
+7. A move never loses, duplicates or changes an object. It lives on exactly one node or is on its
+   way to one, and every reference to it stays good. Its address never changes, and no other living
+   object has it.
+8. Mail to an object arrives exactly once, on a node where the object is local at that moment.
+9. Memory and a round's traffic don't grow with the number of times that an object has moved, and
+   links within a patch that moved together don't cost a message each.
+10. A program that never moves anything needs no change, gets the same reports, and stays about as
+    fast and as small.
 
 ## Other rules
 - An object that becomes garbage during a round, or is made during one, may last until the next.
@@ -35,3 +36,8 @@
   doesn't exist, or don't fit the stage of the round. It can't notice every repeat or all damage.
 - A node holds at most 2^32 − 1 objects, and as many fields. Past that, `create` fails with `Full`.
   Room that's rounded up or waiting to be reused counts too, so no object has over 2^31 fields.
+- Moving to the same node, or moving an empty list, needs no codec. Any other move panics without
+  one. A node that has none, or can't decode a value, refuses the packet as `malformed`.
+- A node that has no room for the objects that arrive panics, as it would if it ran out of memory.
+- Mail to an object that's never still may not catch up until it stops. It holds up no round.
+- Mail to an object goes in a packet even if the object is local, as mail to the same node does.
