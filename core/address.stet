@@ -1,9 +1,10 @@
-// Where an object lives.
+// What names an object.
 
 // Nodes are numbered from 0. The last u32 is left over to stand for an empty field.
 pub type NodeCount = Int where 1 <= it <= 0xffff_ffff
 
-// An object's node, and its slot there. Objects never move, but a freed object's slot is reused.
+// An object's home, which is the node that made it, and its slot there. It stays the same wherever
+// the object moves, but a freed object's slot is reused.
 pub data Address { node: u32, slot: u32 }
 
 // What an empty field holds. An optional would make each field 12 bytes instead of 8.

@@ -3,6 +3,9 @@
 //
 // The parts are kept in separate lists, so that marking never loads a value, and sweeping only
 // touches the objects that it frees.
+//
+// An object that was made here is a native, and its address has its slot. One that has moved here
+// from another home is a guest, whose slot has to be looked up.
 
 part proofs/arena
 
@@ -27,19 +30,47 @@ Full is Shown {
 pub data Span { start: u32, count: u32 }
 
 pub type Arena<T: Owned> {
+  pub readonly node: u32,
   // These two have an item for each slot.
   pub readonly spans: List<Span> = [],
   values: List<T?> = [],
   pub readonly fields: List<Address> = [],
-  // A bit for each slot, which is set while it holds an object.
-  pub readonly occupied: List<u64> = [],
+  pub readonly object_count: Size = 0,
+  // A bit for each slot, which is set unless the slot is free.
+  occupied: List<u64> = [],
+  // The slots of the natives that live here, and of those that have left. An absent one's slot and
+  // room are kept, so that no other object gets its address, and it can always come back.
+  pub readonly natives: List<u64> = [],
+  pub readonly absent: List<u64> = [],
+  // The slots of the guests that live here, and of those that have left since the last `tidy`.
+  pub readonly guests: Map<Address, u32> = Map(),
+  former_guests: Map<Address, u32> = Map(),
   free_slots: List<u32> = [],
   // For each size class, where its unused runs of fields start.
   free_runs: List<List<u32>> = List.filled(size_class(capacity) + 1, List<u32>()),
 }
   claim @values.size == @spans.size and @occupied.size == (@spans.size + 63) / 64
+  claim @natives.size == @occupied.size
   claim every slot: u32 {
-    @is_occupied(slot) == (slot < @values.size and @values[slot] is not none)
+    if @is_occupied(slot) { slot < @values.size }
+  }
+  claim every slot: u32 {
+    if @has_value(slot) { @is_occupied(slot) } else { @has_no_links(slot) }
+  }
+  claim every slot: u32 { not (is_set(@natives, slot) and is_set(@absent, slot)) }
+  claim every address: Address {
+    Int(address.node == @node) + Int(@guests.has(address)) + Int(@former_guests.has(address)) <= 1
+  }
+  // Each address has its slot to itself, which has a value while the object lives here.
+  claim every address: Address {
+    if @slot_of(address) is some(slot) {
+      @is_occupied(slot) and @has_value(slot) == @is_local(address)
+    }
+  }
+  claim every first: Address {
+    every second: Address {
+      if @slot_of(first) is some(slot) and @slot_of(second) == slot { first == second }
+    }
   }
   claim @free_runs.size == size_class(capacity) + 1
   claim every slot in @free_slots { slot < @spans.size and not @is_occupied(slot) }
@@ -72,27 +103,47 @@ fn size_class(field_count: u32) -> Int {
   largest_exact_room + Int((field_count - 1).bit_width())
 }
 
-pub fn Arena.new() -> Arena<T> {
-  claim every slot: u32 { not result.is_occupied(slot) }
+pub fn Arena.new(node: u32) -> Arena<T> {
+  claim result.node == node and every address: Address { result.slot_of(address) is none }
 
-  Arena {}
+  Arena { node }
 }
 
-pub fn Arena.object_count(self) -> Size { @spans.size - @free_slots.size }
-
+// Whether this is the slot of a native, which may be absent.
 pub fn Arena.has(self, slot: u32) -> Bool {
-  claim result == @is_occupied(slot)
+  claim result == @owns(slot)
 
-  slot_bits.has(@occupied, slot)
+  slot_bits.has(@natives, slot) or @is_absent(slot)
 }
 
-// Adds an object whose fields are all empty, and returns its slot.
+pub fn Arena.is_absent(self, slot: u32) -> Bool { slot_bits.has(@absent, slot) }
+
+// Returns an object's slot, if it lives here.
+pub inline fn Arena.find(self, address: Address) -> u32? {
+  claim result == if @is_local(address) { @slot_of(address) } else { none }
+
+  if address.node != @node { return @guests.get(address) }
+  if slot_bits.has(@natives, address.slot) { address.slot } else { none }
+}
+
+// Returns the slot that an object had, if it has left and that's still kept for it.
+fn Arena.find_vacant(self, address: Address) -> u32? {
+  claim result == if @is_local(address) { none } else { @slot_of(address) }
+
+  if address.node != @node { return @former_guests.get(address) }
+  if @is_absent(address.slot) { address.slot } else { none }
+}
+
+// Adds a native whose fields are all empty, and returns its slot.
 pub fn Arena.allocate(edit self, take value: T, field_count: Size) -> u32 fails Full {
   claim if fails { identical(self, old self) }
   claim if succeeds {
-    not (old self).is_occupied(result) and @spans[result].count == field_count and every slot: u32 {
-      @is_occupied(slot) == (slot == result or (old self).is_occupied(slot))
-    }
+    made = Address { node: @node, slot: result }
+    not (old self).owns(result)
+      and @spans[result].count == field_count
+      and @is_local(made)
+      and @has_no_links(result)
+      and @keeps_all_but(old self, made)
   }
 
   claim every slot: u32 {
@@ -117,8 +168,52 @@ pub fn Arena.allocate(edit self, take value: T, field_count: Size) -> u32 fails 
     @fields.size == old @fields.size
   }
 
+  slot = @take_slot(field_count)
+  @values[slot] = value
+  @object_count += 1
+  slot_bits.add(edit @natives, slot)
+  slot
+}
+
+// Returns a slot that has empty fields, and no value or address yet.
+fn Arena.take_slot(edit self, field_count: Size) -> u32 fails Full {
+  claim if fails { identical(self, old self) }
+  claim if succeeds {
+    not (old self).is_occupied(result) and @spans[result].count == field_count and every slot: u32 {
+      @is_occupied(slot) == (slot == result or (old self).is_occupied(slot))
+    }
+  }
+
+  claim every slot: u32 {
+    every target: Address {
+      @refers_to(slot, target) == (old self).refers_to(slot, target)
+    }
+  }
+
+  claim @keeps_fields_of(old self)
+  claim every slot: u32 { identical(@value_in(slot), (old self).value_in(slot)) }
+  claim every slot: u32 {
+    if (old self).is_occupied(slot) { @spans[slot] == (old @spans)[slot] }
+  }
+
+  claim @keeps_addresses_of(old self)
+
+  // It takes no more memory while there's some to reuse, and forgets none of the rest.
+  claim @free_slots.size >= old @free_slots.size - 1
+  claim every class: Int {
+    if succeeds {
+      @unused_runs(class)
+        >= (old self).unused_runs(class) - Int(class == size_class(u32(field_count)))
+    }
+  }
+
+  claim if not (old @free_slots).is_empty() { @spans.size == old @spans.size }
+  claim if succeeds and (old self).has_unused_run(u32(field_count)) {
+    @fields.size == old @fields.size
+  }
+
   count = u32.of(field_count) else fail Full {}
-  if @object_count() == capacity { fail Full {} }
+  if @free_slots.is_empty() and @spans.size == capacity { fail Full {} }
   span = Span { start: @take_run(count), count }
   spec taken = self
   prove every other: u32 {
@@ -130,7 +225,6 @@ pub fn Arena.allocate(edit self, take value: T, field_count: Size) -> u32 fails 
 
   slot = @free_slots.pop() else { @add_slot() }
   @spans[slot] = span
-  @values[slot] = value
   slot_bits.add(edit @occupied, slot)
   prove every owner: Owner {
     owner == :object(slot) or @room_of(owner) == taken.room_of(owner)
@@ -181,31 +275,71 @@ fn Arena.add_slot(edit self) -> u32 {
   claim result == old @spans.size and @spans == old @spans + [Span { start: 0, count: 0 }]
   claim every other: u32 { @is_occupied(other) == (old self).is_occupied(other) }
   claim every owner: Owner { @room_of(owner) == (old self).room_of(owner) }
+  claim @keeps_addresses_of(old self) and @values.size == old @values.size + 1
+  claim every other: u32 { identical(@value_in(other), (old self).value_in(other)) }
 
   slot = u32(@spans.size)
   @spans.push(Span { start: 0, count: 0 })
   @values.push(none)
-  if slot % 64 == 0 { @occupied.push(0) }
+  if slot % 64 == 0 {
+    @occupied.push(0)
+    @natives.push(0)
+  }
+
   slot
 }
 
-// Drops an object's value, and lets its slot and its fields be reused.
+// Frees a native, or the address of an absent one, so that its slot and its fields can be reused.
 pub fn Arena.free(edit self, slot: u32) {
   require @has(slot)
+  claim @has_freed(old self, Address { node: @node, slot })
+  claim @has_recycled(old self, slot)
+
+  if slot_bits.has(@natives, slot) {
+    slot_bits.remove(edit @natives, slot)
+  } else {
+    slot_bits.remove(edit @absent, slot)
+  }
+
+  @recycle(slot)
+}
+
+// Frees a guest, or the slot that it has left.
+pub fn Arena.free_guest(edit self, address: Address) {
+  claim @has_freed(old self, address)
+  claim (old self).slot_of(address) is some(slot) and @has_recycled(old self, slot)
+
+  slot = @guests.swap_remove(address) else @former_guests.swap_remove(address)
+  @recycle(slot else panic("a guest was freed twice"))
+}
+
+// Frees the slots that guests have left.
+pub fn Arena.tidy(edit self) {
+  claim @is_tidied_from(old self)
+
+  while not @former_guests.is_empty() {
+    invariant @is_tidied_from(old self)
+
+    @free_guest(@former_guests.key_at(@former_guests.size - 1))
+  }
+}
+
+inline fn Arena.recycle(edit self, slot: u32) {
+  proved require @is_occupied(slot) and every address: Address { @slot_of(address) != slot }
   claim every other: u32 {
     @is_occupied(other) == (other != slot and (old self).is_occupied(other))
   }
 
-  claim @spans == old @spans and @fields == old @fields and @keeps_objects_of(old self)
-  claim @free_slots == old @free_slots + [slot]
-  claim every class: Int {
-    @unused_runs(class)
-      == (old self).unused_runs(class) + Int(class > 0 and class == size_class(@spans[slot].count))
+  claim every other: u32 {
+    other == slot or identical(@value_in(other), (old self).value_in(other))
   }
+
+  claim @has_recycled(old self, slot) and @keeps_addresses_of(old self)
+  claim @object_count == old @object_count - Int((old self).has_value(slot))
 
   span = @spans[slot]
   if span.count > 0 { @free_runs[size_class(span.count)].push(span.start) }
-  @values[slot] = none
+  if @values[slot].take() is not none { @object_count -= 1 }
   slot_bits.remove(edit @occupied, slot)
   @free_slots.push(slot)
   spec pushed = Owner.unused(size_class(span.count), @free_runs[size_class(span.count)].size - 1)
@@ -221,12 +355,92 @@ pub fn Arena.free(edit self, slot: u32) {
   }
 }
 
+// Drops the value of an object that's moving away, empties its fields and returns what they held.
+// Its slot stays as it is otherwise, since marking may be about to scan it.
+pub fn Arena.remove(edit self, address: Address) -> List<Address> {
+  claim (old self).is_local(address) and not @is_local(address)
+  claim (old self).slot_of(address) is some(slot) and result == (old self).fields_in(slot)
+  claim @has_moved(old self, address, lost: result, gained: [])
+
+  slot = @find(address) else panic("only a local object can leave")
+  span = @spans[slot]
+  held = copy @fields[span.start..span.start + span.count]
+  @fields[span.start..span.start + span.count].fill(nowhere)
+  proof rewriting(old self, @fields, slot)
+  @values[slot] = none
+  @object_count -= 1
+  if address.node == @node {
+    slot_bits.remove(edit @natives, slot)
+    @absent.grow_to(@natives.size, 0)
+    slot_bits.add(edit @absent, slot)
+  } else {
+    @guests.swap_remove(address)
+    @former_guests[address] = slot
+  }
+
+  held
+}
+
+// Whether an object with this address and this many fields could be on its way here.
+pub fn Arena.can_admit(self, address: Address, field_count: Size) -> Bool {
+  if @find_vacant(address) is some(slot) { return @spans[slot].count == field_count }
+  address.node != @node and not @guests.has(address)
+}
+
+// Takes in an object that has moved here, and returns its slot.
+pub fn Arena.admit(edit self, address: Address, take value: T, fields: [Address]) -> u32
+    fails Full {
+  require @can_admit(address, fields.size)
+  claim if succeeds {
+    not (old self).is_local(address)
+      and @find(address) == result
+      and identical(@value_in(result), some(value))
+      and @fields_in(result) == fields
+      and @has_moved(old self, address, lost: [], gained: fields)
+  }
+
+  if @find_vacant(address) is none { @reserve_for_guest(address, fields.size) }
+  @refill(address, value, fields)
+}
+
+fn Arena.reserve_for_guest(edit self, address: Address, field_count: Size) fails Full {
+  proved require address.node != @node and @slot_of(address) is none
+  claim if succeeds {
+    not @is_local(address) and @has_moved(old self, address, [], [])
+  }
+
+  slot = @take_slot(field_count)
+  @former_guests[address] = slot
+}
+
+fn Arena.refill(edit self, address: Address, take value: T, fields: [Address]) -> u32 {
+  claim not (old self).is_local(address) and @find(address) == result
+  claim identical(@value_in(result), some(value)) and @fields_in(result) == fields
+  claim @has_moved(old self, address, lost: [], gained: fields)
+
+  slot = @find_vacant(address) else panic("a slot is kept for it")
+  span = @spans[slot]
+  @fields[span.start..span.start + span.count].copy_from(fields)
+  proof rewriting(old self, @fields, slot)
+  @values[slot] = value
+  @object_count += 1
+  if address.node == @node {
+    slot_bits.remove(edit @absent, slot)
+    slot_bits.add(edit @natives, slot)
+  } else {
+    @former_guests.swap_remove(address)
+    @guests[address] = slot
+  }
+
+  slot
+}
+
 pub fn Arena.value(self, slot: u32) -> edit T {
   @values[slot] else panic("an object was used after it was freed")
 }
 
 pub fn Arena.field(self, slot: u32, index: Int) -> Address {
-  require @has(slot), 0 <= index < @spans[slot].count
+  require slot_bits.has(@occupied, slot), 0 <= index < @spans[slot].count
   claim result == nowhere or @refers_to(slot, result)
 
   @fields[@spans[slot].start + index]
@@ -234,7 +448,8 @@ pub fn Arena.field(self, slot: u32, index: Int) -> Address {
 
 // Returns what the field held before.
 pub fn Arena.set_field(edit self, slot: u32, index: Int, target: Address) -> ignorable Address {
-  require @has(slot), 0 <= index < @spans[slot].count
+  require slot_bits.has(@occupied, slot), 0 <= index < @spans[slot].count
+  proved require @has_value(slot)
   claim @fields == (old @fields).with_item_at(@spans[slot].start + index, target)
   claim result == (old @fields)[@spans[slot].start + index]
   claim result == nowhere or (old self).refers_to(slot, result)

@@ -2,7 +2,7 @@ type Step = allocate(u8) | free(u8) | fill(u8)
 data ModelObject { slot: u32, name: Int, fields: List<Address> }
 
 test "objects never share a slot or a field" (steps: List<Step>) {
-  var arena = Arena<Int>.new(), model = List<ModelObject>()
+  var arena = Arena<Int>.new(0), model = List<ModelObject>()
   for name, step in steps {
     match step {
       :allocate(count) => {
@@ -23,7 +23,7 @@ test "objects never share a slot or a field" (steps: List<Step>) {
       }
     }
 
-    expect arena.object_count() == model.size
+    expect arena.object_count == model.size
     for object in model {
       expect arena.has(object.slot) and arena.value(object.slot) == object.name
       expect List.filled_by(object.fields.size, i => arena.field(object.slot, i)) == object.fields
@@ -46,14 +46,14 @@ test "a size class has one size of room, and that's enough" {
 }
 
 test "a steady turnover of objects needs no more memory" {
-  var arena = Arena<Int>.new()
+  var arena = Arena<Int>.new(0)
   for count in 33..=64 { arena.free(arena.allocate(0, count)) }
   expect arena.spans.size == 1 and arena.fields.size == 64
 }
 
 test "freed slots and fields are reused, whatever the objects' size" {
   count = each(0..=40)
-  var arena = Arena<Int>.new()
+  var arena = Arena<Int>.new(0)
   for _ in 0..3 {
     slots = List.filled_by(5, name => arena.allocate(name, count))
     expect arena.spans.size == 5
@@ -63,7 +63,61 @@ test "freed slots and fields are reused, whatever the objects' size" {
 }
 
 test "an object with too many fields is refused, and changes nothing" {
-  var arena = Arena<Int>.new()
+  var arena = Arena<Int>.new(0)
   expect arena.allocate(0, each(capacity, capacity + 1)) fails Full {}
-  expect arena.object_count() == 0 and arena.fields.is_empty()
+  expect arena.object_count == 0 and arena.fields.is_empty()
+}
+
+const neighbor = Address { node: 2, slot: 5 }
+
+test "a native that leaves keeps its address, and comes back to the same slot" {
+  var arena = Arena<Int>.new(0)
+  address = Address { node: 0, slot: arena.allocate(7, 2) }
+  arena.set_field(address.slot, 1, neighbor)
+  expect arena.remove(address) == [nowhere, neighbor]
+  arena.tidy()
+  expect arena.find(address) is none and arena.has(address.slot) and arena.object_count == 0
+  expect arena.allocate(8, 2) != address.slot
+  expect not arena.can_admit(address, 3)
+
+  expect arena.admit(address, 9, [neighbor, nowhere]) == address.slot
+  expect arena.value(address.slot) == 9 and arena.field(address.slot, 0) == neighbor
+  expect arena.object_count == 2 and not arena.can_admit(address, 2)
+}
+
+test "freeing an absent native's slot frees no object" {
+  var arena = Arena<Int>.new(0)
+  address = Address { node: 0, slot: arena.allocate(7, 2) }
+  _ = arena.allocate(8, 0)
+  _ = arena.remove(address)
+  arena.free(address.slot)
+  expect arena.object_count == 1 and not arena.can_admit(address, 2)
+  expect arena.allocate(9, 2) == address.slot and arena.fields.size == 2
+}
+
+test "a guest is found by its own address, and not by its slot here" {
+  var arena = Arena<Int>.new(0)
+  slot = arena.admit(neighbor, 7, [neighbor])
+  expect arena.find(neighbor) == slot and arena.object_count == 1
+  expect arena.find(Address { node: 0, slot }) is none and not arena.has(slot)
+  expect not arena.can_admit(neighbor, 1)
+
+  arena.free_guest(neighbor)
+  expect arena.find(neighbor) is none and arena.object_count == 0
+}
+
+test "guests that come and go need no more memory" {
+  var arena = Arena<Int>.new(0)
+  for visit in 0..10 {
+    _ = arena.admit(neighbor, visit, [neighbor])
+    _ = arena.remove(neighbor)
+  }
+
+  for slot in 0..10 {
+    arena.tidy()
+    _ = arena.admit(Address { node: 1, slot: u32(slot) }, slot, [neighbor])
+    _ = arena.remove(Address { node: 1, slot: u32(slot) })
+  }
+
+  expect arena.spans.size == 1 and arena.fields.size == 1 and arena.object_count == 0
 }

@@ -50,7 +50,7 @@ pub fn Marker.begin<T: Owned>(edit self, arena: Arena<T>) {
   claim every slot: u32 { @is_unmarked(slot) == arena.is_occupied(slot) }
   claim every target: Address { not @has_found(target) }
 
-  @white.extend(arena.occupied)
+  @white.extend(arena.natives)
   for edit peer in @peers { peer.found.clear() }
 }
 
@@ -191,12 +191,12 @@ pub fn Marker.is_swept(self) -> Bool { @white.is_empty() }
 pub fn Marker.sweep<T: Owned>(edit self, edit arena: Arena<T>, budget: Size) -> Size {
   require @is_finished()
   claim @is_swept_from(old self, arena, old arena) and arena.keeps_objects_of(old arena)
-  claim result == (old arena).object_count() - arena.object_count() and result <= budget
+  claim result == (old arena).object_count - arena.object_count and result <= budget
 
   var freed: Size = 0
   for spent in 0..budget {
     invariant @is_swept_from(old self, arena, old arena) and arena.keeps_objects_of(old arena)
-    invariant freed == (old arena).object_count() - arena.object_count() and freed <= spent
+    invariant freed == (old arena).object_count - arena.object_count and freed <= spent
 
     word = @white.last() else break
     if word == 0 {

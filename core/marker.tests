@@ -4,7 +4,7 @@ type Budget = Int where 1 <= it <= 20
 type Links = List<(Bool, u8)> where it.size <= 4
 
 fn arena_of(objects: [Links]) -> Arena<Int> {
-  var arena = Arena<Int>.new()
+  var arena = Arena<Int>.new(0)
   for name, links in objects {
     slot = arena.allocate(name, links.size + 1)
     for index, (is_remote, pick) in links {
@@ -44,7 +44,7 @@ test "it keeps what a plain search finds, and queues each remote slot once" (
 }
 
 test "a large object is scanned a slice at a time" {
-  var arena = Arena<Int>.new(), marker = Marker.new(0, 2)
+  var arena = Arena<Int>.new(0), marker = Marker.new(0, 2)
   slot = arena.allocate(0, 100)
   for index in 0..100 {
     arena.set_field(slot, index, Address { node: 1, slot: u32(index) })
@@ -61,7 +61,7 @@ test "a large object is scanned a slice at a time" {
 }
 
 test "objects that are made during a round outlive it" {
-  var arena = Arena<Int>.new(), marker = Marker.new(0, 1), made = List<u32>()
+  var arena = Arena<Int>.new(0), marker = Marker.new(0, 1), made = List<u32>()
   for name in 0..130 { _ = arena.allocate(name, 0) }
   marker.begin(arena)
   while not marker.is_swept() {
@@ -69,5 +69,5 @@ test "objects that are made during a round outlive it" {
     expect marker.sweep(edit arena, 3) <= 3
   }
 
-  expect arena.object_count() == made.size and made.all(slot => arena.has(slot))
+  expect arena.object_count == made.size and made.all(slot => arena.has(slot))
 }

@@ -91,7 +91,7 @@ pub fn Node.new(
     id: u32(id),
     node_count,
     batch_size,
-    arena: Arena.new(),
+    arena: Arena.new(u32(id)),
     handles: Handles.new(u32(id)),
     marker: Marker.new(u32(id), node_count),
     ledger: Ledger.new(node_count),
@@ -186,7 +186,7 @@ pub fn Node.store(edit self, object: Handle, field: Size, target: Handle?) {
 }
 
 // These two include the garbage that hasn't been freed yet.
-pub fn Node.object_count(self) -> Size { @arena.object_count() }
+pub fn Node.object_count(self) -> Size { @arena.object_count }
 
 pub fn Node.each_value(self, visit: fn(T)) { @arena.each_value(visit) }
 

@@ -239,7 +239,7 @@ fn Node.sweep(edit self, budget: Size) {
   @tally.freed += @marker.sweep(edit @arena, budget)
   if not @marker.is_swept() { return }
   @phase = :idle
-  @tally.kept += @arena.object_count()
+  @tally.kept += @arena.object_count
   if @id != coordinator { _ = @post(coordinator, :swept(@tally)) }
 }
 

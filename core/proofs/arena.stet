@@ -4,14 +4,45 @@ part of arena
 
 pub spec fn Arena.is_occupied(self, slot: u32) -> Bool { is_set(@occupied, slot) }
 
+pub spec fn Arena.owns(self, slot: u32) -> Bool { is_set(@natives, slot) or is_set(@absent, slot) }
+
+pub spec fn Arena.is_local(self, address: Address) -> Bool {
+  if address.node == @node { is_set(@natives, address.slot) } else { @guests.has(address) }
+}
+
+// The slot that an object has here, or that's kept for it.
+pub spec fn Arena.slot_of(self, address: Address) -> u32? {
+  if address.node != @node { return @guests.get(address) else @former_guests.get(address) }
+  if @owns(address.slot) { address.slot } else { none }
+}
+
+pub spec fn Arena.value_in(self, slot: u32) -> T? {
+  if slot < @values.size { @values[slot] } else { none }
+}
+
+pub spec fn Arena.has_value(self, slot: u32) -> Bool { @value_in(slot) is not none }
+
+pub spec fn Arena.fields_in(self, slot: u32) -> List<Address> {
+  span = @spans.get(slot) else return []
+  @fields[min(span.start, @fields.size)..min(span.start + span.count, @fields.size)]
+}
+
+spec fn Arena.has_no_links(self, slot: u32) -> Bool {
+  every target: Address { not @refers_to(slot, target) }
+}
+
 // Whether there's an object in the slot, with a field that holds the address.
 pub spec fn Arena.refers_to(self, slot: u32, target: Address) -> Bool {
   @is_occupied(slot) and @spans.get(slot) is some(span) and @span_has(span, target)
 }
 
 pub spec fn Arena.span_has(self, span: Span, target: Address) -> Bool {
-  target != nowhere and any at in Int(span.start)..min(span.start + span.count, @fields.size) {
-    @fields[at] == target
+  run_has(@fields, span, target)
+}
+
+spec fn run_has(fields: [Address], span: Span, target: Address) -> Bool {
+  target != nowhere and any at in Int(span.start)..min(span.start + span.count, fields.size) {
+    fields[at] == target
   }
 }
 
@@ -25,11 +56,13 @@ pub spec fn Arena.is_in_use(self, span: Span) -> Bool {
   }
 }
 
-// Whether each object that's in both has the same value and refers to the same objects.
+// Whether each object that lives in both has the same value and refers to the same objects.
 pub spec fn Arena.keeps_objects_of(self, earlier: Arena<T>) -> Bool {
-  every slot: u32 {
-    if @is_occupied(slot) and earlier.is_occupied(slot) {
-      identical(@values.get(slot), earlier.values.get(slot))
+  every address: Address {
+    if @is_local(address) and earlier.is_local(address) {
+      @slot_of(address) is some(slot)
+        and earlier.slot_of(address) == slot
+        and identical(@value_in(slot), earlier.value_in(slot))
         and every target: Address { @refers_to(slot, target) == earlier.refers_to(slot, target) }
     }
   }
@@ -43,6 +76,91 @@ pub spec fn Arena.keeps_fields_of(self, earlier: Arena<T>) -> Bool {
         and every target: Address { @span_has(span, target) == earlier.span_has(span, target) }
     }
   }
+}
+
+spec fn Arena.keeps_addresses_of(self, earlier: Arena<T>) -> Bool {
+  @node == earlier.node
+    and (every slot: u32 { is_set(@natives, slot) == is_set(earlier.natives, slot) })
+    and @absent == earlier.absent
+    and identical(@guests, earlier.guests)
+    and identical(@former_guests, earlier.former_guests)
+}
+
+// Whether every other object is where it was.
+pub spec fn Arena.keeps_all_but(self, earlier: Arena<T>, address: Address) -> Bool {
+  @node == earlier.node and every other: Address {
+    if other != address {
+      @slot_of(other) == earlier.slot_of(other) and @is_local(other) == earlier.is_local(other)
+    }
+  }
+}
+
+pub spec fn Arena.has_freed(self, earlier: Arena<T>, address: Address) -> Bool {
+  @slot_of(address) is none
+    and @keeps_all_but(earlier, address)
+    and @keeps_objects_of(earlier)
+    and @object_count == earlier.object_count - Int(earlier.is_local(address))
+}
+
+// Whether a slot and its fields are ready to be reused, and no others have changed.
+spec fn Arena.has_recycled(self, earlier: Arena<T>, slot: u32) -> Bool {
+  @spans == earlier.spans
+    and @fields == earlier.fields
+    and @free_slots == earlier.free_slots + [slot]
+    and @spans.get(slot) is some(span)
+    and every class: Int {
+      @unused_runs(class)
+        == earlier.unused_runs(class) + Int(class > 0 and class == size_class(span.count))
+    }
+}
+
+pub spec fn Arena.is_tidied_from(self, earlier: Arena<T>) -> Bool {
+  @node == earlier.node
+    and @object_count == earlier.object_count
+    and @keeps_objects_of(earlier)
+    and every address: Address {
+      @is_local(address) == earlier.is_local(address)
+        and if address.node == @node or @is_local(address) {
+          @slot_of(address) == earlier.slot_of(address)
+        }
+    }
+}
+
+// Whether one object has left with the references `lost`, or arrived with those `gained`, and
+// nothing else has changed.
+pub spec fn Arena.has_moved(
+  self,
+  earlier: Arena<T>,
+  address: Address,
+  lost: [Address],
+  gained: [Address],
+) -> Bool {
+  @keeps_all_but(earlier, address)
+    and @keeps_objects_of(earlier)
+    and @slot_of(address) is some(own)
+    and (earlier.slot_of(address) == own
+      or (address.node != @node and earlier.slot_of(address) is none))
+    and (every slot: u32 {
+      if earlier.is_occupied(slot) { @is_occupied(slot) }
+    })
+    and (every slot: u32 {
+      every target: Address {
+        if slot == own {
+          @refers_to(slot, target) == (target != nowhere and gained.has(target))
+            and earlier.refers_to(slot, target) == (target != nowhere and lost.has(target))
+        } else {
+          @refers_to(slot, target) == earlier.refers_to(slot, target)
+        }
+      }
+    })
+    and every span: Span {
+      if earlier.is_in_use(span) {
+        @is_in_use(span) and every target: Address {
+          (if @span_has(span, target) { gained.has(target) or earlier.span_has(span, target) })
+            and (if earlier.span_has(span, target) { lost.has(target) or @span_has(span, target) })
+        }
+      }
+    }
 }
 
 // An object by its slot, or an unused run by its class and its position there.
@@ -79,4 +197,42 @@ spec fn Arena.unused_runs(self, class: Int) -> Int { @free_runs.get(class)?.size
 // Whether an object with this many fields would fit in a freed one's room.
 spec fn Arena.has_unused_run(self, field_count: u32) -> Bool {
   field_count == 0 or @unused_runs(size_class(field_count)) > 0
+}
+
+// Writing to one object's fields changes no other's.
+proof fn rewriting<T: Owned>(before: Arena<T>, fields: [Address], slot: u32) {
+  require before.is_occupied(slot), fields.size == before.fields.size
+
+  own = before.spans[slot]
+
+  require every at in 0..fields.size {
+    own.start <= at < own.start + own.count or fields[at] == before.fields[at]
+  }
+
+  claim every other: u32 {
+    every target: Address {
+      if other != slot and before.is_occupied(other) {
+        run_has(fields, before.spans[other], target) == before.span_has(before.spans[other], target)
+      }
+    }
+  }
+
+  claim every span: Span {
+    every target: Address {
+      (if run_has(fields, span, target) {
+        run_has(fields, own, target) or before.span_has(span, target)
+      })
+        and if before.span_has(span, target) {
+          before.span_has(own, target) or run_has(fields, span, target)
+        }
+    }
+  }
+
+  prove every other: u32 {
+    if other != slot
+        and before.room_of(:object(other)) is some(a)
+        and before.room_of(:object(slot)) is some(b) {
+      are_apart(a, b)
+    }
+  }
 }
