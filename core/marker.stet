@@ -3,12 +3,17 @@
 // An object is white from the round's start until marking finds it, and then grey until its fields
 // have been scanned. What's still white at the end is freed. An object that's made during a round
 // is never white.
+//
+// An object that moves is marked where it lived as the round began, even if it has left since.
+// Every other node sends references to its home. So in each round its host tells its home that it
+// has it, and the home answers if it's in use. Links between a node's own guests need no messages.
 
 part proofs/marker
 
 import bitset { BitSet }
 import ./address { Address, Group, NodeCount, nowhere }
 import ./arena { Arena, Span }
+import ./note { Note, Notes }
 import ./slot_bits { is_set }
 
 // How many places ahead in the grey queue an object's fields are prefetched. Its span says where
@@ -19,6 +24,14 @@ pub type Marker {
   pub readonly node: u32,
   // A bit for each slot that there was at the round's start.
   white: List<u64> = [],
+  // The guests at the round's start, and their slots. One is white until its address is found.
+  guests: Map<Address, u32> = Map(),
+  // The natives that were absent at the round's start, and that marking hasn't found yet.
+  unfound: List<u64> = [],
+  // Where the absent natives live, as far as their hosts have said in this round.
+  hosts: Map<u32, u32> = Map(),
+  // The notes that are yet to be sent.
+  notes: List<Note> = [],
   // A queue, whose first `scanned` items have been taken. Unlike a stack, it says early what to
   // prefetch.
   grey: List<u32> = [],
@@ -29,6 +42,17 @@ pub type Marker {
 }
   claim @node < @peers.size <= nowhere.node and @peers[@node].outbox.is_empty()
   claim @scanned <= @grey.size
+  claim every slot: u32 {
+    if is_set(@white, slot) { not is_set(@unfound, slot) and not @hosts.has(slot) }
+  }
+  claim every guest: Address {
+    if @guests.has(guest) {
+      guest.node != @node
+        and @peers.get(guest.node) is some(home)
+        and not home.outbox.has(guest.slot)
+    }
+  }
+  claim every note: Note { @notes.count_of(note) <= Int(@owes(note)) }
 
 // The slots on another node that this round has found, and those of them that are yet to be sent. A
 // bit for every slot there makes marking twice as fast as a hash table does, if most links cross.
@@ -43,15 +67,18 @@ pub fn Marker.new(node: u32, node_count: NodeCount) -> Marker {
   Marker { node, peers: List.filled(node_count, Peer {}) }
 }
 
-// Makes every object white.
+// Makes every object white, and queues a note to each guest's home.
 pub fn Marker.begin<T: Owned>(edit self, arena: Arena<T>) {
-  require @is_finished(), @white.is_empty()
-  claim @is_finished() and @node_count() == (old self).node_count()
-  claim every slot: u32 { @is_unmarked(slot) == arena.is_occupied(slot) }
-  claim every target: Address { not @has_found(target) }
+  require @is_finished(), @is_swept()
+  proved require @suits(arena)
+  claim @has_begun(arena) and @node_count() == (old self).node_count()
 
-  @white.extend(arena.natives)
+  @hosts.clear()
   for edit peer in @peers { peer.found.clear() }
+  @white.extend(arena.natives)
+  @unfound.extend(arena.absent)
+  @guests = copy arena.guests
+  @notes = @guests.map((guest, _) => Note { topic: :hosted, to: guest.node, slot: guest.slot })
 }
 
 pub fn Marker.has_grey(self) -> Bool { @scanned < @grey.size or @unfinished.count > 0 }
@@ -61,14 +88,22 @@ pub fn Marker.is_finished(self) -> Bool {
   claim if result {
     @unfinished.count == 0
       and (every slot: u32 { not @is_queued(slot) })
-      and every target: Address { @has_sent(target) == @has_found(target) }
+      and (every target: Address {
+        @has_sent(target) == (@has_found(target) and not @has_guest(target))
+      })
+      and every note: Note { @has_noted(note) == @owes(note) }
   }
 
-  not @has_grey() and @peers.all(peer => peer.outbox.is_empty())
+  not @has_grey() and not @has_notes() and @peers.all(peer => peer.outbox.is_empty())
 }
 
 // This is false only if the object's fields won't be scanned later in this round.
-pub fn Marker.may_scan(self, slot: u32) -> Bool { @is_white(slot) or @has_grey() }
+pub fn Marker.may_scan(self, object: Address) -> Bool {
+  claim result == (@white_slot(object) is not none or @has_grey())
+
+  if object.node == @node { return @is_white(object.slot) or @has_grey() }
+  @has_grey() or (@guests.has(object) and not @peers[object.node].found.has(object.slot))
+}
 
 inline fn Marker.is_white(self, slot: u32) -> Bool { slot_bits.has(@white, slot) }
 
@@ -92,9 +127,20 @@ pub inline fn Marker.shade_all(edit self, targets: [Address]) {
 pub inline fn Marker.shade_local(edit self, slot: u32) {
   claim @is_shaded_from(old self, [Address { node: @node, slot }])
 
-  if not @is_white(slot) { return }
-  slot_bits.remove(edit @white, slot)
-  @grey.push(slot)
+  if @is_white(slot) {
+    slot_bits.remove(edit @white, slot)
+    @grey.push(slot)
+  } else if slot_bits.has(@unfound, slot) {
+    @shade_absent(slot)
+  }
+}
+
+fn Marker.shade_absent(edit self, slot: u32) {
+  proved require is_set(@unfound, slot)
+  claim @is_shaded_from(old self, [Address { node: @node, slot }])
+
+  slot_bits.remove(edit @unfound, slot)
+  if @hosts.get(slot) is some(host) { @notes.push(Note { topic: :in_use, to: host, slot }) }
 }
 
 inline fn Marker.shade_remote(edit self, target: Address) {
@@ -102,7 +148,23 @@ inline fn Marker.shade_remote(edit self, target: Address) {
   claim @is_shaded_from(old self, [target])
 
   edit peer = @peers[target.node]
-  if peer.found.add(target.slot) { peer.outbox.push(target.slot) }
+  if not peer.found.add(target.slot) { return }
+  if @guests.get(target) is some(slot) { @grey.push(slot) } else { peer.outbox.push(target.slot) }
+}
+
+// An object was in just one place as the round began, so at most one node can say that it has it.
+pub fn Marker.can_be_hosted(self, slot: u32) -> Bool {
+  not @is_white(slot) and not @hosts.has(slot)
+}
+
+// Records where an absent native lives, and tells its host if marking has already found it.
+pub fn Marker.add_host(edit self, slot: u32, host: u32) {
+  require not @is_white(slot)
+  claim @is_hosted_from(old self, [slot], host)
+
+  if @hosts.has(slot) { return }
+  @hosts[slot] = host
+  if not slot_bits.has(@unfound, slot) { @notes.push(Note { topic: :in_use, to: host, slot }) }
 }
 
 // Scans grey objects until there are none, or the budget is spent. Each object and each field
@@ -183,33 +245,95 @@ pub fn Marker.take_batch(edit self, node: Size, limit: Size) -> List<u32> {
   batch
 }
 
-pub fn Marker.is_swept(self) -> Bool { @white.is_empty() }
+pub fn Marker.has_notes(self) -> Bool { not @notes.is_empty() }
 
-// Frees white objects until there are none, or the budget is spent, and returns how many it freed.
-// Each object costs 1, and so does each 64 slots. It works down from the last slot, so that the
-// freed slots are reused in rising order.
-pub fn Marker.sweep<T: Owned>(edit self, edit arena: Arena<T>, budget: Size) -> Size {
-  require @is_finished()
-  claim @is_swept_from(old self, arena, old arena) and arena.keeps_objects_of(old arena)
-  claim result == (old arena).object_count - arena.object_count and result <= budget
+// Puts together the notes that can share a batch.
+pub fn Marker.sort_notes(edit self) {
+  claim @is_marked_like(old self) and @has_sent_like(old self)
 
-  var freed: Size = 0
-  for spent in 0..budget {
-    invariant @is_swept_from(old self, arena, old arena) and arena.keeps_objects_of(old arena)
-    invariant freed == (old arena).object_count - arena.object_count and freed <= spent
+  @notes.sort_by_int(note => 2 * Int(note.to) + Int(note.topic))
+}
 
-    word = @white.last() else break
-    if word == 0 {
-      _ = @white.pop()
-      continue
-    }
+// Removes the last note and those before it that can share its batch, up to `limit` in all. Returns
+// the node that they're for, and their slots in order.
+pub fn Marker.take_notes(edit self, limit: Size) -> (u32, Notes) {
+  require @has_notes(), limit >= 1
+  claim result.1.from == @node and result.1.slots.size <= limit and @is_marked_like(old self)
+  claim every target: Address { @has_sent(target) == (old self).has_sent(target) }
 
-    slot = u32(64 * (@white.size - 1) + word.bit_width() - 1)
-    prove @is_unmarked(slot)
-    slot_bits.remove(edit @white, slot)
-    arena.free(slot)
-    freed += 1
+  // No note is sent twice in a round.
+  claim every note: Note {
+    Int(@has_noted(note)) == Int((old self).has_noted(note)) + result.1.count_of(result.0, note)
   }
 
-  freed
+  Note { topic, to, .. } = @notes[@notes.size - 1]
+  var slots = List<u32>()
+  while slots.size < limit
+      and @notes.last() is some(next)
+      and next.topic == topic
+      and next.to == to {
+    invariant slots.size <= limit and every note: Note {
+      (old @notes).count_of(note)
+        == @notes.count_of(note) + Notes { topic, from: @node, slots }.count_of(to, note)
+    }
+
+    slots.push(next.slot)
+    _ = @notes.pop()
+  }
+
+  slots.sort()
+  (to, Notes { topic, from: @node, slots })
+}
+
+pub fn Marker.is_swept(self) -> Bool {
+  @white.is_empty() and @guests.is_empty() and @unfound.is_empty()
+}
+
+// Frees white objects until there are none, or the budget is spent, and returns how many it freed.
+// Each object costs 1, and so does each 64 slots and each guest that's kept. It works down from the
+// last slot, so that the freed slots are reused in rising order.
+pub fn Marker.sweep<T: Owned>(edit self, edit arena: Arena<T>, budget: Size) -> Size {
+  require @is_finished()
+  proved require @fits(arena)
+  claim @is_swept_from(old self, arena, old arena)
+  claim result == (old arena).object_count - arena.object_count and result <= budget
+
+  count = arena.object_count
+  for spent in 0..budget {
+    invariant @is_swept_from(old self, arena, old arena)
+    invariant 0 <= count - arena.object_count <= spent
+
+    if not @white.is_empty() {
+      if slot_bits.take_last(edit @white) is some(slot) { arena.free(slot) }
+    } else if not @guests.is_empty() {
+      @sweep_guest(edit arena)
+    } else if not @unfound.is_empty() {
+      @sweep_absent(edit arena)
+    } else {
+      break
+    }
+  }
+
+  count - arena.object_count
+}
+
+fn Marker.sweep_guest<T: Owned>(edit self, edit arena: Arena<T>) {
+  proved require @is_finished() and @fits(arena)
+  claim @is_swept_from(old self, arena, old arena)
+  claim 0 <= (old arena).object_count - arena.object_count <= 1
+
+  guest = @guests.key_at(@guests.size - 1)
+  @guests.swap_remove(guest)
+  if not @peers[guest.node].found.has(guest.slot) { arena.free_guest(guest) }
+}
+
+// An address is kept for as long as some node hosts its object, even in the round that frees it.
+// If it were reused any sooner, a host that hadn't swept yet would take a new object for the old.
+fn Marker.sweep_absent<T: Owned>(edit self, edit arena: Arena<T>) {
+  proved require @is_finished() and @fits(arena)
+  claim @is_swept_from(old self, arena, old arena)
+  claim 0 <= (old arena).object_count - arena.object_count <= 1
+
+  slot = slot_bits.take_last(edit @unfound) else return
+  if not @hosts.has(slot) { arena.free(slot) }
 }

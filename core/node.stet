@@ -179,7 +179,7 @@ pub fn Node.store(edit self, object: Handle, field: Size, target: Handle?) {
   }
 
   // Marking has to follow the fields as they were when the node joined the round.
-  if @marker.may_scan(slot) {
+  if @marker.may_scan(@address(object)) {
     @marker.shade(overwritten)
     proof marker.shading(old @marker, @marker, @arena, [overwritten])
   }

@@ -28,3 +28,21 @@ pub inline fn remove(edit words: List<u64>, slot: u32) {
 
   words[slot >> 6] &= ~(u64(1) << (slot & 63))
 }
+
+// Removes and returns the highest slot in the last word. If that has none, it drops the word.
+pub inline fn take_last(edit words: List<u64>) -> u32? {
+  claim if result is some(slot) { is_set(old words, slot) }
+  claim every other: u32 {
+    is_set(words, other) == (other != result and is_set(old words, other))
+  }
+
+  word = words[words.size - 1]
+  if word == 0 {
+    _ = words.pop()
+    return none
+  }
+
+  slot = u32(64 * (words.size - 1) + word.bit_width() - 1)
+  remove(edit words, slot)
+  slot
+}

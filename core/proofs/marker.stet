@@ -4,7 +4,25 @@ part of marker
 
 pub spec fn Marker.node_count(self) -> Int { @peers.size }
 
-pub spec fn Marker.is_unmarked(self, slot: u32) -> Bool { is_set(@white, slot) }
+pub spec fn Marker.has_guest(self, object: Address) -> Bool { @guests.has(object) }
+
+pub spec fn Marker.host_of(self, slot: u32) -> u32? { @hosts.get(slot) }
+
+// The slot of an object that lived here as the round began, if marking hasn't reached it.
+pub spec fn Marker.white_slot(self, object: Address) -> u32? {
+  if object.node == @node {
+    return if is_set(@white, object.slot) { object.slot } else { none }
+  }
+
+  if @has_found(object) { none } else { @guests.get(object) }
+}
+
+pub spec fn Marker.is_unmarked(self, object: Address) -> Bool { @white_slot(object) is not none }
+
+// Whether this is an absent native that marking hasn't reached, and that no node says it has.
+pub spec fn Marker.is_forsaken(self, object: Address) -> Bool {
+  object.node == @node and is_set(@unfound, object.slot) and not @hosts.has(object.slot)
+}
 
 pub spec fn Marker.is_queued(self, slot: u32) -> Bool {
   any at in @scanned..@grey.size { @grey[at] == slot }
@@ -16,7 +34,22 @@ pub spec fn Marker.has_found(self, target: Address) -> Bool {
 }
 
 pub spec fn Marker.has_sent(self, target: Address) -> Bool {
-  @has_found(target) and not @peers[target.node].outbox.has(target.slot)
+  @has_found(target) and not @has_guest(target) and not @peers[target.node].outbox.has(target.slot)
+}
+
+// Whether the node has to send the note in this round, or has sent it.
+pub spec fn Marker.owes(self, note: Note) -> Bool {
+  match note.topic {
+    :hosted => @guests.has(Address { node: note.to, slot: note.slot })
+    :in_use => @hosts.get(note.slot) == note.to and not is_set(@unfound, note.slot)
+  }
+}
+
+pub spec fn Marker.has_noted(self, note: Note) -> Bool { @owes(note) and not @notes.has(note) }
+
+pub spec fn Marker.has_sent_like(self, other: Marker) -> Bool {
+  (every target: Address { @has_sent(target) == other.has_sent(target) })
+    and every note: Note { @has_noted(note) == other.has_noted(note) }
 }
 
 // Whether fewer than `limit` slots are waiting for each of the first `node_count` nodes.
@@ -26,7 +59,10 @@ pub spec fn Marker.has_outboxes_below(self, limit: Int, node_count: Int) -> Bool
 
 // Whether shading the address would do nothing.
 pub spec fn Marker.has_reached(self, target: Address) -> Bool {
-  if target.node == @node { return not @is_unmarked(target.slot) }
+  if target.node == @node {
+    return not is_set(@white, target.slot) and not is_set(@unfound, target.slot)
+  }
+
   target.node >= @peers.size or @has_found(target)
 }
 
@@ -38,16 +74,26 @@ pub spec fn Marker.will_miss<T: Owned>(self, arena: Arena<T>, group: Group) -> B
 spec fn Marker.will_miss_from<T: Owned>(self, span: Span, arena: Arena<T>, group: Group) -> Bool {
   every target: Address {
     if group.has(target) {
-      not @has_reached(target) and not arena.span_has(span, target) and every slot: u32 {
-        if @may_follow(slot, group) { not arena.refers_to(slot, target) }
-      }
+      not @has_reached(target)
+        and not arena.span_has(span, target)
+        and (every slot: u32 {
+          if @is_queued(slot) { not arena.refers_to(slot, target) }
+        })
+        and every source: Address {
+          // Its fields may yet be scanned, even if the group stays white.
+          if @white_slot(source) is some(slot) and not group.has(source) {
+            not arena.refers_to(slot, target)
+          }
+        }
     }
   }
 }
 
-// Whether an object's fields may yet be scanned, if the group stays white.
-spec fn Marker.may_follow(self, slot: u32, group: Group) -> Bool {
-  @is_queued(slot) or (@is_unmarked(slot) and not group.has(Address { node: @node, slot }))
+// Whether the arena is this node's, and its guests have homes in the cluster.
+pub spec fn Marker.suits<T: Owned>(self, arena: Arena<T>) -> Bool {
+  arena.node == @node and every object: Address {
+    if arena.is_local(object) { object.node < @peers.size }
+  }
 }
 
 // Whether all that's left to scan or to sweep exists.
@@ -56,9 +102,28 @@ pub spec fn Marker.fits<T: Owned>(self, arena: Arena<T>) -> Bool {
 }
 
 spec fn Marker.has_only_objects_of<T: Owned>(self, arena: Arena<T>) -> Bool {
-  every slot: u32 {
-    if @is_unmarked(slot) or @is_queued(slot) { arena.is_occupied(slot) }
-  }
+  arena.node == @node
+    and (every slot: u32 {
+      if @is_queued(slot) { arena.is_occupied(slot) }
+    })
+    and every object: Address {
+      if object.node == @node {
+        @has_reached(object) or arena.owns(object.slot)
+      } else {
+        not @is_unmarked(object) or arena.slot_of(object) == @white_slot(object)
+      }
+    }
+}
+
+pub spec fn Marker.has_begun<T: Owned>(self, arena: Arena<T>) -> Bool {
+  not @has_grey()
+    and (every slot: u32 { @host_of(slot) is none })
+    and (every note: Note { not @has_noted(note) })
+    and every object: Address {
+      not @has_found(object)
+        and @white_slot(object) == arena.find(object)
+        and if object.node == @node { @has_reached(object) == not arena.owns(object.slot) }
+    }
 }
 
 // Whether this is a later state of the same marker, which has unmarked nothing and sent nothing.
@@ -66,10 +131,17 @@ pub spec fn Marker.follows(self, earlier: Marker) -> Bool {
   @node == earlier.node
     and @peers.size == earlier.peers.size
     and @white.size == earlier.white.size
+    and @unfound.size == earlier.unfound.size
+    and identical(@guests, earlier.guests)
+    and identical(@hosts, earlier.hosts)
     and (every slot: u32 {
-      if @is_unmarked(slot) { earlier.is_unmarked(slot) }
+      (if is_set(@white, slot) { is_set(earlier.white, slot) })
+        and if is_set(@unfound, slot) { is_set(earlier.unfound, slot) }
     })
-    and every target: Address { @has_sent(target) == earlier.has_sent(target) }
+    and (every target: Address {
+      if earlier.has_found(target) { @has_found(target) }
+    })
+    and @has_sent_like(earlier)
 }
 
 pub spec fn Marker.is_shaded_from(self, earlier: Marker, targets: [Address]) -> Bool {
@@ -80,35 +152,60 @@ pub spec fn Marker.is_shaded_from(self, earlier: Marker, targets: [Address]) -> 
     })
     and every slot: u32 {
       @is_queued(slot)
-        == (earlier.is_queued(slot) or (earlier.is_unmarked(slot) and not @is_unmarked(slot)))
+        == (earlier.is_queued(slot)
+          or any source: Address { earlier.white_slot(source) == slot and @has_reached(source) })
     }
 }
 
-// Whether only the outboxes differ.
+// Whether the slots have hosts, and those that had none have this one, and nothing else is new.
+pub spec fn Marker.is_hosted_from(self, earlier: Marker, slots: [u32], host: u32) -> Bool {
+  identical(self, Marker { ..earlier, hosts: @hosts, notes: @notes })
+    and @has_sent_like(earlier)
+    and every slot: u32 {
+      @host_of(slot) == (earlier.host_of(slot) else if slots.has(slot) { some(host) } else { none })
+    }
+}
+
+// Whether only what's waiting to be sent differs.
 pub spec fn Marker.is_marked_like(self, other: Marker) -> Bool {
   @node == other.node
     and @peers.size == other.peers.size
     and @white == other.white
+    and @unfound == other.unfound
+    and identical(@guests, other.guests)
+    and identical(@hosts, other.hosts)
     and @unfinished == other.unfinished
     and (every slot: u32 { @is_queued(slot) == other.is_queued(slot) })
     and every target: Address { @has_found(target) == other.has_found(target) }
 }
 
-// Whether the objects that have been freed are exactly those that have stopped being white.
+// Whether a sweep would free the object, or its address.
+pub spec fn Marker.condemns(self, object: Address) -> Bool {
+  @is_unmarked(object) or @is_forsaken(object)
+}
+
+// Whether what has been freed is exactly what has stopped being condemned.
 pub spec fn Marker.is_swept_from<T: Owned>(
   self,
   earlier: Marker,
   arena: Arena<T>,
   earlier_arena: Arena<T>,
 ) -> Bool {
-  arena.spans == earlier_arena.spans and arena.fields == earlier_arena.fields and every slot: u32 {
-    if earlier.is_unmarked(slot) and not @is_unmarked(slot) {
-      not arena.is_occupied(slot)
-    } else {
-      @is_unmarked(slot) == earlier.is_unmarked(slot)
-        and arena.is_occupied(slot) == earlier_arena.is_occupied(slot)
+  @is_finished()
+    and @fits(arena)
+    and @node == earlier.node
+    and @peers.size == earlier.peers.size
+    and arena.keeps_objects_of(earlier_arena)
+    and every object: Address {
+      if earlier.condemns(object) and not @condemns(object) {
+        arena.slot_of(object) is none
+      } else {
+        @is_unmarked(object) == earlier.is_unmarked(object)
+          and @is_forsaken(object) == earlier.is_forsaken(object)
+          and arena.slot_of(object) == earlier_arena.slot_of(object)
+          and arena.is_local(object) == earlier_arena.is_local(object)
+      }
     }
-  }
 }
 
 pub proof fn shading<T: Owned>(before: Marker, after: Marker, arena: Arena<T>, targets: [Address]) {

@@ -33,7 +33,9 @@ internal spec fn Node.has_link(self, slot: u32, target: Address) -> Bool {
   @arena.refers_to(slot, target)
 }
 
-internal spec fn Node.is_white(self, slot: u32) -> Bool { @marker.is_unmarked(slot) }
+internal spec fn Node.is_white(self, slot: u32) -> Bool {
+  @marker.is_unmarked(Address { node: @id, slot })
+}
 
 internal spec fn Node.has_batched(self, target: Address) -> Bool { @marker.has_sent(target) }
 
