@@ -134,6 +134,10 @@ fn Arena.find_vacant(self, address: Address) -> u32? {
   if @is_absent(address.slot) { address.slot } else { none }
 }
 
+pub fn Arena.has_slot_for(self, address: Address) -> Bool {
+  @find(address) is not none or @find_vacant(address) is not none
+}
+
 // Adds a native whose fields are all empty, and returns its slot.
 pub fn Arena.allocate(edit self, take value: T, field_count: Size) -> u32 fails Full {
   claim if fails { identical(self, old self) }

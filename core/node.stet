@@ -10,6 +10,7 @@ import ./address { Address, Group, NodeCount, nowhere }
 import ./arena { Arena, Full }
 import ./handles { Handle, Handles }
 import ./marker { Marker }
+import ./note { Note, Notes }
 import ./report { Report }
 import ./token { Ledger, Token }
 import ./wire { Content, Letter, Message }
@@ -276,6 +277,7 @@ fn Node.accept(edit self, take message: Message, bytes: [u8]) {
     :mail(letter) => @accept_mail(message.round, letter)
     :begin => {}
     :batch(slots) => @accept_batch(slots)
+    :notes(notes) => @accept_notes(notes)
     :token(token) => @token = token
     :sweep => @phase = :sweeping
     :swept(share) => @accept_share(share, bytes.size)
@@ -286,8 +288,16 @@ fn Node.knows_addresses(self, content: Content) -> Bool {
   match content {
     :mail(letter) => letter.from < @node_count and letter.references.all(each => @may_exist(each))
     :batch(slots) => slots.all(slot => @arena.has(slot))
+    :notes(notes) => notes.from < @node_count and notes.from != @id and @knows_slots(notes)
     :token(token) => token.due.size == @node_count
     :begin | :sweep | :swept(_) => true
+  }
+}
+
+fn Node.knows_slots(self, notes: Notes) -> Bool {
+  match notes.topic {
+    :hosted => notes.slots.all(slot => @arena.has(slot))
+    :in_use => notes.slots.all(slot => @arena.has_slot_for(Address { node: notes.from, slot }))
   }
 }
 

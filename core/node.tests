@@ -382,3 +382,44 @@ test "a mesh that's refined again and again needs no more memory" {
 
   expect footprints.size == 1
 }
+
+// Returns two nodes, with an object from node 0 that has been put on node 1, and node 0's handle.
+fn rig_with_guest() -> (Rig, Handle) {
+  var rig = Rig.new(2)
+  object = rig.nodes[0].create("guest")
+  address = rig.nodes[0].address(object)
+  _ = rig.nodes[1].arena.admit(address, "guest", rig.nodes[0].arena.remove(address))
+  (rig, object)
+}
+
+test "a round keeps a guest that only its home refers to, and then frees it once" {
+  var (rig, object) = rig_with_guest()
+  expect rig.collect() is some(first)
+    and first.freed == 0
+    and first.kept == 1
+    and first.batches == 2
+
+  rig.nodes[0].release(object)
+  expect rig.collect() is some(second) and second.freed == 1 and second.kept == 0
+  expect rig.nodes[0].arena.has(0)
+  expect rig.collect()?.freed == 0 and not rig.nodes[0].arena.has(0)
+}
+
+fn notes_of(topic: note.Topic, from: u32, slot: u32) -> List<u8> {
+  first_round_packet(:notes(Notes { topic, from, slots: [slot] }))
+}
+
+test "notes that are repeated, or name the wrong object, are refused and change nothing" {
+  var (rig, _) = rig_with_guest()
+  _ = rig.nodes[0].create("at home")
+  _ = rig.nodes[1].create("at home")
+  rig.nodes[0].begin_round()
+  rig.nodes[0].receive(notes_of(:hosted, 1, 0))
+  before = copy rig.nodes
+  expect rig.nodes[0].receive(notes_of(:hosted, 1, each(0, 1))) fails :unexpected
+  expect rig.nodes[1].receive(notes_of(:hosted, 0, 1)) fails :unexpected
+  expect rig.nodes[0].receive(notes_of(:hosted, 1, 2)) fails :unknown_address
+  expect rig.nodes[1].receive(notes_of(:in_use, 0, 1)) fails :unknown_address
+  expect rig.nodes[1].receive(notes_of(:in_use, each(1, 2), 1)) fails :unknown_address
+  expect rig.nodes == before
+}

@@ -72,11 +72,17 @@ fn Node.expects(self, message: Message) -> Bool {
     // Nothing waits for this one, so it can be any number of rounds late.
     :begin => is_next or message.round <= @round
     :batch(_) => is_marking
+    :notes(notes) => is_marking
+      and (notes.topic == :in_use or notes.slots.all(slot => @can_be_hosted(slot, message.round)))
     :token(token) => is_marking and @token is none and @is_plausible(token)
     :sweep => is_current and @phase == :marking and not @ledger.is_open() and @marker.is_finished()
     :swept(share) =>
       is_current and @reports_due > 0 and report.sum(@tally) + report.sum(share) <= largest_count
   }
+}
+
+fn Node.can_be_hosted(self, slot: u32, round: Size) -> Bool {
+  if round == @round { @marker.can_be_hosted(slot) } else { @arena.is_absent(slot) }
 }
 
 fn Node.is_plausible(self, token: Token) -> Bool {
@@ -123,6 +129,14 @@ fn Node.accept_batch(edit self, slots: [u32]) {
   proof marker.shading(old @marker, @marker, @arena, targets)
 }
 
+fn Node.accept_notes(edit self, notes: Notes) {
+  @ledger.count_received()
+  match notes.topic {
+    :hosted => for slot in notes.slots { @marker.add_host(slot, notes.from) }
+    :in_use => @marker.shade_all(notes.slots.map(slot => Address { node: notes.from, slot }))
+  }
+}
+
 fn Node.has_scanning(self) -> Bool { @roots_left > 0 or @marker.has_grey() }
 
 fn Node.can_pass_token(self) -> Bool {
@@ -151,6 +165,7 @@ fn Node.send_what_is_ready(edit self) {
   // answer each small batch with several smaller ones.
   if @can_pass_token() {
     @send_batches(smallest: 1)
+    @send_notes()
     spec flushed = self
     @pass_token()  // allow(slow-guard): it looks at each peer, as the token's visit does
     proof flushing_then_passing(
@@ -196,12 +211,24 @@ fn Node.send_batches(edit self, smallest: BatchSize) {
       invariant @has_sent_batches(old self) and @has_emptied_outboxes(old self)
 
       slots = @marker.take_batch(to, @batch_size)
-      @ledger.count_sent(to)
-      @tally.batches += 1
-      @tally.references += slots.size
-      @tally.bytes += @post(to, :batch(slots))
+      @post_batch(to, slots.size, :batch(slots))
     }
   }
+}
+
+fn Node.send_notes(edit self) {
+  @marker.sort_notes()
+  while @marker.has_notes() {
+    (to, notes) = @marker.take_notes(@batch_size)
+    @post_batch(to, notes.slots.size, :notes(notes))
+  }
+}
+
+inline fn Node.post_batch(edit self, to: Size, reference_count: Size, take content: Content) {
+  @ledger.count_sent(to)
+  @tally.batches += 1
+  @tally.references += reference_count
+  @tally.bytes += @post(to, content)
 }
 
 fn Node.pass_token(edit self) {

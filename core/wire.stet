@@ -11,6 +11,7 @@ part proofs/wire
 import cursor { Cursor }
 import leb128
 import ./address { Address }
+import ./note { Notes, Topic }
 import ./report { Report }
 import ./token { Token }
 
@@ -27,6 +28,8 @@ pub type Content =
   | sweep
   // The sender has finished the round, and this is its share of the report.
   | swept(Report)
+  // A batch about objects that live away from their homes. Its slots are written the same way.
+  | notes(Notes)
 
 pub data Letter { from: u32, references: List<Address>, body: List<u8> }
 
@@ -43,6 +46,7 @@ pub fn encode(message: Message) -> List<u8> {
     :batch(slots) => put_slots(edit out, slots)
     :token(token) => put_token(edit out, token)
     :swept(report) => put_report(edit out, report)
+    :notes(notes) => put_notes(edit out, notes)
     :begin | :sweep => {}
   }
 
@@ -62,13 +66,16 @@ pub fn decode(bytes: [u8]) -> Message fails Malformed {
   message
 }
 
-table kind_of(content: Content) -> u8 {
-  :mail(_)  => 0
-  :begin    => 1
-  :batch(_) => 2
-  :token(_) => 3
-  :sweep    => 4
-  :swept(_) => 5
+fn kind_of(content: Content) -> u8 {
+  match content {
+    :mail(_) => 0
+    :begin => 1
+    :batch(_) => 2
+    :token(_) => 3
+    :sweep => 4
+    :swept(_) => 5
+    :notes(notes) => if notes.topic == :hosted { 6 } else { 7 }
+  }
 }
 
 fn read_message(edit input: Cursor) -> Message {
@@ -87,6 +94,8 @@ fn read_message(edit input: Cursor) -> Message {
     3 => :token(read_token(edit input))
     4 => :sweep
     5 => :swept(read_report(edit input))
+    6 => :notes(read_notes(edit input, :hosted))
+    7 => :notes(read_notes(edit input, :in_use))
     else => fail Malformed {}
   }
 
@@ -233,6 +242,23 @@ fn read_slots(edit input: Cursor) -> List<u32> {
   }
 
   slots
+}
+
+fn put_notes(edit out: List<u8>, notes: Notes) {
+  claim out == old out + notes_bytes(notes)
+
+  put(edit out, notes.from)
+  put_slots(edit out, notes.slots)
+}
+
+fn read_notes(edit input: Cursor, topic: Topic) -> Notes {
+  claim every sent: Notes {
+    if sent.topic == topic and (old input.rest).starts_with(notes_bytes(sent)) {
+      succeeds and result == sent and old input.rest == notes_bytes(sent) + input.rest
+    }
+  }
+
+  Notes { topic, from: read_u32(edit input), slots: read_slots(edit input) }
 }
 
 fn put_token(edit out: List<u8>, token: Token) {

@@ -14,7 +14,7 @@ test "slots that are close together take a byte each" {
 }
 
 test "an unknown kind, a slot past 32 bits and a list that claims to be huge are refused" {
-  expect decode([6, 0]) fails Malformed {}
+  expect decode([99, 0]) fails Malformed {}
   expect decode([2, 0, 1, 0x80, 0x80, 0x80, 0x80, 0x10]) fails Malformed {}
   expect decode([2, 0, 0xff, 0xff, 0xff, 0xff, 0xff, 0x7f, 1]) fails Malformed {}
 }

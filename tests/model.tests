@@ -257,6 +257,7 @@ fn World.observe_packets(edit self, id: Size) {
         @observed.batches += 1
         @observed.references += slots.size
       }
+      :notes(_) => panic("nothing has moved")
       :token(_) => @observed.token_hops += 1
       :begin | :sweep | :swept(_) => @observed.control_messages += 1
       :mail(_) => panic("the collector sent mail")

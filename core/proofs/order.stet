@@ -40,7 +40,7 @@ spec fn World.fits_packet(self, packet: Packet) -> Bool {
   packet.to < @nodes.size and round <= @round() and match packet.message().content {
     :mail(_) => round >= @round() - 1
     :begin => true
-    :batch(_) | :token(_) => round == @round()
+    :batch(_) | :notes(_) | :token(_) => round == @round()
     :sweep => round < @round() or not @is_marking()
     :swept(_) => packet.to == coordinator
   }

@@ -13,7 +13,7 @@ spec fn message_in(bytes: [u8]) -> Message {
 
 internal spec fn Packet.is_mail(self) -> Bool { @message().content is :mail(_) }
 
-internal spec fn Packet.is_batch(self) -> Bool { @message().content is :batch(_) }
+internal spec fn Packet.is_batch(self) -> Bool { @message().content is :batch(_) | :notes(_) }
 
 internal spec fn Packet.is_token(self) -> Bool { @message().content is :token(_) }
 
@@ -32,6 +32,8 @@ internal spec fn Packet.refers_to(self, target: Address) -> Bool {
   match @message().content {
     :mail(letter) => letter.references.has(target)
     :batch(slots) => target.node == @to and slots.has(target.slot)
+    :notes(notes) =>
+      notes.topic == :in_use and target.node == notes.from and notes.slots.has(target.slot)
     :begin | :token(_) | :sweep | :swept(_) => false
   }
 }

@@ -12,6 +12,7 @@ spec fn content_bytes(content: Content) -> List<u8> {
     :batch(slots) => slots_bytes(slots, slots.size)
     :token(token) => token_bytes(token, token.due.size)
     :swept(report) => report_bytes(report)
+    :notes(notes) => notes_bytes(notes)
     :begin | :sweep => []
   }
 }
@@ -64,6 +65,10 @@ proof fn slots_bytes_grow(slots: [u32], fewer: Int, more: Int) {
   decreases more
 
   if fewer < more { slots_bytes_grow(slots, fewer, more - 1) }
+}
+
+spec fn notes_bytes(notes: Notes) -> List<u8> {
+  leb128.encoding(notes.from) + slots_bytes(notes.slots, notes.slots.size)
 }
 
 spec fn token_bytes(token: Token, done: Int) -> List<u8> {
