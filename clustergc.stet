@@ -8,6 +8,7 @@
 //
 // An object lives for as long as it can be reached from a handle, or from mail in transit. A
 // Cluster runs its nodes on a simulated network. To use a network of your own, drive each Node.
+// Given a Codec, a node can also move its objects to another.
 
 pub module
 
@@ -27,6 +28,7 @@ pub type Report = report.Report
 pub type Node<T: Owned> = node.Node<T>
 pub type Handle = handles.Handle
 pub type Address = address.Address
+pub type Codec<T: Owned> = node.Codec<T>
 pub type Mail = node.Mail
 pub type Packet = node.Packet
 pub type Phase = node.Phase

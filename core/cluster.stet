@@ -4,7 +4,7 @@
 import random { Rng }
 import ./address { NodeCount }
 import ./handles { Handle }
-import ./node { BatchSize, Node, Packet, coordinator, default_batch_size }
+import ./node { BatchSize, Codec, Node, Packet, coordinator, default_batch_size }
 import ./report { Report }
 
 pub data Options {
@@ -28,8 +28,13 @@ pub type Cluster<T: Owned> {
   pub readonly now: Int = 0,
 }
 
-pub fn Cluster.new(node_count: NodeCount, options: Options = Options {}) -> Cluster<T> {
-  nodes = List.filled_by(node_count, id => Node<T>.new(id, node_count, options.batch_size))
+// It needs a codec if objects are to move.
+pub fn Cluster.new(
+  node_count: NodeCount,
+  options: Options = Options {},
+  codec: Codec<T>? = none,
+) -> Cluster<T> {
+  nodes = List.filled_by(node_count, id => Node<T>.new(id, node_count, options.batch_size, codec))
   Cluster { nodes, options, rng: random.new(options.seed) }
 }
 

@@ -4,7 +4,7 @@
 // packets from `take_packets` to their receivers' `receive`. They may take any time and arrive in
 // any order, but each has to arrive exactly once.
 
-part rounds, proofs/packet, proofs/protocol, proofs/marking
+part rounds, moves, proofs/packet, proofs/protocol, proofs/marking
 
 import ./address { Address, Group, NodeCount, nowhere }
 import ./arena { Arena, Full }
@@ -13,7 +13,7 @@ import ./marker { Marker }
 import ./note { Note, Notes }
 import ./report { Report }
 import ./token { Ledger, Token }
-import ./wire { Content, Letter, Message }
+import ./wire { Content, Letter, Message, Traveler }
 
 // The most references that go in one message.
 pub type BatchSize = Size where it >= 1
@@ -47,6 +47,7 @@ pub type Node<T: Owned> {
   inbox: Deque<Mail> = Deque(),
   outgoing: List<Packet> = [],
   batch_size: BatchSize,
+  codec: Codec<T>?,
   // The last round that this node joined. They're numbered from 1.
   pub readonly round: Size = 0,
   pub readonly phase: Phase = :idle,
@@ -80,10 +81,12 @@ pub type Node<T: Owned> {
   claim every pub method except [release, value] { @keeps_handles_of(old self) }
   claim every pub method except [store, value] { @arena.keeps_objects_of(old @arena) }
 
+// A node needs a codec to move objects, or to receive them.
 pub fn Node.new(
   id: Size,
   node_count: NodeCount,
   batch_size: BatchSize = default_batch_size,
+  take codec: Codec<T>? = none,
 ) -> Node<T> {
   require id < node_count
   claim result.is_new(id, node_count)
@@ -92,6 +95,7 @@ pub fn Node.new(
     id: u32(id),
     node_count,
     batch_size,
+    codec,
     arena: Arena.new(u32(id)),
     handles: Handles.new(u32(id)),
     marker: Marker.new(u32(id), node_count),
@@ -138,16 +142,15 @@ pub fn Node.release(edit self, handle: Handle) {
 // Whether a handle from this cluster was given out by this node, and hasn't been released.
 pub fn Node.holds(self, handle: Handle) -> Bool { @handles.has(handle) }
 
-// Says where an object lives. Two handles refer to the same object if their addresses are equal.
+// Two handles refer to the same object if their addresses are equal. It never changes, so it says
+// where an object was made, and not where it lives.
 pub fn Node.address(self, handle: Handle) -> Address { @handles.target(handle) }
 
 // Only the node where an object lives can use its value and its fields.
-pub fn Node.is_local(self, handle: Handle) -> Bool { @address(handle).node == @id }
+pub fn Node.is_local(self, handle: Handle) -> Bool { @arena.find(@address(handle)) is not none }
 
 fn Node.local_slot(self, handle: Handle) -> u32 {
-  address = @address(handle)
-  if address.node != @id { panic("this object lives on another node") }
-  address.slot
+  @arena.find(@address(handle)) else panic("this object lives on another node, or is on its way")
 }
 
 // Returns the value itself and not a copy, so it can be changed in place.
@@ -186,7 +189,7 @@ pub fn Node.store(edit self, object: Handle, field: Size, target: Handle?) {
   }
 }
 
-// These two include the garbage that hasn't been freed yet.
+// These two cover the objects that live here, including the garbage that hasn't been freed yet.
 pub fn Node.object_count(self) -> Size { @arena.object_count }
 
 pub fn Node.each_value(self, visit: fn(T)) { @arena.each_value(visit) }
@@ -199,7 +202,14 @@ pub fn Node.send(edit self, to: Size, handles: [Handle], body: [u8] = []) {
     and packet.message().content is :mail(letter)
     and @stands_for(Mail { from: @id, handles, body }, letter)
 
-  letter = Letter { from: @id, references: handles.map(handle => @address(handle)), body }
+  @post_letter(to, Letter { from: @id, references: @addresses_of(handles), body })
+}
+
+fn Node.addresses_of(self, handles: [Handle]) -> List<Address> {
+  handles.map(handle => @address(handle))
+}
+
+fn Node.post_letter(edit self, to: Size, take letter: Letter) {
   @next_ledger.count_sent(to)
   _ = @post(to, :mail(letter))
 }
@@ -256,15 +266,16 @@ pub fn Node.receive(edit self, bytes: [u8]) fails BadPacket {
   prove message_in(bytes) == message by { unfold message_in(bytes) }
   if not @knows_addresses(message.content) { fail BadPacket.unknown_address }
   if not @expects(message) { fail BadPacket.unexpected }
+  values = @decode_values(message.content) else fail BadPacket.malformed
 
   // Any message can overtake the one that begins its round.
   if message.round > @round { @join_round() }
   spec joined = self
-  @accept(message, bytes)
+  @accept(message, values, bytes)
   proof joining_then_accepting(old self, @step_from(joined, Packet { to: @id, bytes }))
 }
 
-fn Node.accept(edit self, take message: Message, bytes: [u8]) {
+fn Node.accept(edit self, take message: Message, take values: List<T>, bytes: [u8]) {
   proved require message_in(bytes) == message and message.round <= @round
   proved require if message.content is :batch(_)
       or (message.content is :mail(_) and message.round < @round) {
@@ -274,7 +285,7 @@ fn Node.accept(edit self, take message: Message, bytes: [u8]) {
   claim @step_from(old self, Packet { to: @id, bytes }).marks_soundly()
 
   match take message.content {
-    :mail(letter) => @accept_mail(message.round, letter)
+    :mail(letter) => @accept_mail(message.round, letter, values)
     :begin => {}
     :batch(slots) => @accept_batch(slots)
     :notes(notes) => @accept_notes(notes)
@@ -286,7 +297,9 @@ fn Node.accept(edit self, take message: Message, bytes: [u8]) {
 
 fn Node.knows_addresses(self, content: Content) -> Bool {
   match content {
-    :mail(letter) => letter.from < @node_count and letter.references.all(each => @may_exist(each))
+    :mail(letter) => letter.from < @node_count
+      and letter.references.all(each => @may_exist(each))
+      and @knows_errand(letter)
     :batch(slots) => slots.all(slot => @arena.has(slot))
     :notes(notes) => notes.from < @node_count and notes.from != @id and @knows_slots(notes)
     :token(token) => token.due.size == @node_count
@@ -305,8 +318,17 @@ fn Node.may_exist(self, address: Address) -> Bool {
   if address.node == @id { @arena.has(address.slot) } else { address.node < @node_count }
 }
 
-fn Node.accept_mail(edit self, round: Size, take letter: Letter) {
-  @mark_from_mail(round, letter.references)
-  handles = @handles.add_all(letter.references)
-  @inbox.push_back(Mail { from: letter.from, handles, body: letter.body })
+fn Node.accept_mail(edit self, round: Size, take letter: Letter, take values: List<T>) {
+  @mark_from_mail(round, letter)
+  match letter.errand {
+    :plain => {}
+    :move(travelers) => @admit_all(travelers, values)
+  }
+
+  @deliver(letter.from, letter.references, letter.body)
+}
+
+fn Node.deliver(edit self, from: u32, references: [Address], take body: List<u8>) {
+  handles = @handles.add_all(references)
+  @inbox.push_back(Mail { from, handles, body })
 }

@@ -4,7 +4,8 @@
 // and the mail that was sent before its sender joined and received after its receiver did. Every
 // message carries its sender's round, and a node joins before it reads one from a later round, so
 // the snapshot is consistent. Whatever the application can reach afterward is in the snapshot or is
-// new. So later mail isn't marked from or waited for, and can't keep the round from ending.
+// new. So later mail isn't marked from or waited for, and can't keep the round from ending. The
+// same goes for moves, which are mail too.
 
 part of node
 
@@ -68,7 +69,8 @@ fn Node.expects(self, message: Message) -> Bool {
   is_next = message.round - 1 == @round and @phase == :idle and @id != coordinator
   is_marking = is_next or (is_current and @phase == :marking)
   match message.content {
-    :mail(_) => is_next or is_current or (message.round == @round - 1 and @phase == :marking)
+    :mail(letter) => (is_next or is_current or (message.round == @round - 1 and @phase == :marking))
+      and @expects_errand(letter)
     // Nothing waits for this one, so it can be any number of rounds late.
     :begin => is_next or message.round <= @round
     :batch(_) => is_marking
@@ -100,7 +102,7 @@ fn Node.join_round(edit self) {
   @tally = Report {}
 }
 
-fn Node.mark_from_mail(edit self, round: Size, references: [Address]) {
+fn Node.mark_from_mail(edit self, round: Size, letter: Letter) {
   if round == @round {
     @next_ledger.count_received()
     return
@@ -108,8 +110,13 @@ fn Node.mark_from_mail(edit self, round: Size, references: [Address]) {
 
   @ledger.count_received()
   @tally.mail_awaited += 1
-  @marker.shade_all(references)
-  proof marker.shading(old @marker, @marker, @arena, references)
+  @marker.shade_all(letter.references)
+  if letter.errand is :move(travelers) {
+    for traveler in travelers {
+      @marker.shade(traveler.address)
+      @marker.shade_all(traveler.fields)
+    }
+  }
 }
 
 fn Node.accept_batch(edit self, slots: [u32]) {
@@ -266,6 +273,7 @@ fn Node.sweep(edit self, budget: Size) {
   @tally.freed += @marker.sweep(edit @arena, budget)
   if not @marker.is_swept() { return }
   @phase = :idle
+  @arena.tidy()
   @tally.kept += @arena.object_count
   if @id != coordinator { _ = @post(coordinator, :swept(@tally)) }
 }

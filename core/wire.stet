@@ -31,7 +31,16 @@ pub type Content =
   // A batch about objects that live away from their homes. Its slots are written the same way.
   | notes(Notes)
 
-pub data Letter { from: u32, references: List<Address>, body: List<u8> }
+pub data Letter { from: u32, references: List<Address>, body: List<u8>, errand: Errand = :plain }
+
+// What else a letter is for. It's given by the packet's kind, so plain mail pays nothing for it.
+pub type Errand =
+  | plain
+  // It brings the objects that it refers to, once each.
+  | move(List<Traveler>)
+
+// An object that's on its way to another node. An empty field is `nowhere`.
+pub data Traveler { address: Address, value: List<u8>, fields: List<Address> }
 
 // The bytes aren't a message.
 pub data Malformed {}
@@ -68,7 +77,7 @@ pub fn decode(bytes: [u8]) -> Message fails Malformed {
 
 fn kind_of(content: Content) -> u8 {
   match content {
-    :mail(_) => 0
+    :mail(letter) => errand_kind(letter.errand)
     :begin => 1
     :batch(_) => 2
     :token(_) => 3
@@ -76,6 +85,11 @@ fn kind_of(content: Content) -> u8 {
     :swept(_) => 5
     :notes(notes) => if notes.topic == :hosted { 6 } else { 7 }
   }
+}
+
+table errand_kind(errand: Errand) -> u8 {
+  :plain   => 0
+  :move(_) => 8
 }
 
 fn read_message(edit input: Cursor) -> Message {
@@ -88,7 +102,7 @@ fn read_message(edit input: Cursor) -> Message {
   kind = input.u8()
   round = read_size(edit input)
   content: Content = match kind {
-    0 => :mail(read_letter(edit input))
+    0 | 8 => :mail(read_letter(edit input, kind))
     1 => :begin
     2 => :batch(read_slots(edit input))
     3 => :token(read_token(edit input))
@@ -130,18 +144,88 @@ fn put_letter(edit out: List<u8>, letter: Letter) {
   put(edit out, letter.from)
   put_addresses(edit out, letter.references)
   cursor.put_length_prefixed(edit out, letter.body)
+  match letter.errand {
+    :plain => {}
+    :move(travelers) => put_travelers(edit out, travelers)
+  }
 }
 
-fn read_letter(edit input: Cursor) -> Letter {
+fn read_letter(edit input: Cursor, kind: u8) -> Letter {
   claim every sent: Letter {
-    if (old input.rest).starts_with(letter_bytes(sent)) {
+    if errand_kind(sent.errand) == kind and (old input.rest).starts_with(letter_bytes(sent)) {
       succeeds and result == sent and old input.rest == letter_bytes(sent) + input.rest
     }
   }
 
   from = read_u32(edit input)
   references = read_addresses(edit input)
-  Letter { from, references, body: copy input.length_prefixed() }
+  body = copy input.length_prefixed()
+  errand: Errand = match kind {
+    8 => :move(read_travelers(edit input))
+    else => :plain
+  }
+
+  Letter { from, references, body, errand }
+}
+
+fn put_travelers(edit out: List<u8>, travelers: [Traveler]) {
+  claim out == old out + travelers_bytes(travelers, travelers.size)
+
+  put(edit out, travelers.size)
+  for at, traveler in travelers {
+    invariant out == old out + travelers_bytes(travelers, at)
+
+    put_traveler(edit out, traveler)
+  }
+}
+
+fn read_travelers(edit input: Cursor) -> List<Traveler> {
+  claim every sent: List<Traveler> {
+    if (old input.rest).starts_with(travelers_bytes(sent, sent.size)) {
+      succeeds
+        and result == sent
+        and old input.rest == travelers_bytes(sent, sent.size) + input.rest
+    }
+  }
+
+  count = read_size(edit input)
+  var travelers = List<Traveler>()
+  for at in 0..count {
+    invariant travelers.size + input.rest.size <= old input.rest.size
+    invariant every sent: List<Traveler> {
+      if (old input.rest).starts_with(travelers_bytes(sent, sent.size)) {
+        count == sent.size
+          and travelers == sent[..at]
+          and old input.rest == travelers_bytes(sent, at) + input.rest
+      }
+    }
+
+    travelers.push(read_traveler(edit input))
+  }
+
+  travelers
+}
+
+fn put_traveler(edit out: List<u8>, traveler: Traveler) {
+  claim out == old out + traveler_bytes(traveler)
+
+  put(edit out, traveler.address.node)
+  put(edit out, traveler.address.slot)
+  cursor.put_length_prefixed(edit out, traveler.value)
+  put_addresses(edit out, traveler.fields)
+}
+
+fn read_traveler(edit input: Cursor) -> Traveler {
+  claim if succeeds { input.rest.size < old input.rest.size }
+  claim every sent: Traveler {
+    if (old input.rest).starts_with(traveler_bytes(sent)) {
+      succeeds and result == sent and old input.rest == traveler_bytes(sent) + input.rest
+    }
+  }
+
+  address = read_address(edit input)
+  value = copy input.length_prefixed()
+  Traveler { address, value, fields: read_addresses(edit input) }
 }
 
 fn put_addresses(edit out: List<u8>, addresses: [Address]) {

@@ -22,6 +22,14 @@ spec fn letter_bytes(letter: Letter) -> List<u8> {
     + addresses_bytes(letter.references, letter.references.size)
     + leb128.encoding(letter.body.size)
     + letter.body
+    + errand_bytes(letter.errand)
+}
+
+spec fn errand_bytes(errand: Errand) -> List<u8> {
+  match errand {
+    :plain => []
+    :move(travelers) => travelers_bytes(travelers, travelers.size)
+  }
 }
 
 // A list's bytes are given as far as its first `done` items, which is what a loop needs.
@@ -33,6 +41,19 @@ spec fn addresses_bytes(addresses: [Address], done: Int) -> List<u8> {
 
 spec fn address_bytes(address: Address) -> List<u8> {
   leb128.encoding(address.node) + leb128.encoding(address.slot)
+}
+
+spec fn travelers_bytes(travelers: [Traveler], done: Int) -> List<u8> {
+  require 0 <= done <= travelers.size
+
+  leb128.encoding(travelers.size) + travelers[..done].flat_map(traveler_bytes)
+}
+
+spec fn traveler_bytes(traveler: Traveler) -> List<u8> {
+  address_bytes(traveler.address)
+    + leb128.encoding(traveler.value.size)
+    + traveler.value
+    + addresses_bytes(traveler.fields, traveler.fields.size)
 }
 
 spec fn slots_bytes(slots: [u32], done: Int) -> List<u8> {

@@ -1,0 +1,74 @@
+// Moving objects between nodes.
+//
+// Objects travel in a letter, so a round counts them, waits for them and marks from them as it does
+// other mail. Their addresses stay the same, so no handle or field has to be rewritten.
+
+part of node
+
+// How a value becomes bytes and back. `decode` returns none for bytes that aren't a value.
+pub data Codec<T: Owned> { encode: fn(T) -> List<u8>, decode: fn([u8]) -> T? }
+
+// Moves local objects to another node, which gets one mail with a handle for each entry. They stop
+// being local at once, and the sender still has its own handles.
+pub fn Node.move(edit self, to: Size, objects: [Handle], body: [u8] = []) {
+  require to < @node_count
+
+  if not objects.all(object => @is_local(object)) { panic("only a local object can be moved") }
+  if to == @id or objects.is_empty() { return @send(to, objects, body) }
+
+  references = @addresses_of(objects)
+  var travelers = List<Traveler>()
+  for address in references {
+    // One that's listed twice has already left.
+    if @arena.find(address) is some(slot) { travelers.push(@depart(address, slot)) }
+  }
+
+  @post_letter(to, Letter { from: @id, references, body, errand: :move(travelers) })
+
+  // Marking may still scan their slots, so during a round this waits for the end of the sweep.
+  if @phase == :idle { @arena.tidy() }
+}
+
+fn Node.depart(edit self, address: Address, slot: u32) -> Traveler {
+  codec = @codec else panic("a node needs a codec to move objects")
+  value = codec.encode(@arena.value(slot))
+  fields = @arena.remove(address)
+
+  // As in `store`, marking has to follow the fields as they were when the node joined the round.
+  if @marker.may_scan(address) { @marker.shade_all(fields) }
+  Traveler { address, value, fields }
+}
+
+fn Node.knows_errand(self, letter: Letter) -> Bool {
+  match letter.errand {
+    :plain => true
+    :move(travelers) => travelers.all(traveler => {
+      @may_exist(traveler.address)
+        and traveler.fields.all(field => field == nowhere or @may_exist(field))
+    })
+  }
+}
+
+// An object that's already here can't be on its way here too.
+fn Node.expects_errand(self, letter: Letter) -> Bool {
+  :move(travelers) = letter.errand else return true
+  var seen = Set<Address>()
+  travelers.all(each => seen.add(each.address) and @arena.can_admit(each.address, each.fields.size))
+}
+
+// Returns the values of the objects that a message brings, or none if any can't be read.
+fn Node.decode_values(self, content: Content) -> List<T>? {
+  var values = List<T>()
+  if content is :mail(letter) and letter.errand is :move(travelers) {
+    codec = try @codec
+    for traveler in travelers { values.push(try codec.decode(traveler.value)) }
+  }
+
+  values
+}
+
+fn Node.admit_all(edit self, travelers: [Traveler], take values: List<T>) {
+  for at, value in take values {
+    _ = @arena.admit(travelers[at].address, value, travelers[at].fields) catch e { panic("{e}") }
+  }
+}
