@@ -13,6 +13,12 @@ pub type Handle { node: u32, index: Size, serial: Size }
 
 Handle is Equal
 
+// A root that the node keeps for itself, for mail that's waiting there. Its entry has no serial, so
+// no handle matches it.
+pub type Pin { index: Size }
+
+Pin is Equal
+
 // No serial is given out twice, so a released handle doesn't match whatever takes its entry.
 type Entry { target: Address, serial: Size }
 
@@ -67,11 +73,21 @@ pub fn Handles.add(edit self, target: Address) -> Handle {
     @lookup(handle) == if handle == result { some(target) } else { (old self).lookup(handle) }
   }
 
+  @last_serial += 1
+  Handle {
+    node: @node,
+    index: @insert(Entry { target, serial: @last_serial }),
+    serial: @last_serial,
+  }
+}
+
+inline fn Handles.insert(edit self, entry: Entry) -> Size {
+  proved require entry.serial <= @last_serial
+
   index = @free_entries.pop() else @entries.size
   if index == @entries.size { @entries.push(unused) }
-  @last_serial += 1
-  @entries[index] = Entry { target, serial: @last_serial }
-  Handle { node: @node, index, serial: @last_serial }
+  @entries[index] = entry
+  index
 }
 
 pub fn Handles.add_all(edit self, targets: [Address]) -> List<Handle> {
@@ -107,6 +123,37 @@ pub fn Handles.remove(edit self, handle: Handle) -> Address {
   target = @target(handle)
   @entries[handle.index] = unused
   @free_entries.push(handle.index)
+  target
+}
+
+pub fn Handles.pin_all(edit self, targets: [Address]) -> List<Pin> {
+  claim @extends(old self, targets)
+
+  var pins = List<Pin>()
+  for target in targets {
+    pins.push(Pin { index: @insert(Entry { target, serial: 0 }) })
+  }
+
+  pins
+}
+
+pub fn Handles.pinned(self, pin: Pin) -> Address {
+  claim @refers_to(result)
+
+  entry = @entries[pin.index]
+  if entry.serial != 0 or entry == unused { panic("a pin was used after it was removed") }
+  entry.target
+}
+
+// Removes a pin, and returns what it referred to.
+pub fn Handles.unpin(edit self, pin: Pin) -> Address {
+  claim (old @entries).get(pin.index)?.target == result and result != nowhere
+  claim @entries == (old @entries).with_item_at(pin.index, unused)
+  claim every handle: Handle { @lookup(handle) == (old self).lookup(handle) }
+
+  target = @pinned(pin)
+  @entries[pin.index] = unused
+  @free_entries.push(pin.index)
   target
 }
 

@@ -36,7 +36,7 @@ fn Node.depart(edit self, address: Address, slot: u32) -> Traveler {
 
   // As in `store`, marking has to follow the fields as they were when the node joined the round.
   if @marker.may_scan(address) { @marker.shade_all(fields) }
-  Traveler { address, value, fields }
+  Traveler { address, moves: @directory.depart(slot), value, fields }
 }
 
 fn Node.knows_errand(self, letter: Letter) -> Bool {
@@ -46,14 +46,25 @@ fn Node.knows_errand(self, letter: Letter) -> Bool {
       @may_exist(traveler.address)
         and traveler.fields.all(field => field == nowhere or @may_exist(field))
     })
+    :to_object(_) => not letter.references.is_empty()
+    :announce(arrivals) => arrivals.all(arrival => @arena.has(arrival.slot))
   }
 }
 
-// An object that's already here can't be on its way here too.
 fn Node.expects_errand(self, letter: Letter) -> Bool {
-  :move(travelers) = letter.errand else return true
-  var seen = Set<Address>()
-  travelers.all(each => seen.add(each.address) and @arena.can_admit(each.address, each.fields.size))
+  match letter.errand {
+    :plain | :to_object(_) => true
+    :move(travelers) => {
+      // An object that's already here can't be on its way here too.
+      var seen = Set<Address>()
+      travelers.all(traveler => {
+        seen.add(traveler.address)
+          and @arena.can_admit(traveler.address, traveler.fields.size)
+          and traveler.moves <= largest_count
+      })
+    }
+    :announce(arrivals) => arrivals.all(arrival => arrival.moves <= largest_count)
+  }
 }
 
 // Returns the values of the objects that a message brings, or none if any can't be read.
@@ -68,7 +79,10 @@ fn Node.decode_values(self, content: Content) -> List<T>? {
 }
 
 fn Node.admit_all(edit self, travelers: [Traveler], take values: List<T>) {
-  for at, value in take values {
-    _ = @arena.admit(travelers[at].address, value, travelers[at].fields) catch e { panic("{e}") }
-  }
+  for at, value in take values { @admit(travelers[at], value) }
+}
+
+fn Node.admit(edit self, traveler: Traveler, take value: T) {
+  slot = @arena.admit(traveler.address, value, traveler.fields) catch e { panic("{e}") }
+  @directory.arrive(slot, traveler.moves)
 }

@@ -4,16 +4,17 @@
 // packets from `take_packets` to their receivers' `receive`. They may take any time and arrive in
 // any order, but each has to arrive exactly once.
 
-part rounds, moves, proofs/packet, proofs/protocol, proofs/marking
+part rounds, moves, routing, proofs/packet, proofs/protocol, proofs/marking
 
 import ./address { Address, Group, NodeCount, nowhere }
 import ./arena { Arena, Full }
+import ./directory { Directory, Stop, Waiting }
 import ./handles { Handle, Handles }
 import ./marker { Marker }
 import ./note { Note, Notes }
 import ./report { Report }
 import ./token { Ledger, Token }
-import ./wire { Content, Letter, Message, Traveler }
+import ./wire { Arrival, Content, Letter, Message, Traveler }
 
 // The most references that go in one message.
 pub type BatchSize = Size where it >= 1
@@ -44,6 +45,7 @@ pub type Node<T: Owned> {
   pub readonly node_count: NodeCount,
   arena: Arena<T>,
   handles: Handles,
+  directory: Directory,
   inbox: Deque<Mail> = Deque(),
   outgoing: List<Packet> = [],
   batch_size: BatchSize,
@@ -98,6 +100,7 @@ pub fn Node.new(
     codec,
     arena: Arena.new(u32(id)),
     handles: Handles.new(u32(id)),
+    directory: Directory.new(u32(id)),
     marker: Marker.new(u32(id), node_count),
     ledger: Ledger.new(node_count),
     next_ledger: Ledger.new(node_count),
@@ -130,9 +133,11 @@ pub fn Node.release(edit self, handle: Handle) {
     @target_of(other) == if other == handle { none } else { (old self).target_of(other) }
   }
 
-  target = @handles.remove(handle)
+  @drop_root(@handles.remove(handle))
+}
 
-  // This was perhaps a root when the node joined the round, and marking hasn't got to it.
+// This was perhaps a root when the node joined the round, and marking hasn't got to it.
+inline fn Node.drop_root(edit self, target: Address) {
   if @roots_left > 0 {
     @marker.shade(target)
     proof marker.shading(old @marker, @marker, @arena, [target])
@@ -237,7 +242,8 @@ fn Node.post(edit self, to: Size, take content: Content) -> Size {
 // Hands over the packets that this node has made since the last call.
 pub fn Node.take_packets(edit self) -> List<Packet> { replace(edit @outgoing, []) }
 
-// Takes in a packet's bytes. One that's refused changes nothing.
+// Takes in a packet's bytes. One that's refused changes nothing. Once objects move, this can make
+// packets too.
 pub fn Node.receive(edit self, bytes: [u8]) fails BadPacket {
   claim if fails { identical(self, old self) }
   claim @outgoing == old @outgoing
@@ -321,11 +327,15 @@ fn Node.may_exist(self, address: Address) -> Bool {
 fn Node.accept_mail(edit self, round: Size, take letter: Letter, take values: List<T>) {
   @mark_from_mail(round, letter)
   match letter.errand {
-    :plain => {}
-    :move(travelers) => @admit_all(travelers, values)
+    :plain => @deliver(letter.from, letter.references, letter.body)
+    :move(travelers) => {
+      @admit_all(travelers, values)
+      @deliver(letter.from, letter.references, letter.body)
+      @announce(travelers)
+    }
+    :to_object(tried) => @route(letter.from, letter.references, letter.body, tried)
+    :announce(arrivals) => @accept_arrivals(letter.from, arrivals)
   }
-
-  @deliver(letter.from, letter.references, letter.body)
 }
 
 fn Node.deliver(edit self, from: u32, references: [Address], take body: List<u8>) {

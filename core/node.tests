@@ -383,12 +383,50 @@ test "a mesh that's refined again and again needs no more memory" {
   expect footprints.size == 1
 }
 
-// Returns two nodes, with an object from node 0 that has been put on node 1, and node 0's handle.
+fn encode_text(text: Text) -> List<u8> { copy text.bytes }
+
+fn decode_text(bytes: [u8]) -> Text? { Text(try bytes.utf8()) }
+
+fn Rig.with_codec(node_count: NodeCount) -> Rig {
+  codec = Codec<Text> { encode: encode_text, decode: decode_text }
+  Rig { nodes: List.filled_by(node_count, id => Node<Text>.new(id, node_count, codec: codec)) }
+}
+
+// Passes an object round four nodes, and returns them as they are afterward.
+fn pass_around(moves: Size, has_rounds: Bool) -> List<Node<Text>> {
+  var rig = Rig.with_codec(4), object = rig.nodes[0].create("token", field_count: 2)
+  for move in 1..=moves {
+    edit sender = rig.nodes[(move - 1) % 4]
+    sender.move(move % 4, [object])
+    sender.release(object)
+    rig.settle()
+    object = (rig.nodes[move % 4].next_mail() else panic("it has arrived")).handles[0]
+    if has_rounds and move % 10 == 0 {
+      expect rig.collect() is some(done)
+        and done.freed == 0
+        and done.kept == 1
+        and done.messages() <= 40
+    }
+  }
+
+  rig.nodes
+}
+
+test "an object that moves 10,000 times needs no more memory than for 1,000" {
+  set_time_limit(120s)
+  has_rounds = each(true, false)
+  (fewer, more) = (pass_around(1000, has_rounds), pass_around(10_000, has_rounds))
+  expect more.map(footprint) == fewer.map(footprint)
+  expect more.all(node => node.directory.size() == 1 and node.arena.guests.size <= 1)
+}
+
+// Returns two nodes, with an object from node 0 that has moved to node 1, and node 0's handle.
 fn rig_with_guest() -> (Rig, Handle) {
-  var rig = Rig.new(2)
+  var rig = Rig.with_codec(2)
   object = rig.nodes[0].create("guest")
-  address = rig.nodes[0].address(object)
-  _ = rig.nodes[1].arena.admit(address, "guest", rig.nodes[0].arena.remove(address))
+  rig.nodes[0].move(1, [object])
+  rig.settle()
+  rig.nodes[1].release((rig.nodes[1].next_mail() else panic("it has arrived")).handles[0])
   (rig, object)
 }
 

@@ -38,9 +38,17 @@ pub type Errand =
   | plain
   // It brings the objects that it refers to, once each.
   | move(List<Traveler>)
+  // It's for the first object that it refers to. The number is how many moves that had made to the
+  // last place where its home sent this letter, or 0.
+  | to_object(Size)
+  // It only tells the receiver that some of its natives now live on the sender.
+  | announce(List<Arrival>)
 
-// An object that's on its way to another node. An empty field is `nowhere`.
-pub data Traveler { address: Address, value: List<u8>, fields: List<Address> }
+// An object that's on its way to another node. An empty field is `nowhere`, and `moves` counts this
+// move too.
+pub data Traveler { address: Address, moves: Size, value: List<u8>, fields: List<Address> }
+
+pub data Arrival { slot: u32, moves: Size }
 
 // The bytes aren't a message.
 pub data Malformed {}
@@ -88,8 +96,10 @@ fn kind_of(content: Content) -> u8 {
 }
 
 table errand_kind(errand: Errand) -> u8 {
-  :plain   => 0
-  :move(_) => 8
+  :plain        => 0
+  :move(_)      => 8
+  :to_object(_) => 9
+  :announce(_)  => 10
 }
 
 fn read_message(edit input: Cursor) -> Message {
@@ -102,7 +112,7 @@ fn read_message(edit input: Cursor) -> Message {
   kind = input.u8()
   round = read_size(edit input)
   content: Content = match kind {
-    0 | 8 => :mail(read_letter(edit input, kind))
+    0 | 8..=10 => :mail(read_letter(edit input, kind))
     1 => :begin
     2 => :batch(read_slots(edit input))
     3 => :token(read_token(edit input))
@@ -147,6 +157,8 @@ fn put_letter(edit out: List<u8>, letter: Letter) {
   match letter.errand {
     :plain => {}
     :move(travelers) => put_travelers(edit out, travelers)
+    :to_object(tried) => put(edit out, tried)
+    :announce(arrivals) => put_arrivals(edit out, arrivals)
   }
 }
 
@@ -162,6 +174,8 @@ fn read_letter(edit input: Cursor, kind: u8) -> Letter {
   body = copy input.length_prefixed()
   errand: Errand = match kind {
     8 => :move(read_travelers(edit input))
+    9 => :to_object(read_size(edit input))
+    10 => :announce(read_arrivals(edit input))
     else => :plain
   }
 
@@ -211,6 +225,7 @@ fn put_traveler(edit out: List<u8>, traveler: Traveler) {
 
   put(edit out, traveler.address.node)
   put(edit out, traveler.address.slot)
+  put(edit out, traveler.moves)
   cursor.put_length_prefixed(edit out, traveler.value)
   put_addresses(edit out, traveler.fields)
 }
@@ -224,8 +239,62 @@ fn read_traveler(edit input: Cursor) -> Traveler {
   }
 
   address = read_address(edit input)
+  moves = read_size(edit input)
   value = copy input.length_prefixed()
-  Traveler { address, value, fields: read_addresses(edit input) }
+  Traveler { address, moves, value, fields: read_addresses(edit input) }
+}
+
+fn put_arrivals(edit out: List<u8>, arrivals: [Arrival]) {
+  claim out == old out + arrivals_bytes(arrivals, arrivals.size)
+
+  put(edit out, arrivals.size)
+  for at, arrival in arrivals {
+    invariant out == old out + arrivals_bytes(arrivals, at)
+
+    put_arrival(edit out, arrival)
+  }
+}
+
+fn read_arrivals(edit input: Cursor) -> List<Arrival> {
+  claim every sent: List<Arrival> {
+    if (old input.rest).starts_with(arrivals_bytes(sent, sent.size)) {
+      succeeds and result == sent and old input.rest == arrivals_bytes(sent, sent.size) + input.rest
+    }
+  }
+
+  count = read_size(edit input)
+  var arrivals = List<Arrival>()
+  for at in 0..count {
+    invariant arrivals.size + input.rest.size <= old input.rest.size
+    invariant every sent: List<Arrival> {
+      if (old input.rest).starts_with(arrivals_bytes(sent, sent.size)) {
+        count == sent.size
+          and arrivals == sent[..at]
+          and old input.rest == arrivals_bytes(sent, at) + input.rest
+      }
+    }
+
+    arrivals.push(read_arrival(edit input))
+  }
+
+  arrivals
+}
+
+fn put_arrival(edit out: List<u8>, arrival: Arrival) {
+  claim out == old out + arrival_bytes(arrival)
+
+  put(edit out, arrival.slot)
+  put(edit out, arrival.moves)
+}
+
+fn read_arrival(edit input: Cursor) -> Arrival {
+  claim every sent: Arrival {
+    if (old input.rest).starts_with(arrival_bytes(sent)) {
+      succeeds and result == sent and old input.rest == arrival_bytes(sent) + input.rest
+    }
+  }
+
+  Arrival { slot: read_u32(edit input), moves: read_size(edit input) }
 }
 
 fn put_addresses(edit out: List<u8>, addresses: [Address]) {

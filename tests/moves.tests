@@ -2,7 +2,7 @@
 
 import sim
 import tasks
-import ../clustergc { Cluster, Handle, Node, Options }
+import ../clustergc { Cluster, Node, Options }
 import ./network { Network, int_codec }
 
 test "a moved object keeps its value, fields and address, and any handle works where it lives" {

@@ -29,6 +29,8 @@ spec fn errand_bytes(errand: Errand) -> List<u8> {
   match errand {
     :plain => []
     :move(travelers) => travelers_bytes(travelers, travelers.size)
+    :to_object(tried) => leb128.encoding(tried)
+    :announce(arrivals) => arrivals_bytes(arrivals, arrivals.size)
   }
 }
 
@@ -51,9 +53,20 @@ spec fn travelers_bytes(travelers: [Traveler], done: Int) -> List<u8> {
 
 spec fn traveler_bytes(traveler: Traveler) -> List<u8> {
   address_bytes(traveler.address)
+    + leb128.encoding(traveler.moves)
     + leb128.encoding(traveler.value.size)
     + traveler.value
     + addresses_bytes(traveler.fields, traveler.fields.size)
+}
+
+spec fn arrivals_bytes(arrivals: [Arrival], done: Int) -> List<u8> {
+  require 0 <= done <= arrivals.size
+
+  leb128.encoding(arrivals.size) + arrivals[..done].flat_map(arrival_bytes)
+}
+
+spec fn arrival_bytes(arrival: Arrival) -> List<u8> {
+  leb128.encoding(arrival.slot) + leb128.encoding(arrival.moves)
 }
 
 spec fn slots_bytes(slots: [u32], done: Int) -> List<u8> {
