@@ -7,13 +7,16 @@ import ../core/handles { Handle }
 import ../core/node { Node, Packet }
 import ../core/report { Report }
 import ../core/wire
+import ./network { int_codec }
 
 // An object's name is its position in `World.objects`, and is also its value in the real node.
-data Object { address: Address, fields: List<Int?> }
+// `place` is the node where it lives, or none while it's on its way.
+data Object { address: Address, place: Size?, fields: List<Int?> }
 data Held { handle: Handle, name: Int }
 
-// `names` is the objects that the packet's mail refers to.
-data Flight { packet: Packet, names: List<Int> }
+// Mail that has been sent, and the objects that it refers to. Its body is its number.
+data Post { from: Size, to: Destination, names: List<Int>, is_move: Bool = false }
+type Destination = node(Size) | first_object
 
 type Action =
   | create
@@ -27,6 +30,8 @@ type Action =
   | read_mail
   | work
   | begin
+  | move
+  | send_to_object
 
 // The most that a world has of each thing. Races turn up soonest in a small one. A crowded one
 // fills several words of a node's bit sets, and has objects whose room is rounded up.
@@ -39,42 +44,46 @@ table Scale | nodes: Size | fields: Size | batch_size: Size | budget: Size | gro
 type World {
   rng: Rng,
   scale: Scale,
+  actions: List<Action>,
   nodes: List<Node<Int>>,
   batch_size: Size,
   objects: List<Object> = [],
   held: List<List<Held>>,
-  flights: List<Flight> = [],
-  // For each node, the names in each piece of mail that has arrived and hasn't been read.
-  unread: List<List<List<Int>>>,
+  flights: List<Packet> = [],
+  post_count: Int = 0,
+  undelivered: Map<Int, Post> = Map(),
+  // For each node, the mail that has arrived and hasn't been read.
+  unread: List<List<Post>>,
   // The chance that mail is read as soon as it arrives.
   eagerness: F64,
-  // The names of the objects that the nodes had after the last step.
+  // The names of the objects that were on a node or on their way after the last step.
   existing: Set<Int> = Set(),
   // The rest describes the latest round.
   round: Size = 0,
   is_open: Bool = false,
   has_sweep_begun: Bool = false,
   garbage: Set<Int> = Set(),
-  sent_references: Set<(Size, Size, u32)> = Set(),
+  sent_references: Set<(Size, Address)> = Set(),
   observed: Report = Report {},
 }
 
-fn World.new(seed: Int, scale: Scale) -> World {
+fn World.new(seed: Int, scale: Scale, has_moves: Bool) -> World {
   var rng = random.new(seed)
   count = rng.between(1, scale.nodes)
   batch_size = rng.between(1, scale.batch_size)
-  nodes = List.filled_by(count, id => Node<Int>.new(id, count, batch_size))
+  nodes = List.filled_by(count, id => Node<Int>.new(id, count, batch_size, int_codec()))
   eagerness = if rng.chance(0.5) { 1.0 } else { rng.float() }
   held = List.filled(count, List<Held>())
-  unread = List.filled(count, List<List<Int>>())
-  World { rng, scale, nodes, batch_size, held, unread, eagerness }
+  unread = List.filled(count, List<Post>())
+  actions = Action.all.filter(action => has_moves or action is not :move | :send_to_object)
+  World { rng, scale, actions, nodes, batch_size, held, unread, eagerness }
 }
 
 fn World.reachable(self) -> Set<Int> {
-  var found = Set<Int>(), pending = @flights.flat_map(flight => flight.names)
+  var found = Set<Int>(), pending = @undelivered.values().flat_map(post => post.names)
   for list in @held { pending.append(list.map(held => held.name)) }
   for inbox in @unread {
-    for names in inbox { pending.extend(names) }
+    for post in inbox { pending.extend(post.names) }
   }
 
   while pending.pop() is some(name) {
@@ -100,6 +109,8 @@ fn World.step(edit self, action: Action) {
     :read_mail => @read_mail(id)
     :work => @work(@pick_worker())
     :begin => @begin()
+    :move => @move(id)
+    :send_to_object => @send_to_object(id)
   }
 
   @check_objects()
@@ -115,7 +126,8 @@ fn World.create(edit self, id: Size) {
   object = Held { handle: @nodes[id].create(name, field_count), name }
   address = @nodes[id].address(object.handle)
   expect address.node == id
-  @objects.push(Object { address, fields: List.filled(field_count, none) })
+  expect not @existing.any(other => @objects[other].address == address)
+  @objects.push(Object { address, place: id, fields: List.filled(field_count, none) })
   for field in 0..field_count {
     target = @give_up(id) else break
     @set_field(id, object, field, target)
@@ -151,11 +163,12 @@ fn World.release(edit self, id: Size) {
 // Picks a field of an object that the node holds, and that lives there.
 fn World.pick_field(edit self, id: Size) -> (Held, Size)? {
   local = @held[id].filter(held => {
-    @objects[held.name].address.node == id and not @objects[held.name].fields.is_empty()
+    @objects[held.name].place == id and not @objects[held.name].fields.is_empty()
   })
 
   object = try @rng.choice(local)
   expect @nodes[id].value(object.handle) == object.name
+  expect @nodes[id].field_count(object.handle) == @objects[object.name].fields.size
   (object, @rng.below(@objects[object.name].fields.size))
 }
 
@@ -188,12 +201,42 @@ fn World.detach(edit self, id: Size) {
   @set_field(id, object, field, none)
 }
 
-// The sender usually lets go of what it sends.
 fn World.send(edit self, id: Size) {
   chosen = @rng.sample(@held[id], @rng.between(1, 2))
-  @nodes[id].send(@rng.below(@nodes.size), chosen.map(held => held.handle))
+  to = @rng.below(@nodes.size)
+  @nodes[id].send(to, chosen.map(held => held.handle), "{@post_count}")
+  @post(Post { from: id, to: :node(to), names: chosen.map(held => held.name) }, chosen)
+}
+
+fn World.send_to_object(edit self, id: Size) {
+  chosen = @rng.sample(@held[id], @rng.between(1, 2))
+  if chosen.is_empty() { return }
+  handles = chosen.map(held => held.handle)
+  @nodes[id].send_to_object(handles[0], handles[1..], "{@post_count}")
+  @post(Post { from: id, to: :first_object, names: chosen.map(held => held.name) }, chosen)
+}
+
+// Two handles may be to the same object, and the receiver may be the sender.
+fn World.move(edit self, id: Size) {
+  local = @held[id].filter(held => @objects[held.name].place == id)
+  chosen = @rng.sample(local, @rng.between(1, 4))
+  to = @rng.below(@nodes.size)
+  @nodes[id].move(to, chosen.map(held => held.handle), "{@post_count}")
+  names = chosen.map(held => held.name)
+  if to != id {
+    for name in names { @objects[name].place = none }
+  }
+
+  @post(Post { from: id, to: :node(to), names, is_move: to != id }, chosen)
+}
+
+// The sender usually lets go of what it sends.
+fn World.post(edit self, take post: Post, chosen: [Held]) {
+  id = post.from
   [packet] = @nodes[id].take_packets() else panic("sending makes one packet")
-  @flights.push(Flight { packet, names: chosen.map(held => held.name) })
+  @flights.push(packet)
+  @undelivered[@post_count] = post
+  @post_count += 1
   if @rng.chance(0.2) { return }
   for held in chosen { @nodes[id].release(held.handle) }
   @held[id].retain(held => not chosen.has(held))
@@ -201,21 +244,53 @@ fn World.send(edit self, id: Size) {
 
 fn World.deliver(edit self) {
   if @flights.is_empty() { return }
-  Flight { packet, names } = @flights.swap_remove(@rng.below(@flights.size))
-  @nodes[packet.to].receive(packet.bytes)
-  message = wire.decode(packet.bytes)
-  if message.content is not :mail(_) { return }
-  if message.round < @nodes[packet.to].round { @observed.mail_awaited += 1 }
-  @unread[packet.to].push(names)
-  if @rng.chance(@eagerness) { @read_mail(packet.to) }
+  Packet { to, bytes } = @flights.swap_remove(@rng.below(@flights.size))
+  @nodes[to].receive(bytes)
+  replies = @nodes[to].take_packets()
+  message = wire.decode(bytes)
+  :mail(letter) = message.content else {
+    expect replies.is_empty()
+    return
+  }
+
+  expect replies.all(packet => wire.decode(packet.bytes).content is :mail(_))
+  @flights.append(replies)
+  if message.round < @nodes[to].round { @observed.mail_awaited += 1 }
+  for body in if letter.errand is :plain { List.filled(1, letter.body) } else { @new_mail(to) } {
+    @arrive(to, body.to_int() else panic("a body has changed"))
+  }
+
+  if @rng.chance(@eagerness) { @read_mail(to) }
+}
+
+// The bodies of the mail that has just arrived. It reads them from a copy, so that they stay
+// unread.
+fn World.new_mail(self, id: Size) -> List<List<u8>> {
+  var twin = copy @nodes[id], bodies = List<List<u8>>()
+  while twin.next_mail() is some(mail) { bodies.push(mail.body) }
+  bodies.split_off(@unread[id].size)
+}
+
+fn World.arrive(edit self, id: Size, number: Int) {
+  post = @undelivered.swap_remove(number) else panic("mail has arrived twice")
+  match post.to {
+    :node(to) => expect to == id
+    :first_object => expect @objects[post.names[0]].place == id
+  }
+
+  if post.is_move {
+    for name in post.names { @objects[name].place = id }
+  }
+
+  @unread[id].push(post)
 }
 
 fn World.read_mail(edit self, id: Size) {
   next = @nodes[id].next_mail()
   expect (next is none) == @unread[id].is_empty()
   mail = next else return
-  names = @unread[id].remove(0)
-  expect mail.handles.size == names.size
+  Post { from, names, .. } = @unread[id].remove(0)
+  expect mail.from == from and mail.handles.size == names.size
   for at, handle in mail.handles { @hold(id, handle, names[at]) }
 }
 
@@ -251,27 +326,42 @@ fn World.observe_packets(edit self, id: Size) {
   for packet in @nodes[id].take_packets() {
     @observed.bytes += packet.bytes.size
     match wire.decode(packet.bytes).content {
-      :batch(slots) => {
-        expect not @has_sweep_begun and 1 <= slots.size <= @batch_size
-        for slot in slots { expect @sent_references.add((id, packet.to, slot)) }
-        @observed.batches += 1
-        @observed.references += slots.size
-      }
-      :notes(_) => panic("nothing has moved")
+      :batch(slots) => @observe_batch(id, packet.to, slots)
+      :notes(notes) =>
+        @observe_batch(id, if notes.topic == :hosted { packet.to } else { id }, notes.slots)
       :token(_) => @observed.token_hops += 1
       :begin | :sweep | :swept(_) => @observed.control_messages += 1
       :mail(_) => panic("the collector sent mail")
     }
 
-    @flights.push(Flight { packet, names: [] })
+    @flights.push(packet)
   }
 }
 
-// Nothing that can be reached has been freed.
+fn World.observe_batch(edit self, id: Size, home: Size, slots: [u32]) {
+  expect not @has_sweep_begun and 1 <= slots.size <= @batch_size
+  for slot in slots {
+    expect @sent_references.add((id, Address { node: u32(home), slot }))
+  }
+
+  @observed.batches += 1
+  @observed.references += slots.size
+}
+
+// Each object is in one place, where it should be, and nothing that can be reached has been freed.
 fn World.check_objects(edit self) {
   var existing = Set<Int>()
-  for each_node in @nodes {
-    each_node.each_value(name => { existing.add(name) })
+  for id, each_node in @nodes {
+    earlier = existing.size
+    each_node.each_value(name => { expect existing.add(name) and @objects[name].place == id })
+    expect each_node.object_count() == existing.size - earlier
+    for held in @held[id] {
+      expect each_node.is_local(held.handle) == (@objects[held.name].place == id)
+    }
+  }
+
+  for _, post in @undelivered {
+    if post.is_move { existing.extend(post.names) }
   }
 
   expect existing.has_all(@reachable())
@@ -288,9 +378,9 @@ fn World.check_sweep(edit self) {
   if not @has_sweep_begun { return }
   expect @nodes.all(each => each.round == @round)
   expect not @nodes.any(each => each.phase == :marking and each.has_work())
-  for flight in @flights {
-    message = wire.decode(flight.packet.bytes)
-    expect message.content is not :batch(_)
+  for packet in @flights {
+    message = wire.decode(packet.bytes)
+    expect message.content is not :batch(_) | :notes(_)
     expect message.content is not :mail(_) or message.round == @round
   }
 }
@@ -309,6 +399,9 @@ fn World.check_end(edit self, report: Report) {
 fn World.grow(edit self) {
   for _ in 0..@rng.between(0, @scale.growth) {
     for action in [Action.create, :create, :send, :deliver] { @step(action) }
+    if @actions.has(:move) and @rng.chance(0.5) {
+      for action in [Action.load, :move, :deliver, :deliver] { @step(action) }
+    }
   }
 }
 
@@ -316,11 +409,11 @@ fn World.grow(edit self) {
 // network stalls, or marking does, or the application drops nearly all that it holds.
 fn World.run(edit self, stretches: Size) {
   for _ in 0..stretches {
-    var odds = List.filled_by(Action.all.size, _ => @rng.float().powi(2))
+    var odds = List.filled_by(@actions.size, _ => @rng.float().powi(2))
     odds[Int(Action.deliver)] *= 3.0
     odds[Int(Action.work)] *= 3.0
     for _ in 0..30 {
-      @step(Action.all[@rng.weighted(odds) else panic("the odds are all 0")])
+      @step(@actions[@rng.weighted(odds) else panic("the odds are all 0")])
     }
   }
 }
@@ -335,9 +428,11 @@ fn World.finish_round(edit self) {
   panic("the round never ended")
 }
 
-fn check_world(seed: Int, scale: Scale) -> ignorable World {
-  var world = World.new(seed, scale)
-  for _ in 0..2 {
+fn check_world(seed: Int, scale: Scale, has_moves: Bool = false) -> ignorable World {
+  var world = World.new(seed, scale, has_moves)
+
+  // It takes two rounds for a moved object's address to be reused.
+  for _ in 0..if has_moves { 4 } else { 2 } {
     world.grow()
     world.step(:begin)
     world.run(stretches: if scale == :small { 4 } else { 12 })
@@ -348,6 +443,13 @@ fn check_world(seed: Int, scale: Scale) -> ignorable World {
   world.step(:begin)
   world.finish_round()
   expect world.existing == world.reachable()
+
+  // Once the network is quiet, all the mail has arrived.
+  for _ in 0..10_000 {
+    if not world.flights.is_empty() { world.step(:deliver) }
+  }
+
+  expect world.flights.is_empty() and world.undelivered.is_empty()
   world
 }
 
@@ -372,4 +474,24 @@ test "the rules hold on nodes with many objects, of up to 40 fields" {
   set_time_limit(120s)
   worlds = List.filled_by(30, seed => check_world(seed, :crowded))
   expect worlds.count(world => world.objects.any(object => object.address.slot >= 64)) >= 10
+}
+
+test "the rules hold whatever the application moves" (seed: u32) {
+  set_time_limit(120s)
+  for variant in 0..5 {
+    check_world(5 * Int(seed) + variant, :small, has_moves: true)
+  }
+}
+
+test "the rules hold in a thousand worlds whose objects move" {
+  set_time_limit(120s)
+  for seed in 0..1000 { check_world(-seed, :small, has_moves: true) }
+}
+
+test "the rules hold when objects move among dozens of nodes, or have up to 40 fields" {
+  set_time_limit(120s)
+  scale = each(Scale.wide, Scale.crowded)
+  worlds = List.filled_by(8, seed => check_world(seed, scale, has_moves: true))
+  guests = worlds.sum(world => world.objects.count(object => object.place != object.address.node))
+  expect guests >= 200
 }
