@@ -1,7 +1,8 @@
-// Times rounds on large clusters of three shapes, and checks what they free.
+// Times rounds on large clusters of four shapes, and checks what they free.
 
 import clustergc { Cluster, Handle }
 import random
+import ../demo/balance
 import ../demo/mesh { Cell, Region }
 
 const node_count = 64
@@ -80,8 +81,26 @@ fn time_crossing_list() {
   time_round(edit cluster, "crossing list", garbage: 0)
 }
 
+// A patch is made on one node, and then nearly all of it moves to the others.
+fn time_moved_mesh() {
+  var cluster = Cluster<Cell>.new(node_count, codec: mesh.codec())
+  patch = mesh.lay_patch(edit cluster, Region { left: 0.0, top: 0.0, width: 0.1 }, 2000)
+  start = Clock.monotonic()
+  var on_their_way: Int = balance.spread(edit cluster, patch)
+  while on_their_way > 0 {
+    cluster.tick()
+    on_their_way -= balance.read_mail(edit cluster)
+  }
+
+  Console.print("finding and moving the cells: {(Clock.monotonic() - start).ms()} ms")
+  time_round(edit cluster, "moved mesh", garbage: 0)
+  mesh.release(edit cluster, patch)
+  time_round(edit cluster, "moved mesh, dead", garbage: 2000 * 2000)
+}
+
 fn main() {
   time_mesh()
   time_random_graph()
   time_crossing_list()
+  time_moved_mesh()
 }

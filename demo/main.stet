@@ -1,7 +1,9 @@
 // A mesh on 36 nodes follows a shock across its domain. Each step lays a fine patch over the shock
-// and drops the last one, which leaves a dead patch that spans several nodes.
+// and drops the last one, which leaves a dead patch that spans several nodes. The last patch is so
+// tight that it all lands on one node, so its cells are moved to the others.
 
 import clustergc { Cluster, Options, Report }
+import ./balance
 import ./mesh { Cell, Held, Region }
 
 const node_count = 36
@@ -30,6 +32,22 @@ fn migrate_during_round(edit cluster: Cluster<Cell>, patch: Held, to: Size) -> (
   }
 }
 
+// Spreads a patch over the nodes, and runs a round while its cells are on their way.
+fn even_out(edit cluster: Cluster<Cell>, patch: Held) {
+  before = balance.busiest(cluster)
+  cluster.begin_round()
+  var on_their_way: Int = balance.spread(edit cluster, patch)
+  while on_their_way > 0 or cluster.is_collecting() {
+    cluster.tick()
+    on_their_way -= balance.read_mail(edit cluster)
+  }
+
+  Console.print(
+    "The busiest node had {before.with_commas()} cells, "
+      + "and now has {balance.busiest(cluster).with_commas()}"
+  )
+}
+
 fn print_report(title: Str, report: Report) {
   Console.print("{title}: freed {report.freed.with_commas()}, kept {report.kept.with_commas()}")
   Console.print(
@@ -40,7 +58,7 @@ fn print_report(title: Str, report: Report) {
 }
 
 fn main() {
-  var cluster = Cluster<Cell>.new(node_count, Options { seed: 1, max_delay: 40 })
+  var cluster = Cluster<Cell>.new(node_count, Options { seed: 1, max_delay: 40 }, mesh.codec())
   coarse = mesh.lay_patch(edit cluster, Region { left: 0.0, top: 0.0, width: 1.0 }, 300)
   var fine = patch_over_shock(edit cluster, 0)
   for step in 1..=steps {
@@ -52,6 +70,12 @@ fn main() {
   }
 
   mesh.release(edit cluster, fine)
+  tight = mesh.lay_patch(edit cluster, Region { left: 0.7, top: 0.7, width: 0.1 }, 200)
+  print_report("A tight patch", cluster.collect())
+  even_out(edit cluster, tight)
+  print_report("After moving", cluster.collect())
+
+  mesh.release(edit cluster, tight)
   mesh.release(edit cluster, coarse)
   print_report("At the end", cluster.collect())
 }

@@ -1,13 +1,15 @@
 import system { FakeLog, FakeStdout }
 
-test "each step frees the last fine patch and no more" {
+test "each step frees the last fine patch and no more, and moving evens out the load" {
   set_time_limit(120s)
   var stdout = FakeStdout.new()
   code = with Console = edit stdout, Log = FakeLog.new() { main() }
   expect code == 0
 
   text = stdout.out.utf8_lossy()
-  expect text.count("freed 40,000, kept 130,000\n") == steps
+  expect text.count("freed 40,000, kept 130,000\n") == steps + 1
+  expect text.contains("The busiest node had 42,500 cells, and now has 3,612\n")
+  expect text.contains("After moving: freed 0, kept 130,000\n")
   expect text.contains("At the end: freed 130,000, kept 0\n")
 }
 

@@ -1,8 +1,16 @@
 // Square patches of mesh, laid over a square grid of nodes.
 
-import clustergc { Cluster, Handle }
+import clustergc { Cluster, Codec, Handle }
 
 pub data Cell { x: F32, y: F32 }
+
+pub fn codec() -> Codec<Cell> { Codec { encode, decode } }
+
+fn encode(cell: Cell) -> List<u8> { concat([cell.x.bits().le_bytes(), cell.y.bits().le_bytes()]) }
+
+fn decode(bytes: [u8]) -> Cell? {
+  Cell { x: F32.from_bits(try bytes.le32(0)), y: F32.from_bits(try bytes.le32(4)) }
+}
 
 // A handle, and the node that holds it.
 pub data Held { node: Size, handle: Handle }
