@@ -1,9 +1,10 @@
 // The spec's guarantees, proved of real nodes: for any number of them, any calls by the
-// application, and any delay and order of their packets. This file is only here for its claims.
+// application, including moves, and any delay and order of their packets. This file is only here
+// for its claims.
 
 import ./core/address { Address, NodeCount }
 import ./core/node { BatchSize }
-import ./core/world { Event, Move, Run, World, frees, spans_round }
+import ./core/world { Event, Move, Run, World, frees, gives_up, spans_round }
 
 // Returns the cluster as it starts, and as it is after each event.
 pub fn replay(node_count: NodeCount, batch_size: BatchSize, events: [Event]) -> List<World> {
@@ -35,6 +36,18 @@ pub fn replay(node_count: NodeCount, batch_size: BatchSize, events: [Event]) -> 
           any at in start..end { frees(result, at, object) }
         }
       }
+    }
+  }
+
+  // An object is never in two places, and its address is taken for as long as it exists. So no new
+  // object gets that. Nor is an address given up while anything can reach it.
+  claim every state in result {
+    every object: Address { state.copies_of(object) <= Int(state.is_taken(object)) }
+  }
+
+  claim every at, state in result {
+    every object: Address {
+      if gives_up(result, at, object) { not state.can_reach(object) }
     }
   }
 

@@ -137,9 +137,13 @@ pub fn Handles.pin_all(edit self, targets: [Address]) -> List<Pin> {
   pins
 }
 
-pub fn Handles.pinned(self, pin: Pin) -> Address {
-  claim @refers_to(result)
+pub fn Handles.pinned(self, pins: [Pin]) -> List<Address> {
+  claim every target in result { target == nowhere or @refers_to(target) }
 
+  pins.map(pin => @pinned_target(pin))
+}
+
+fn Handles.pinned_target(self, pin: Pin) -> Address {
   entry = @entries[pin.index]
   if entry.serial != 0 or entry == unused { panic("a pin was used after it was removed") }
   entry.target
@@ -151,7 +155,7 @@ pub fn Handles.unpin(edit self, pin: Pin) -> Address {
   claim @entries == (old @entries).with_item_at(pin.index, unused)
   claim every handle: Handle { @lookup(handle) == (old self).lookup(handle) }
 
-  target = @pinned(pin)
+  target = @pinned_target(pin)
   @entries[pin.index] = unused
   @free_entries.push(pin.index)
   target

@@ -157,14 +157,18 @@ pub fn Marker.can_be_hosted(self, slot: u32) -> Bool {
   not @is_white(slot) and not @hosts.has(slot)
 }
 
-// Records where an absent native lives, and tells its host if marking has already found it.
-pub fn Marker.add_host(edit self, slot: u32, host: u32) {
-  require not @is_white(slot)
-  claim @is_hosted_from(old self, [slot], host)
+// Records where some absent natives live, and tells their host of those that marking has found.
+pub fn Marker.add_host(edit self, slots: [u32], host: u32) {
+  proved require every slot in slots { not is_set(@white, slot) }
+  claim @is_hosted_from(old self, slots, host)
 
-  if @hosts.has(slot) { return }
-  @hosts[slot] = host
-  if not slot_bits.has(@unfound, slot) { @notes.push(Note { topic: :in_use, to: host, slot }) }
+  for at, slot in slots {
+    invariant @is_hosted_from(old self, slots[..at], host)
+
+    if @hosts.has(slot) { continue }
+    @hosts[slot] = host
+    if not slot_bits.has(@unfound, slot) { @notes.push(Note { topic: :in_use, to: host, slot }) }
+  }
 }
 
 // Scans grey objects until there are none, or the budget is spent. Each object and each field
@@ -213,14 +217,23 @@ pub fn Marker.scan<T: Owned>(edit self, arena: Arena<T>, budget: Size) {
     left -= 1
   }
 
-  @unfinished = span
+  prove every group: Group {
+    if (old self).fits(arena) {
+      @will_miss_from(span, arena, group) == (old self).will_miss(arena, group)
+    }
+  }
+
   spec untidy = self
+  @unfinished = span
   if @scanned == @grey.size {
     @grey.clear()
     @scanned = 0
   }
 
-  prove every slot: u32 { @is_queued(slot) == untidy.is_queued(slot) }
+  proof marked_alike(self, untidy, arena)
+  prove every group: Group {
+    @will_miss(arena, group) == untidy.will_miss_from(span, arena, group)
+  }
 }
 
 pub fn Marker.waiting_for(self, node: Size) -> Size { @peers[node].outbox.size }

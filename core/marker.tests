@@ -110,7 +110,7 @@ test "a host is told once that its guest is in use, whichever the home hears fir
   marker.begin(arena_with_absent(3))
   marker.shade_local(0)
   expect not marker.has_notes()
-  for slot in 0..3 { marker.add_host(u32(slot), 2) }
+  marker.add_host([0, 1, 2], 2)
   for _ in 0..2 { marker.shade_local(1) }
   expect marker.take_notes(10) == (2, Notes { topic: :in_use, from: 0, slots: [0, 1] })
   expect marker.is_finished() and not marker.can_be_hosted(2)
@@ -120,7 +120,7 @@ test "an absent native's address is kept while it's in use, or some node hosts i
   var arena = arena_with_absent(3), marker = Marker.new(0, 2)
   marker.begin(arena)
   marker.shade_local(0)
-  marker.add_host(1, 1)
+  marker.add_host([1], 1)
   expect finish_sweep(edit marker, edit arena) == 0
   expect arena.has(0) and arena.has(1) and not arena.has(2)
 }

@@ -4,12 +4,12 @@
 // packets from `take_packets` to their receivers' `receive`. They may take any time and arrive in
 // any order, but each has to arrive exactly once.
 
-part rounds, moves, routing, proofs/packet, proofs/protocol, proofs/marking
+part rounds, moves, routing, proofs/packet, proofs/protocol, proofs/marking, proofs/mail
 
 import ./address { Address, Group, NodeCount, nowhere }
 import ./arena { Arena, Full }
 import ./directory { Directory, Stop, Waiting }
-import ./handles { Handle, Handles }
+import ./handles { Handle, Handles, Pin }
 import ./marker { Marker }
 import ./note { Note, Notes }
 import ./report { Report }
@@ -69,8 +69,8 @@ pub type Node<T: Owned> {
   claim @id < @node_count and @marker.node == @id and @marker.node_count() == @node_count
   claim @ledger.sent.size == @node_count and @next_ledger.sent.size == @node_count
   claim @next_ledger.received > 0
-  claim @marker.fits(@arena) and @roots_left <= @handles.entry_count()
-  claim if @phase == :idle { @marker.is_swept() }
+  claim @marker.suits(@arena) and @marker.fits(@arena) and @roots_left <= @handles.entry_count()
+  claim if @phase == :idle { @marker.is_swept() and not @marker.has_grey() }
   // The guarantees in proved.stet follow from these two, which also cover any method that's added
   // later. `receive` claims the same, given its packet.
   claim every pub method except [receive, take_packets, value] {
@@ -113,8 +113,8 @@ pub fn Node.create(edit self, take value: T, field_count: Size = 0) -> Handle fa
   claim if succeeds {
     @target_of(result) is some(made)
       and made.node == @id
-      and @has_object(made.slot)
-      and not (old self).has_object(made.slot)
+      and @has_object(made)
+      and not (old self).owns(made)
   }
 
   slot = @arena.allocate(value, field_count)
@@ -180,7 +180,7 @@ pub fn Node.store(edit self, object: Handle, field: Size, target: Handle?) {
   overwritten = @arena.set_field(slot, field, address)
   prove every group: Group {
     if (old self).knows(group) and (old self).avoids(group) {
-      not group.has(Address { node: @id, slot })
+      not group.has(@address(object))
         and not group.has(address)
         and not group.has(overwritten)
         and @avoids(group)
@@ -215,6 +215,13 @@ fn Node.addresses_of(self, handles: [Handle]) -> List<Address> {
 }
 
 fn Node.post_letter(edit self, to: Size, take letter: Letter) {
+  claim @outgoing.last() is some(packet)
+    and @outgoing == old @outgoing + [packet]
+    and packet.to == to
+    and packet.message() == Message { round: @round, content: :mail(letter) }
+  claim to < @node_count and @step_from(old self, none).counts_for(@round + 1)
+  claim every other: Int { @letters_taken(other) == (old self).letters_taken(other) }
+
   @next_ledger.count_sent(to)
   _ = @post(to, :mail(letter))
 }
@@ -246,18 +253,18 @@ pub fn Node.take_packets(edit self) -> List<Packet> { replace(edit @outgoing, []
 // packets too.
 pub fn Node.receive(edit self, bytes: [u8]) fails BadPacket {
   claim if fails { identical(self, old self) }
+  claim (old @outgoing).is_prefix_of(@outgoing)
   claim @outgoing == old @outgoing
+    or (message_in(bytes).content is :mail(letter) and letter.errand != :plain)
   claim every slot: u32 {
     if Packet { to: @id, bytes }.refers_to(Address { node: @id, slot })
-        and not (old self).has_object(slot) {
+        and not (old self).owns(Address { node: @id, slot }) {
       fails
     }
   }
 
   claim if succeeds and message_in(bytes).content is :mail(letter) {
-    @inbox.items().last() is some(mail)
-      and @inbox.items() == (old @inbox).items() + [mail]
-      and @stands_for(mail, letter)
+    @has_run_errand(old self, letter)
   }
 
   claim if succeeds {
@@ -278,20 +285,39 @@ pub fn Node.receive(edit self, bytes: [u8]) fails BadPacket {
   if message.round > @round { @join_round() }
   spec joined = self
   @accept(message, values, bytes)
+  proof joining_first(old self, @step_from(joined, Packet { to: @id, bytes }))
   proof joining_then_accepting(old self, @step_from(joined, Packet { to: @id, bytes }))
 }
 
 fn Node.accept(edit self, take message: Message, take values: List<T>, bytes: [u8]) {
   proved require message_in(bytes) == message and message.round <= @round
-  proved require if message.content is :batch(_)
+  proved require if message.content is :batch(_) | :notes(_)
       or (message.content is :mail(_) and message.round < @round) {
     @phase == :marking and Packet { to: @id, bytes }.is_awaited_by(@round)
   }
 
+  proved require @knows_addresses(message.content)
+  proved require if message.content is :sweep { @phase == :marking and message.round == @round }
+  proved require if message.content is :token(_) { @token is none }
+  proved require if message.content is :notes(notes) and notes.topic == :hosted {
+    every slot in notes.slots { @marker.can_be_hosted(slot) }
+  }
+
+  claim (old @outgoing).is_prefix_of(@outgoing)
+  claim every packet in @step_from(old self, none).sent { packet.is_mail() }
+  claim if message.content is :mail(letter) {
+    @has_run_errand(old self, letter)
+  } else {
+    identical(@handles, old @handles)
+      and identical(@arena, old @arena)
+      and @outgoing == old @outgoing
+  }
+
+  claim @step_from(old self, Packet { to: @id, bytes }).keeps_protocol()
   claim @step_from(old self, Packet { to: @id, bytes }).marks_soundly()
 
   match take message.content {
-    :mail(letter) => @accept_mail(message.round, letter, values)
+    :mail(letter) => @accept_mail(message.round, letter, values, bytes)
     :begin => {}
     :batch(slots) => @accept_batch(slots)
     :notes(notes) => @accept_notes(notes)
@@ -324,8 +350,32 @@ fn Node.may_exist(self, address: Address) -> Bool {
   if address.node == @id { @arena.has(address.slot) } else { address.node < @node_count }
 }
 
-fn Node.accept_mail(edit self, round: Size, take letter: Letter, take values: List<T>) {
+fn Node.accept_mail(
+  edit self,
+  round: Size,
+  take letter: Letter,
+  take values: List<T>,
+  bytes: [u8],
+) {
+  proved require message_in(bytes) == Message { round, content: :mail(letter) }
+  proved require round == @round or (round + 1 == @round and @phase == :marking)
+  proved require every traveler in travelers_in(letter) { traveler.address.node < @node_count }
+  claim (old @outgoing).is_prefix_of(@outgoing)
+  claim @step_from(old self, Packet { to: @id, bytes }).only_sends_letters()
+  claim @step_from(old self, Packet { to: @id, bytes }).marks_soundly()
+  claim @has_run_errand(old self, letter)
+
   @mark_from_mail(round, letter)
+  spec marked = self
+  spec opened = letter
+  @open(letter, values)
+  proof marking_then_opening(old self, marked, self, Packet { to: @id, bytes }, opened)
+}
+
+fn Node.open(edit self, take letter: Letter, take values: List<T>) {
+  proved require every traveler in travelers_in(letter) { traveler.address.node < @node_count }
+  claim @has_opened(old self, letter) and @has_run_errand(old self, letter)
+
   match letter.errand {
     :plain => @deliver(letter.from, letter.references, letter.body)
     :move(travelers) => {
@@ -339,6 +389,9 @@ fn Node.accept_mail(edit self, round: Size, take letter: Letter, take values: Li
 }
 
 fn Node.deliver(edit self, from: u32, references: [Address], take body: List<u8>) {
+  claim @has_routed(old self, references)
+  claim @has_delivered(old self, Letter { from, references, body })
+
   handles = @handles.add_all(references)
   @inbox.push_back(Mail { from, handles, body })
 }

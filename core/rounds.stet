@@ -103,6 +103,8 @@ fn Node.join_round(edit self) {
 }
 
 fn Node.mark_from_mail(edit self, round: Size, letter: Letter) {
+  claim @has_marked_from(old self, letter, is_awaited: round != @round)
+
   if round == @round {
     @next_ledger.count_received()
     return
@@ -110,20 +112,16 @@ fn Node.mark_from_mail(edit self, round: Size, letter: Letter) {
 
   @ledger.count_received()
   @tally.mail_awaited += 1
-  @marker.shade_all(letter.references)
-  if letter.errand is :move(travelers) {
-    for traveler in travelers {
-      @marker.shade(traveler.address)
-      @marker.shade_all(traveler.fields)
-    }
-  }
+  references = all_references(letter)
+  @marker.shade_all(references)
+  proof marker.shading(old @marker, @marker, @arena, references)
 }
 
 fn Node.accept_batch(edit self, slots: [u32]) {
   spec targets = slots.map(slot => Address { node: old @id, slot })
 
   claim @marker.follows(old @marker) and @ledger.received == old @ledger.received + 1
-  claim every slot in slots { not @is_white(slot) }
+  claim every slot in slots { @has_reached(Address { node: @id, slot }) }
   claim every group: Group {
     @will_miss(group)
       == ((old self).will_miss(group)
@@ -137,10 +135,35 @@ fn Node.accept_batch(edit self, slots: [u32]) {
 }
 
 fn Node.accept_notes(edit self, notes: Notes) {
+  proved require if notes.topic == :hosted {
+    every slot in notes.slots { @marker.can_be_hosted(slot) }
+  }
+
+  claim @ledger.received == old @ledger.received + 1 and @ledger.sent == old @ledger.sent
+  claim @marker.has_sent_like(old @marker) and @remembers(old self) and @spares_as_much(old self)
+  claim every slot in notes.slots {
+    @has_heard(notes.from, Note { topic: notes.topic, to: @id, slot })
+  }
+
+  claim every group: Group {
+    is_named = notes.topic == :in_use
+      and any slot in notes.slots { group.has(Address { node: notes.from, slot }) }
+    @will_miss(group) == ((old self).will_miss(group) and not is_named) and every object: Address {
+      if group.has(object) and not is_named { @is_white(object) == (old self).is_white(object) }
+    }
+  }
+
   @ledger.count_received()
   match notes.topic {
-    :hosted => for slot in notes.slots { @marker.add_host(slot, notes.from) }
-    :in_use => @marker.shade_all(notes.slots.map(slot => Address { node: notes.from, slot }))
+    :hosted => {
+      @marker.add_host(notes.slots, notes.from)
+      proof marker.marked_alike(@marker, old @marker, @arena)
+    }
+    :in_use => {
+      targets = notes.slots.map(slot => Address { node: notes.from, slot })
+      @marker.shade_all(targets)
+      proof marker.shading(old @marker, @marker, @arena, targets)
+    }
   }
 }
 
@@ -172,8 +195,10 @@ fn Node.send_what_is_ready(edit self) {
   // answer each small batch with several smaller ones.
   if @can_pass_token() {
     @send_batches(smallest: 1)
+    spec batched = self
     @send_notes()
     spec flushed = self
+    proof batching_twice(old self, batched, flushed)
     @pass_token()  // allow(slow-guard): it looks at each peer, as the token's visit does
     proof flushing_then_passing(
       flushed.step_from(old self, none),
@@ -224,11 +249,24 @@ fn Node.send_batches(edit self, smallest: BatchSize) {
 }
 
 fn Node.send_notes(edit self) {
+  claim @has_sent_batches(old self) and @has_emptied_outboxes(old self)
+  claim not @marker.has_notes()
+
   @marker.sort_notes()
   while @marker.has_notes() {
-    (to, notes) = @marker.take_notes(@batch_size)
-    @post_batch(to, notes.slots.size, :notes(notes))
+    invariant @has_sent_batches(old self) and @has_emptied_outboxes(old self)
+
+    spec before = self
+    @send_next_notes()
+    proof batching_twice(old self, before, self)
   }
+}
+
+fn Node.send_next_notes(edit self) {
+  claim @has_sent_batches(old self) and @has_emptied_outboxes(old self)
+
+  (to, notes) = @marker.take_notes(@batch_size)
+  @post_batch(to, notes.slots.size, :notes(notes))
 }
 
 inline fn Node.post_batch(edit self, to: Size, reference_count: Size, take content: Content) {

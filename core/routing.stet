@@ -17,6 +17,15 @@ pub fn Node.send_to_object(edit self, object: Handle, handles: [Handle] = [], bo
 }
 
 fn Node.route(edit self, from: u32, references: [Address], take body: List<u8>, tried: Size) {
+  claim @has_routed(old self, references)
+
+  // It's delivered exactly if the object lives here.
+  claim if @has_object(references[0]) {
+    @has_delivered(old self, Letter { from, references, body }) and @outgoing == old @outgoing
+  } else {
+    identical(@inbox, old @inbox) and @outgoing.size <= old @outgoing.size + 1
+  }
+
   object = references[0]
   if @arena.find(object) is not none {
     @deliver(from, references, body)
@@ -32,8 +41,12 @@ fn Node.route(edit self, from: u32, references: [Address], take body: List<u8>, 
 // Tells each home which of its objects have arrived here. The letter has no references, so it keeps
 // nothing alive. But the next round waits for it, so it arrives before their addresses are reused.
 fn Node.announce(edit self, travelers: [Traveler]) {
+  claim @has_routed(old self, [])
+
   var by_home = Map<u32, List<Arrival>>()
   for Traveler { address, moves, .. } in travelers {
+    invariant @has_routed(old self, [])
+
     if address.node == @id {
       @route_waiting(address.slot)
     } else {
@@ -42,19 +55,45 @@ fn Node.announce(edit self, travelers: [Traveler]) {
   }
 
   for (home, arrivals) in by_home.into_list() {
-    @post_letter(home, Letter { from: @id, references: [], body: [], errand: :announce(arrivals) })
+    invariant @has_routed(old self, [])
+
+    @send_arrivals(home, arrivals)
   }
 }
 
+fn Node.send_arrivals(edit self, home: u32, take arrivals: List<Arrival>) {
+  claim @has_routed(old self, [])
+
+  @post_letter(home, Letter { from: @id, references: [], body: [], errand: :announce(arrivals) })
+}
+
 fn Node.accept_arrivals(edit self, host: u32, arrivals: [Arrival]) {
+  claim @has_routed(old self, [])
+
   for Arrival { slot, moves } in arrivals {
+    invariant @has_routed(old self, [])
+
     if @directory.update(slot, Stop { node: host, moves }) { @route_waiting(slot) }
   }
 }
 
 fn Node.route_waiting(edit self, slot: u32) {
+  claim @has_routed(old self, [])
+
   for mail in take @directory.take_waiting(slot) {
-    @route(mail.from, mail.references.map(pin => @handles.pinned(pin)), mail.body, tried: 0)
-    for pin in mail.references { @drop_root(@handles.unpin(pin)) }
+    invariant @has_routed(old self, [])
+
+    @route(mail.from, @handles.pinned(mail.references), mail.body, tried: 0)
+    for pin in mail.references {
+      invariant @has_routed(old self, [])
+
+      @unpin(pin)
+    }
   }
+}
+
+fn Node.unpin(edit self, pin: Pin) {
+  claim @has_routed(old self, [])
+
+  @drop_root(@handles.unpin(pin))
 }

@@ -1,14 +1,21 @@
 // Real nodes, and the packets between them, for the claims in proved.stet. Unlike a Cluster, it
 // leaves every choice to its events, so a claim covers every application and order of delivery.
 
-part proofs/order, proofs/ending, proofs/reach, proofs/safety, proofs/garbage, proofs/run
+part proofs/order
+part proofs/ending
+part proofs/reach
+part proofs/copies
+part proofs/safety
+part proofs/garbage
+part proofs/run
 
 import ./address { Address, Group, NodeCount }
 import ./handles { Handle }
 import ./node {
-  BatchSize, Node, Packet, Step, awaited_count, coordinator, settled_node_misses, taking_packets,
-  times_batched,
+  BatchSize, Codec, Node, Packet, Step, awaited_count, coordinator, copies_in,
+  settled_node_has_told, settled_node_misses, taking_packets, times_batched, times_noted,
 }
+import ./note { Note }
 import ./termination { Counts, Member }
 
 pub data World { nodes: List<Node<Int>>, in_transit: List<Packet> }
@@ -24,6 +31,8 @@ pub type Call =
   | load(Handle, Size)
   | store(Handle, Size, Handle?)
   | send(Size, List<Handle>, List<u8>)
+  | move(Size, List<Handle>, List<u8>)
+  | send_to_object(Handle, List<Handle>, List<u8>)
   | next_mail
   | begin_round
   | work(Size)
@@ -31,9 +40,14 @@ pub type Call =
 pub fn World.new(node_count: NodeCount, batch_size: BatchSize) -> World {
   claim result.is_new()
 
-  nodes = List.filled_by(node_count, id => Node<Int>.new(id, node_count, batch_size))
+  codec = Codec<Int> { encode, decode }
+  nodes = List.filled_by(node_count, id => Node<Int>.new(id, node_count, batch_size, codec))
   World { nodes, in_transit: [] }
 }
+
+fn encode(value: Int) -> List<u8> { copy "{value}".bytes }
+
+fn decode(bytes: [u8]) -> Int? { bytes.to_int() }
 
 // A packet that's refused stays in transit.
 pub fn World.apply(edit self, event: Event) -> ProofOnly<Move> {
@@ -68,6 +82,8 @@ fn perform(edit node: Node<Int>, call: Call) {
     :load(object, field) => _ = node.load(object, field)
     :store(object, field, target) => node.store(object, field, target)
     :send(to, handles, body) => node.send(to, handles, body)
+    :move(to, objects, body) => node.move(to, objects, body)
+    :send_to_object(object, handles, body) => node.send_to_object(object, handles, body)
     :next_mail => _ = node.next_mail()
     :begin_round => node.begin_round()
     :work(budget) => node.work(budget)
@@ -81,7 +97,7 @@ fn World.update(edit self, take node: Node<Int>, received: Size?) -> ProofOnly<M
   proved require @has_taken_packets() and node.id < @nodes.size
   proved require node.step_from(@nodes[node.id], input).keeps_protocol()
   proved require node.step_from(@nodes[node.id], input).marks_soundly()
-  proved require if input is some(packet) { packet.to == node.id and node.unsent().is_empty() }
+  proved require if input is some(packet) { packet.to == node.id }
   claim @has_taken_packets() and result.leads(old self, self)
 
   spec called = node
@@ -102,8 +118,21 @@ pub spec fn World.is_collecting(self) -> Bool {
   @nodes.get(coordinator) is some(first) and first.id == coordinator and first.is_collecting()
 }
 
-pub spec fn World.has_object(self, object: Address) -> Bool {
-  @nodes.get(object.node) is some(home) and home.has_object(object.slot)
+// How many times the object is on a node, or in a packet that's moving it.
+pub spec fn World.copies_of(self, object: Address) -> Int {
+  @nodes.count(node => node.has_object(object)) + copies_in(@in_transit, object)
+}
+
+pub spec fn World.has_object(self, object: Address) -> Bool { @copies_of(object) > 0 }
+
+// Whether the address's home won't give it to a new object.
+pub spec fn World.is_taken(self, object: Address) -> Bool {
+  @nodes.get(object.node) is some(home) and home.owns(object)
+}
+
+// Whether the event that follows `states[at]` lets the address be reused.
+pub spec fn gives_up(states: [World], at: Int, object: Address) -> Bool {
+  0 <= at < states.size - 1 and states[at].is_taken(object) and not states[at + 1].is_taken(object)
 }
 
 // Whether the event that follows `states[at]` frees the object.
@@ -124,7 +153,8 @@ pub spec fn World.is_garbage(self, object: Address) -> Bool {
   @has_object(object) and not @can_reach(object)
 }
 
-// Whether a chain of fields leads to the object from a handle, or from mail in transit.
+// Whether a chain of fields leads to the object from a handle, or from mail in transit. Mail that
+// moves objects refers to them, and to all that their fields hold.
 pub spec fn World.can_reach(self, object: Address) -> Bool {
   any length: Length { @is_within(length.links, object) }
 }
@@ -144,7 +174,7 @@ spec fn World.is_root(self, object: Address) -> Bool {
 }
 
 spec fn World.has_link(self, source: Address, target: Address) -> Bool {
-  @nodes.get(source.node) is some(home) and home.has_link(source.slot, target)
+  any node in @nodes { node.has_link(source, target) }
 }
 
 // Every node has joined the round and has nothing left to scan or to send, and no batch or mail
@@ -191,6 +221,5 @@ spec fn Move.carries_packets(self) -> Bool {
   packet = @step.input else return @after.in_transit == @before.in_transit + @step.sent
   @before.in_transit.get(@position) == packet
     and packet.to == @id()
-    and @step.sent.is_empty()
-    and @after.in_transit == @before.in_transit.without(@position)
+    and @after.in_transit == @before.in_transit.without(@position) + @step.sent
 }

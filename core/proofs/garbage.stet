@@ -10,12 +10,13 @@ spec fn World.garbage(self) -> Group {
   Group { members: all_addresses().filter(object => @is_garbage(object)) }
 }
 
-// Whether the group is cut off, and each member's node has yet to free it in the round.
+// Whether the group is cut off, and each node that has a member has yet to free it in the round.
 spec fn World.will_free(self, group: Group, round: Int) -> Bool {
-  @is_cut_off(group) and every object: Address {
-    if group.has(object) {
-      @nodes.get(object.node) is some(home)
-        and (home.round < round or (home.round == round and home.is_white(object.slot)))
+  @is_cut_off(group) and every node in @nodes {
+    every object: Address {
+      if group.has(object) and node.has_object(object) {
+        node.round < round or (node.round == round and node.is_white(object))
+      }
     }
   }
 }
@@ -34,7 +35,16 @@ spec fn Run.garbage_left(self, start: Int, at: Int) -> Group {
 
 proof fn garbage_is_cut_off(world: World) {
   require world.is_orderly(), world.is_quiet(), every node in world.nodes { node.phase == :idle }
+  require world.has_no_duplicates()
   claim world.is_cut_off(world.garbage())
+
+  prove every node in world.nodes {
+    every object: Address {
+      if node.has_object(object) { world.has_object(object) }
+    }
+  } by {
+    counted_where_it_lives(world, object)
+  }
 
   prove every object: Address {
     if world.is_root(object) { world.can_reach(object) }
@@ -67,6 +77,7 @@ proof fn path_goes_on(world: World, source: Address, target: Address) {
 
 proof fn stays_condemned(move: Move, group: Group, round: Int) {
   require move.is_orderly(), move.step.marks_soundly(), move.before.will_free(group, round)
+  require move.after.has_no_duplicates()
   claim move.after.will_free(move.after.remnant_of(group), round)
 
   stays_cut_off(move, group)
@@ -96,10 +107,12 @@ proof fn condemned_at(run: Run, start: Int, at: Int) {
 
 proof fn left_or_freed(run: Run, start: Int, end: Int, object: Address) {
   require 0 <= start <= end < run.states.size, run.states[start].is_garbage(object)
-  claim run.garbage_left(start, end).has(object)
+  require run.is_lawful()
+  claim (run.garbage_left(start, end).has(object) and run.states[end].has_object(object))
     or any at in start..end { frees(run.states, at, object) }
   decreases end
 
+  sound_at(run, end)
   if end > start { left_or_freed(run, start, end - 1, object) }
 }
 
@@ -113,4 +126,5 @@ proof fn garbage_is_freed(run: Run, start: Int, end: Int, object: Address) {
   condemned_at(run, start, end)
   round_has_ended(run.states[end])
   left_or_freed(run, start, end, object)
+  counted_where_it_lives(run.states[end], object)
 }

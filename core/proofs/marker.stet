@@ -250,3 +250,48 @@ proof fn taking_next<T: Owned>(before: Marker, after: Marker, arena: Arena<T>) {
     }
   }
 }
+
+// Where marking will end up only depends on what it has reached and what's queued.
+pub proof fn marked_alike<T: Owned>(one: Marker, other: Marker, arena: Arena<T>) {
+  require one.node == other.node, one.peers.size == other.peers.size
+  require one.white == other.white,
+    one.unfound == other.unfound,
+    identical(one.guests, other.guests)
+  require every target: Address { one.has_found(target) == other.has_found(target) }
+  require every slot: u32 { one.is_queued(slot) == other.is_queued(slot) }
+  claim every group: Group {
+    every span: Span {
+      one.will_miss_from(span, arena, group) == other.will_miss_from(span, arena, group)
+    }
+  }
+
+  prove every object: Address {
+    one.white_slot(object) == other.white_slot(object)
+      and one.has_reached(object) == other.has_reached(object)
+  }
+}
+
+// Marking doesn't reach a group through an object that has left or arrived, unless that refers to
+// it.
+pub proof fn moving<T: Owned>(
+  marker: Marker,
+  before: Arena<T>,
+  after: Arena<T>,
+  object: Address,
+  lost: [Address],
+  gained: [Address],
+) {
+  require marker.fits(before), after.has_moved(before, object, lost, gained)
+  claim marker.fits(after)
+  claim every group: Group {
+    if marker.will_miss(before, group) and group.has_none_of(gained) {
+      marker.will_miss(after, group)
+    }
+  }
+
+  claim every group: Group {
+    if marker.will_miss(after, group) and (group.has_none_of(lost) or not marker.may_scan(object)) {
+      marker.will_miss(before, group)
+    }
+  }
+}

@@ -3,7 +3,13 @@
 
 part of node
 
-internal spec fn Node.has_object(self, slot: u32) -> Bool { @arena.is_occupied(slot) }
+// Whether the object lives here.
+internal spec fn Node.has_object(self, object: Address) -> Bool { @arena.is_local(object) }
+
+// Whether this is the object's home, and keeps its address from being reused.
+internal spec fn Node.owns(self, object: Address) -> Bool {
+  object.node == @id and @arena.owns(object.slot)
+}
 
 spec fn Node.target_of(self, handle: Handle) -> Address? { @handles.lookup(handle) }
 
@@ -14,7 +20,8 @@ spec fn Node.keeps_handles_of(self, before: Node<T>) -> Bool {
 }
 
 spec fn Node.field_holds(self, object: Handle, field: Int, target: Handle?) -> Bool {
-  slot = @target_of(object)?.slot else return false
+  address = @target_of(object) else return false
+  slot = @arena.find(address) else return false
   span = @arena.spans.get(slot) else return false
   @arena.fields.get(span.start + field)
     == if target is some(handle) { @target_of(handle) } else { some(nowhere) }
@@ -29,15 +36,48 @@ spec fn Node.stands_for(self, mail: Mail, letter: Letter) -> Bool {
 // This includes the handles in mail that hasn't been read.
 internal spec fn Node.has_handle_to(self, target: Address) -> Bool { @handles.refers_to(target) }
 
-internal spec fn Node.has_link(self, slot: u32, target: Address) -> Bool {
-  @arena.refers_to(slot, target)
+internal spec fn Node.has_link(self, source: Address, target: Address) -> Bool {
+  @arena.slot_of(source) is some(slot) and @arena.refers_to(slot, target)
 }
 
-internal spec fn Node.is_white(self, slot: u32) -> Bool {
-  @marker.is_unmarked(Address { node: @id, slot })
-}
+// Whether the object lived here as the round began, and marking hasn't reached it.
+internal spec fn Node.is_white(self, object: Address) -> Bool { @marker.is_unmarked(object) }
+
+// Whether the object is white, or has left this home and nothing has been heard of it.
+internal spec fn Node.condemns(self, object: Address) -> Bool { @marker.condemns(object) }
+
+internal spec fn Node.has_reached(self, target: Address) -> Bool { @marker.has_reached(target) }
+
+internal spec fn Node.host_of(self, slot: u32) -> u32? { @marker.host_of(slot) }
 
 internal spec fn Node.has_batched(self, target: Address) -> Bool { @marker.has_sent(target) }
+
+internal spec fn Node.has_noted(self, note: Note) -> Bool { @marker.has_noted(note) }
+
+internal spec fn Node.has_heard(self, from: u32, note: Note) -> Bool {
+  match note.topic {
+    :hosted => @host_of(note.slot) == from
+    :in_use => @has_reached(Address { node: from, slot: note.slot })
+  }
+}
+
+// Whether the node has forgotten nothing that it had found out in this round.
+internal spec fn Node.remembers(self, earlier: Node<T>) -> Bool {
+  (every target: Address {
+    if earlier.has_reached(target) { @has_reached(target) }
+  })
+    and every slot: u32 {
+      if earlier.host_of(slot) is some(host) { @host_of(slot) == host }
+    }
+}
+
+// Whether nothing has become white, or been condemned.
+internal spec fn Node.spares_as_much(self, earlier: Node<T>) -> Bool {
+  every object: Address {
+    (if @is_white(object) { earlier.is_white(object) })
+      and if @condemns(object) { earlier.condemns(object) }
+  }
+}
 
 // Whether there's no handle left to shade, no object to scan and no reference to send.
 internal spec fn Node.is_settled(self) -> Bool { @roots_left == 0 and @marker.is_finished() }
@@ -49,11 +89,11 @@ internal spec fn Node.will_miss(self, group: Group) -> Bool {
   }
 }
 
-// Whether the group's members exist, as far as this node can tell.
+// Whether the group's addresses are in use, as far as this node can tell.
 internal spec fn Node.knows(self, group: Group) -> Bool {
   every target: Address {
     if group.has(target) {
-      target.node < @node_count and if target.node == @id { @has_object(target.slot) }
+      target.node < @node_count and if target.node == @id { @owns(target) }
     }
   }
 }
@@ -62,12 +102,16 @@ internal spec fn Node.knows(self, group: Group) -> Bool {
 internal spec fn Node.avoids(self, group: Group) -> Bool {
   (if @phase == :marking { @will_miss(group) }) and every target: Address {
     if group.has(target) {
-      not @has_handle_to(target) and every slot: u32 {
-        if @has_link(slot, target) { group.has(Address { node: @id, slot }) }
-      }
+      not @has_handle_to(target)
+        and (if @phase != :idle and @has_object(target) { @is_white(target) })
+        and every source: Address {
+          if @has_link(source, target) { group.has(source) }
+        }
     }
   }
 }
+
+spec fn Node.is_clear_of(self, group: Group) -> Bool { @knows(group) and @avoids(group) }
 
 internal spec fn Packet.avoids(self, group: Group) -> Bool {
   every target: Address {
@@ -79,12 +123,23 @@ internal spec fn Step.marks_soundly(self) -> Bool {
   @frees_only_white() and @invents_nothing() and @loses_nothing() and @batches_once() and @settles()
 }
 
+// An object is only made along with its address, and only ends when a sweep frees it. Otherwise it
+// stays, or goes between the node and a packet.
 internal spec fn Step.frees_only_white(self) -> Bool {
-  every slot: u32 {
-    (if @before.has_object(slot) and not @after.has_object(slot) {
-      @before.phase == :sweeping and @before.is_white(slot)
-    }) and if @after.is_white(slot) { @joins() or @before.is_white(slot) }
+  (@joins() or @after.spares_as_much(@before)) and every object: Address {
+    is_made = not @before.owns(object) and @after.owns(object)
+    may_free = @before.phase == :sweeping and @before.condemns(object)
+    (if @before.owns(object) and not @after.owns(object) { may_free })
+      and (@gain_of(object) == Int(is_made) or (may_free and @gain_of(object) == -1))
   }
+}
+
+// How many more copies of the object there are, on this node and in transit.
+internal spec fn Step.gain_of(self, object: Address) -> Int {
+  Int(@after.has_object(object))
+    - Int(@before.has_object(object))
+    + copies_in(@sent, object)
+    - (@input?.copies_of(object) else 0)
 }
 
 // A node can't come by a reference that it didn't have and wasn't sent. So garbage stays white.
@@ -101,9 +156,9 @@ internal spec fn Step.invents_nothing(self) -> Bool {
 }
 
 internal spec fn Step.leaves_white(self, group: Group) -> Bool {
-  every slot: u32 {
-    if group.has(Address { node: @before.id, slot }) and @before.is_white(slot) {
-      @after.is_white(slot) or not @after.has_object(slot)
+  every object: Address {
+    if group.has(object) and @after.has_object(object) {
+      @before.has_object(object) and if @before.is_white(object) { @after.is_white(object) }
     }
   }
 }
@@ -125,15 +180,35 @@ internal spec fn Step.loses_nothing(self) -> Bool {
   }
 }
 
-// A reference counts as sent exactly when it goes in a batch, and its receiver marks it.
+// While a node marks, a reference or a note counts as sent exactly when it goes in a batch, and its
+// receiver acts on it.
 internal spec fn Step.batches_once(self) -> Bool {
-  every target: Address {
-    Int(@after.has_batched(target))
-        == Int(not @joins() and @before.has_batched(target)) + times_batched(@sent, target)
-      and if @input is some(packet) and packet.is_batch() and packet.refers_to(target) {
-        not @after.is_white(target.slot)
-      }
+  if @joins() or @before.phase == :marking {
+    @counts_what_is_sent() and @hears_input() and (@joins() or @after.remembers(@before))
   }
+}
+
+spec fn Step.counts_what_is_sent(self) -> Bool {
+  (every target: Address {
+    Int(@after.has_batched(target))
+      == Int(not @joins() and @before.has_batched(target)) + times_batched(@sent, target)
+  })
+    and every note: Note {
+      Int(@after.has_noted(note))
+        == Int(not @joins() and @before.has_noted(note)) + times_noted(@sent, @before.id, note)
+    }
+}
+
+internal spec fn Step.hears_input(self) -> Bool {
+  packet = @input else return true
+  (every target: Address {
+    if packet.times_in_batch(target) > 0 { @after.has_reached(target) }
+  })
+    and every from: u32 {
+      every note: Note {
+        if packet.times_in_notes(from, note) > 0 { @after.has_heard(from, note) }
+      }
+    }
 }
 
 // The token only leaves a node that has nothing left to do. Until a packet reopens its ledger, it
@@ -141,27 +216,28 @@ internal spec fn Step.batches_once(self) -> Bool {
 internal spec fn Step.settles(self) -> Bool {
   stays_closed =
     (@before.ledger.received == 0 and @after.ledger.received == 0) or @after.phase == :idle
-  holds_no_white = every slot: u32 {
-    if @before.is_white(slot) {
-      not @before.has_handle_to(Address { node: @before.id, slot })
-    }
-  }
-
-  if @gives_up_token() or (@before.is_settled() and stays_closed and holds_no_white) {
+  if @gives_up_token() or (@before.is_settled() and stays_closed and @before.holds_no_white()) {
     @after.is_settled()
   }
 }
 
+spec fn Node.holds_no_white(self) -> Bool {
+  every object: Address {
+    if @is_white(object) { not @has_handle_to(object) }
+  }
+}
+
 spec fn Node.has_just_joined(self, before: Node<T>) -> Bool {
-  @id == before.id
-    and @node_count == before.node_count
-    and @round == before.round + 1
-    and before.phase == :idle
-    and @phase == :marking
-    and @token == before.token
+  @has_next_counts_of(before)
+    and identical(@inbox, before.inbox)
     and identical(@arena, before.arena)
     and identical(@handles, before.handles)
     and (every target: Address { not @has_batched(target) })
+    and (every note: Note { not @has_noted(note) })
+    and (every slot: u32 {
+      @marker.can_be_hosted(slot) == not @has_object(Address { node: @id, slot })
+    })
+    and (every object: Address { @is_white(object) == @has_object(object) })
     and every group: Group {
       @will_miss(group) == (before.knows(group) and before.avoids(group))
     }
@@ -179,12 +255,37 @@ spec fn Node.has_only_sent(self, before: Node<T>) -> Bool {
     and identical(@handles, before.handles)
     and @roots_left == before.roots_left
     and @has_emptied_outboxes(before)
-    and (every packet in step.sent { not packet.is_mail() })
+    and (every packet in step.sent { not packet.is_mail() and packet.is_from(@id) })
     and if step.gives_up_token() { @is_settled() }
 }
 
 spec fn Node.has_emptied_outboxes(self, before: Node<T>) -> Bool {
-  @marker.is_marked_like(before.marker) and @step_from(before, none).batches_once()
+  @marker.is_marked_like(before.marker) and @step_from(before, none).counts_what_is_sent()
+}
+
+proof fn batching_twice<T: Owned>(first: Node<T>, middle: Node<T>, last: Node<T>) {
+  require first.id == middle.id == last.id, first.round == middle.round == last.round
+  require middle.node_count == last.node_count
+  require middle.has_sent_batches(first), middle.has_emptied_outboxes(first)
+  require last.has_sent_batches(middle), last.has_emptied_outboxes(middle)
+  claim last.has_sent_batches(first) and last.has_emptied_outboxes(first)
+
+  (early, late) = (middle.step_from(first, none).sent, last.step_from(middle, none).sent)
+  both = last.step_from(first, none).sent
+  prove both == early + late
+  prove every to: Int {
+    awaited_count(both, last.round, to)
+      == awaited_count(early, last.round, to) + awaited_count(late, last.round, to)
+  }
+
+  prove every target: Address {
+    times_batched(both, target) == times_batched(early, target) + times_batched(late, target)
+  }
+
+  prove every note: Note {
+    times_noted(both, last.id, note)
+      == times_noted(early, last.id, note) + times_noted(late, last.id, note)
+  }
 }
 
 proof fn scanning_then_sending<T: Owned>(before: Node<T>, scanned: Node<T>, after: Node<T>) {
@@ -204,10 +305,14 @@ proof fn scanning_then_sending<T: Owned>(before: Node<T>, scanned: Node<T>, afte
   prove every group: Group { after.will_miss(group) == scanned.will_miss(group) }
   prove every packet in step.sent {
     every target: Address {
-      if packet.refers_to(target) { after.has_batched(target) }
+      if packet.refers_to(target) { after.has_reached(target) }
     }
   } by {
     prove times_batched(step.sent, target) >= packet.times_in_batch(target)
+    if packet.to <= 0xffff_ffff {
+      note = Note { topic: :in_use, to: u32(packet.to), slot: target.slot }
+      prove times_noted(step.sent, before.id, note) >= packet.times_in_notes(before.id, note)
+    }
   }
 }
 
@@ -229,17 +334,30 @@ internal proof fn taking_packets<T: Owned>(
 
 internal proof fn settled_node_misses<T: Owned>(node: Node<T>, group: Group) {
   require node.is_settled()
-  require every slot: u32 {
-    node.is_white(slot) == group.has(Address { node: node.id, slot })
-  }
-
-  require every target: Address {
-    if group.has(target) {
-      target.node < node.node_count and not node.has_batched(target)
-    }
+  require every object: Address {
+    (if node.is_white(object) { group.has(object) })
+      and if group.has(object) { not node.has_reached(object) }
   }
 
   claim node.will_miss(group)
+}
+
+// A node that has settled has told the others all that they need to know about an object.
+internal proof fn settled_node_has_told<T: Owned>(node: Node<T>, object: Address) {
+  require node.is_settled(), object.node < node.node_count
+
+  hosted = Note { topic: :hosted, to: object.node, slot: object.slot }
+  claim if object.node != node.id {
+    (if node.is_white(object) { node.has_noted(hosted) })
+      and if node.has_reached(object) { node.has_batched(object) or node.has_noted(hosted) }
+  }
+
+  claim if object.node == node.id and node.host_of(object.slot) is some(host) {
+    not node.condemns(object)
+      and if node.has_reached(object) {
+        node.has_noted(Note { topic: :in_use, to: host, slot: object.slot })
+      }
+  }
 }
 
 proof fn joining_then_accepting<T: Owned>(before: Node<T>, accept: Step<T>) {

@@ -30,7 +30,7 @@ internal spec fn awaited_count(packets: [Packet], round: Int, to: Int) -> Int {
 
 internal spec fn Packet.refers_to(self, target: Address) -> Bool {
   match @message().content {
-    :mail(letter) => letter.references.has(target)
+    :mail(letter) => letter_refers_to(letter, target)
     :batch(slots) => target.node == @to and slots.has(target.slot)
     :notes(notes) =>
       notes.topic == :in_use and target.node == notes.from and notes.slots.has(target.slot)
@@ -42,12 +42,63 @@ internal spec fn times_batched(packets: [Packet], target: Address) -> Int {
   packets.sum(packet => packet.times_in_batch(target))
 }
 
-spec fn Packet.times_in_batch(self, target: Address) -> Int {
-  claim result >= 0 and (result > 0) == (@is_batch() and @refers_to(target))
+internal spec fn Packet.times_in_batch(self, target: Address) -> Int {
+  claim result >= 0 and (result > 0) == (@message().content is :batch(_) and @refers_to(target))
 
   if @message().content is :batch(slots) and target.node == @to {
     slots.count_of(target.slot)
   } else {
     0
   }
+}
+
+spec fn letter_refers_to(letter: Letter, target: Address) -> Bool {
+  letter.references.has(target) or any_refers_to(travelers_in(letter), target)
+}
+
+spec fn travelers_in(letter: Letter) -> List<Traveler> {
+  if letter.errand is :move(travelers) { travelers } else { [] }
+}
+
+spec fn any_refers_to(travelers: [Traveler], target: Address) -> Bool {
+  any traveler in travelers { traveler.address == target or traveler.fields.has(target) }
+}
+
+spec fn all_avoid(travelers: [Traveler], group: Group) -> Bool {
+  every traveler in travelers {
+    not group.has(traveler.address) and group.has_none_of(traveler.fields)
+  }
+}
+
+spec fn copies_among(travelers: [Traveler], object: Address) -> Int {
+  travelers.count(traveler => traveler.address == object)
+}
+
+// How many times the object itself is in the packet.
+internal spec fn Packet.copies_of(self, object: Address) -> Int {
+  claim result >= 0 and if result > 0 { @is_mail() and @refers_to(object) }
+
+  if @message().content is :mail(letter) { copies_among(travelers_in(letter), object) } else { 0 }
+}
+
+internal spec fn copies_in(packets: [Packet], object: Address) -> Int {
+  packets.sum(packet => packet.copies_of(object))
+}
+
+internal spec fn times_noted(packets: [Packet], from: Int, note: Note) -> Int {
+  packets.sum(packet => packet.times_in_notes(from, note))
+}
+
+internal spec fn Packet.times_in_notes(self, from: Int, note: Note) -> Int {
+  claim result >= 0 and if result > 0 { @is_batch() and @to == note.to }
+
+  if @message().content is :notes(notes) and notes.from == from {
+    notes.count_of(@to, note)
+  } else {
+    0
+  }
+}
+
+spec fn Packet.is_from(self, id: Int) -> Bool {
+  if @message().content is :notes(notes) { notes.from == id }
 }

@@ -24,6 +24,7 @@ internal spec fn Node.is_new(self, id: Int, node_count: Int) -> Bool {
     and @reports_due == 0
     and @outgoing.is_empty()
     and @is_settled()
+    and (every object: Address { not @has_object(object) })
     and @next_ledger.received == 1
     and every count in @next_ledger.sent { count == 0 }
 }
@@ -176,7 +177,10 @@ spec fn Node.has_sent_batches(self, before: Node<T>) -> Bool {
   before.outgoing.is_prefix_of(@outgoing)
     and step.counts_for(@round)
     and every packet in step.sent {
-      packet.is_batch() and packet.message().round == @round and packet.to < @node_count
+      packet.is_batch()
+        and packet.is_from(@id)
+        and packet.message().round == @round
+        and packet.to < @node_count
     }
 }
 
@@ -197,6 +201,10 @@ proof fn flushing_then_passing<T: Owned>(flush: Step<T>, pass: Step<T>, both: St
     times_batched(both.sent, target) == times_batched(flush.sent, target)
   }
 
+  claim every note: Note {
+    times_noted(both.sent, both.before.id, note) == times_noted(flush.sent, both.before.id, note)
+  }
+
   prove every to: Int {
     awaited_count(both.sent, both.after.round, to)
       == awaited_count(flush.sent, both.after.round, to)
@@ -213,4 +221,32 @@ proof fn flushing_then_passing<T: Owned>(flush: Step<T>, pass: Step<T>, both: St
   prove if both.before.token is some(token) {
     every to: Int { both.due_after(token, to) == pass.due_after(token, to) }
   }
+}
+
+// Joining a round changes no round's counts, so it may as well be part of accepting the packet.
+proof fn joining_first<T: Owned>(before: Node<T>, accept: Step<T>) {
+  joined = accept.before
+
+  require accept.keeps_protocol(), not accept.joins(), accept.input is not none
+  require every packet in accept.sent { packet.is_mail() }
+  require identical(joined, before)
+    or (joined.has_next_counts_of(before)
+      and before.id != coordinator
+      and accept.after.phase == :marking
+      and accept.input?.message().round == joined.round)
+
+  claim Step { ..accept, before }.keeps_protocol()
+}
+
+spec fn Node.has_next_counts_of(self, before: Node<T>) -> Bool {
+  @id == before.id
+    and @node_count == before.node_count
+    and @round == before.round + 1
+    and before.phase == :idle
+    and @phase == :marking
+    and @token == before.token
+    and @reports_due == before.reports_due
+    and @ledger == before.next_ledger
+    and @next_ledger.received == 1
+    and every count in @next_ledger.sent { count == 0 }
 }

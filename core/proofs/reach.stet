@@ -40,15 +40,15 @@ spec fn slots_below(node: u32, slot_count: Int) -> List<Address> {
   slots_below(node, slot_count - 1) + [Address { node, slot: u32(slot_count - 1) }]
 }
 
-// The group's members that haven't been freed.
+// The group's members whose addresses haven't been given up.
 spec fn World.remnant_of(self, group: Group) -> Group {
   opaque
 
   claim every object: Address {
-    result.has(object) == (group.has(object) and @has_object(object))
+    result.has(object) == (group.has(object) and @is_taken(object))
   }
 
-  Group { members: group.members.filter(object => @has_object(object)) }
+  Group { members: group.members.filter(object => @is_taken(object)) }
 }
 
 proof fn cut_off_is_unreachable(world: World, group: Group) {
@@ -79,8 +79,16 @@ proof fn no_path_enters(world: World, group: Group, links: Int) {
 
 proof fn stays_cut_off(move: Move, group: Group) {
   require move.is_orderly(), move.step.marks_soundly(), move.before.is_cut_off(group)
+  require move.after.has_no_duplicates()
   claim move.after.is_cut_off(move.after.remnant_of(group)) and move.step.leaves_white(group)
 
   prove every node in move.after.nodes { node.avoids(group) }
   prove every packet in move.after.in_transit { packet.avoids(group) }
+  prove every node in move.after.nodes {
+    every source: Address {
+      if node.has_object(source) { move.after.is_taken(source) }
+    }
+  } by {
+    counted_where_it_lives(move.after, source)
+  }
 }

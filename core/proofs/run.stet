@@ -31,6 +31,7 @@ proof fn sound_at(run: Run, at: Int) {
   claim state.is_orderly()
     and state.is_counted(run.counts_at(at))
     and state.is_safe(run.marks_at(at))
+    and state.has_no_duplicates()
 
   decreases at
 
@@ -40,6 +41,7 @@ proof fn sound_at(run: Run, at: Int) {
   } else {
     sound_at(run, at - 1)
     counts_are_kept(run.moves[at - 1], run.counts_at(at - 1))
+    nothing_is_duplicated(run.moves[at - 1], run.marks_at(at - 1))
     safety_is_kept(run.moves[at - 1], run.marks_at(at - 1))
   }
 }
@@ -63,9 +65,12 @@ pub proof fn guarantees(run: Run) {
 spec fn Run.is_safe_at(self, at: Int) -> Bool {
   state = @states[at]
   state.token_has_cause()
+    and state.has_no_duplicates()
     and (if any node in state.nodes { node.phase == :sweeping } { state.has_marking_ended() })
     and every object: Address {
-      if frees(@states, at, object) { not state.can_reach(object) and state.has_marking_ended() }
+      if frees(@states, at, object) or gives_up(@states, at, object) {
+        not state.can_reach(object) and state.has_marking_ended()
+      }
     }
 }
 
@@ -76,5 +81,11 @@ proof fn guarantees_at(run: Run, at: Int) {
   state = run.states[at]
   sound_at(run, at)
   token_has_cause(state, run.counts_at(at))
-  if at < run.moves.size { only_garbage_is_freed(run.moves[at], run.marks_at(at)) }
+  prove every object: Address {
+    if frees(run.states, at, object) or gives_up(run.states, at, object) {
+      not state.can_reach(object) and any node in state.nodes { node.phase == :sweeping }
+    }
+  } by {
+    only_garbage_is_freed(run.moves[at], run.marks_at(at), object)
+  }
 }

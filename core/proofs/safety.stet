@@ -4,16 +4,15 @@
 // the round, and no awaited packet did, so the application can't have come by a reference to it
 // since. When the cluster is quiet, the white objects are such a group.
 //
+// An object that has moved is white on the node where it lived as the round began. The notes
+// between that node and its home are what make them agree.
+//
 // The application can shade objects on a node that the token has left. So the argument goes by each
 // node as it was when its ledger was last open, which is called `reported` here.
 
 part of world
 
 spec fn World.has_joined(self, id: Int) -> Bool { @nodes.get(id)?.round == @round() }
-
-spec fn World.is_white(self, object: Address) -> Bool {
-  @nodes.get(object.node) is some(home) and home.is_white(object.slot)
-}
 
 spec data Marks { reported: List<Node<Int>>, doomed: Group }
 
@@ -22,17 +21,31 @@ spec fn World.is_safe(self, marks: Marks) -> Bool {
 }
 
 spec fn World.marks_safely(self, reported: [Node<Int>]) -> Bool {
-  @follows_reports(reported) and @delivers_batches(reported) and every group: Group {
-    if @will_miss(reported, group) { @keeps_out_of(reported, group) }
-  }
+  @follows_reports(reported)
+    and @delivers_batches(reported)
+    and @delivers_notes(reported)
+    and every group: Group {
+      if @will_miss(reported, group) { @keeps_out_of(reported, group) }
+    }
 }
 
 spec fn World.sweeps_safely(self, doomed: Group) -> Bool {
   @is_cut_off(doomed)
-    and (every object: Address {
-      if @is_white(object) { doomed.has(object) }
+    and (every node in @nodes {
+      node.is_settled() and every object: Address {
+        if node.condemns(object) { doomed.has(object) }
+      }
     })
-    and every node in @nodes { node.is_settled() }
+    and every object: Address { @is_only_condemned_at_home(object) }
+}
+
+// If its home is going to give up the address, no other node has anything to do with the object.
+spec fn World.is_only_condemned_at_home(self, object: Address) -> Bool {
+  if @nodes.get(object.node) is some(home) and home.condemns(object) {
+    every id, node in @nodes {
+      id == object.node or not (node.has_object(object) or node.is_white(object))
+    }
+  }
 }
 
 spec fn World.follows_reports(self, reported: [Node<Int>]) -> Bool {
@@ -51,10 +64,10 @@ spec fn follows_report(node: Node<Int>, reported: Node<Int>) -> Bool {
     and (every group: Group {
       if node.will_miss(group) { reported.will_miss(group) }
     })
-    and (every slot: u32 {
-      if node.is_white(slot) { reported.is_white(slot) }
-    })
-    and every target: Address { node.has_batched(target) == reported.has_batched(target) }
+    and node.spares_as_much(reported)
+    and node.remembers(reported)
+    and (every target: Address { node.has_batched(target) == reported.has_batched(target) })
+    and every note: Note { node.has_noted(note) == reported.has_noted(note) }
 }
 
 // A reference that has been sent is still in transit, or has been marked.
@@ -68,11 +81,29 @@ spec fn World.delivers_batches(self, reported: [Node<Int>]) -> Bool {
 
 spec fn World.is_accounted_for(self, reported: [Node<Int>], target: Address) -> Bool {
   times_batched(@in_transit, target) > 0
-    or (@has_joined(target.node) and not was_white(reported, target))
+    or (@has_joined(target.node) and reported.get(target.node)?.has_reached(target) == true)
 }
 
-spec fn was_white(reported: [Node<Int>], object: Address) -> Bool {
-  reported.get(object.node) is some(home) and home.is_white(object.slot)
+// The same goes for a note.
+spec fn World.delivers_notes(self, reported: [Node<Int>]) -> Bool {
+  every id, node in @nodes {
+    every note: Note {
+      if @has_joined(id) and node.has_noted(note) {
+        @is_note_accounted_for(reported, node.id, note)
+      }
+    }
+  }
+}
+
+spec fn World.is_note_accounted_for(self, reported: [Node<Int>], from: u32, note: Note) -> Bool {
+  times_noted(@in_transit, from, note) > 0
+    or (@has_joined(note.to) and reported.get(note.to)?.has_heard(from, note) == true)
+}
+
+spec fn World.remembers(self, reported: [Node<Int>], next: [Node<Int>]) -> Bool {
+  next.size == reported.size and every id, node in reported {
+    if @has_joined(id) { next[id].remembers(node) }
+  }
 }
 
 spec fn World.will_miss(self, reported: [Node<Int>], group: Group) -> Bool {
@@ -92,8 +123,8 @@ spec fn World.keeps_out_of(self, reported: [Node<Int>], group: Group) -> Bool {
 }
 
 spec fn node_keeps_out_of(node: Node<Int>, reported: Node<Int>, group: Group) -> Bool {
-  has_all_white = every slot: u32 {
-    if reported.is_white(slot) { group.has(Address { node: node.id, slot }) }
+  has_all_white = every object: Address {
+    if reported.is_white(object) { group.has(object) }
   }
 
   node.knows(group)
@@ -101,12 +132,16 @@ spec fn node_keeps_out_of(node: Node<Int>, reported: Node<Int>, group: Group) ->
     and if has_all_white and not is_open(node) { node.is_settled() }
 }
 
+spec fn is_unreached(reported: [Node<Int>], object: Address) -> Bool {
+  every node in reported { not node.has_reached(object) }
+}
+
 spec fn left_white(reported: [Node<Int>]) -> Group {
   opaque
 
-  claim every object: Address { result.has(object) == was_white(reported, object) }
+  claim every object: Address { result.has(object) == is_unreached(reported, object) }
 
-  Group { members: all_addresses().filter(object => was_white(reported, object)) }
+  Group { members: all_addresses().filter(object => is_unreached(reported, object)) }
 }
 
 spec fn Move.next_reported(self, reported: List<Node<Int>>) -> List<Node<Int>> {
@@ -133,6 +168,7 @@ proof fn safety_is_kept(move: Move, marks: Marks) {
     move.before.is_safe(marks)
   require move.before.is_marking() or move.before.is_quiet()
   require move.after.is_marking() or move.after.is_quiet()
+  require move.after.has_no_duplicates()
   claim move.after.is_safe(move.next_marks(marks))
 
   token_is_kept(move)
@@ -142,6 +178,7 @@ proof fn safety_is_kept(move: Move, marks: Marks) {
   } else if move.before.is_marking() {
     reports_are_followed(move, marks.reported)
     batches_are_delivered(move, marks.reported, reported)
+    notes_are_delivered(move, marks.reported, reported)
     prove every group: Group {
       if move.after.will_miss(reported, group) { move.after.keeps_out_of(reported, group) }
     } by {
@@ -161,6 +198,7 @@ proof fn marking_begins(move: Move) {
   token_is_kept(move)
   prove every id in 0..move.after.nodes.size { move.after.has_joined(id) == (id == move.id()) }
   prove move.after.delivers_batches(move.after.nodes)
+  prove move.after.delivers_notes(move.after.nodes)
 }
 
 // A move in a round that's still marking.
@@ -180,30 +218,87 @@ proof fn reports_are_followed(move: Move, reported: List<Node<Int>>) {
     if move.after.will_miss(next, group) { move.before.will_miss(reported, group) }
   }
 
-  claim every object: Address {
-    if move.before.has_joined(object.node) and was_white(next, object) {
-      was_white(reported, object)
+  claim move.before.remembers(reported, next)
+
+  prove move.before.fits_node(move.step.before) and move.after.fits_node(move.step.after)
+  step = move.step
+  if move.before.has_joined(move.id()) {
+    was = reported[move.id()]
+    prove follows_report(step.before, was) and step.before.phase == :marking and not step.joins()
+    prove step.after.remembers(was) and step.after.spares_as_much(was)
+    prove every group: Group {
+      if step.after.will_miss(group) { was.will_miss(group) }
+    }
+
+    if not is_open(step.before) {
+      prove every packet in step.sent { not packet.is_batch() }
+      prove every target: Address { times_batched(step.sent, target) == 0 }
+      prove every note: Note { times_noted(step.sent, step.before.id, note) == 0 }
     }
   }
 
+  prove if move.after.has_joined(move.id()) { follows_report(step.after, next[move.id()]) }
+}
+
+// A node that takes in a batch has joined its round, and its ledger is open.
+proof fn batch_is_heard(move: Move, next: [Node<Int>]) {
+  require move.marks_on(), move.after.follows_reports(next)
+  claim if move.step.input is some(packet) and packet.is_batch() {
+    packet.to == move.id()
+      and move.after.has_joined(move.id())
+      and identical(next[move.id()], move.step.after)
+      and move.step.hears_input()
+  }
+
   prove move.before.fits_node(move.step.before) and move.after.fits_node(move.step.after)
-  prove if move.after.has_joined(move.id()) { follows_report(move.step.after, next[move.id()]) }
+  prove if move.step.input is some(packet) { move.before.fits_packet(packet) }
 }
 
 proof fn batches_are_delivered(move: Move, reported: [Node<Int>], next: [Node<Int>]) {
   require move.marks_on(), move.before.delivers_batches(reported), move.after.follows_reports(next)
-  require every object: Address {
-    if move.before.has_joined(object.node) and was_white(next, object) {
-      was_white(reported, object)
-    }
-  }
-
+  require move.before.remembers(reported, next)
   claim move.after.delivers_batches(next)
 
   prove move.before.fits_node(move.step.before) and move.after.fits_node(move.step.after)
+
+  batch_is_heard(move, next)
+  prove every target: Address {
+    times_batched(move.after.in_transit, target)
+      == times_batched(move.before.in_transit, target)
+        + times_batched(move.step.sent, target)
+        - (move.step.input?.times_in_batch(target) else 0)
+  }
+
   prove every target: Address {
     if move.before.is_accounted_for(reported, target) or times_batched(move.step.sent, target) > 0 {
       move.after.is_accounted_for(next, target)
+    }
+  }
+}
+
+proof fn notes_are_delivered(move: Move, reported: [Node<Int>], next: [Node<Int>]) {
+  require move.marks_on(), move.before.delivers_notes(reported), move.after.follows_reports(next)
+  require move.before.remembers(reported, next)
+  claim move.after.delivers_notes(next)
+
+  prove move.before.fits_node(move.step.before) and move.after.fits_node(move.step.after)
+
+  batch_is_heard(move, next)
+  prove every from: u32 {
+    every note: Note {
+      times_noted(move.after.in_transit, from, note)
+        == times_noted(move.before.in_transit, from, note)
+          + times_noted(move.step.sent, from, note)
+          - (move.step.input?.times_in_notes(from, note) else 0)
+    }
+  }
+
+  prove every from: u32 {
+    every note: Note {
+      if move.before.is_note_accounted_for(reported, from, note)
+          or times_noted(move.step.sent, from, note) > 0 {
+        move.after.is_note_accounted_for(next, from, note)
+      }
     }
   }
 }
@@ -226,37 +321,111 @@ proof fn keeps_out(move: Move, reported: List<Node<Int>>, group: Group) {
   }
 }
 
+// Nothing is left to send or to deliver.
+spec fn World.has_heard_all(self, reported: [Node<Int>]) -> Bool {
+  reported.size == @nodes.size and every id, node in reported {
+    node.id == id
+      and node.node_count == reported.size
+      and node.is_settled()
+      and (every target: Address {
+        if node.has_batched(target) { reported.get(target.node)?.has_reached(target) == true }
+      })
+      and every note: Note {
+        if node.has_noted(note) { reported.get(note.to)?.has_heard(node.id, note) == true }
+      }
+  }
+}
+
+proof fn all_is_heard(world: World, reported: [Node<Int>]) {
+  require world.is_orderly(), world.is_quiet(), world.round() > 0
+  require world.follows_reports(reported)
+  require world.delivers_batches(reported), world.delivers_notes(reported)
+  claim world.has_heard_all(reported)
+
+  prove every packet in world.in_transit { not packet.is_batch() }
+  prove every target: Address { times_batched(world.in_transit, target) == 0 }
+  prove every from: u32 {
+    every note: Note { times_noted(world.in_transit, from, note) == 0 }
+  }
+
+  prove every id, node in reported { follows_report(world.nodes[id], node) }
+}
+
+// If any node has reached an object, its home has heard, and so has the node where it lived.
+proof fn nodes_agree(world: World, reported: [Node<Int>], id: Int, other: Int, object: Address) {
+  require world.has_heard_all(reported), 0 <= id < reported.size, 0 <= other < reported.size
+  require reported[id].condemns(object)
+  claim not reported[other].has_reached(object)
+  claim if id == object.node and other != id { not reported[other].is_white(object) }
+
+  settled_node_has_told(reported[id], object)
+  settled_node_has_told(reported[other], object)
+  settled_node_has_told(reported[object.node], object)
+}
+
 proof fn marking_ends(world: World, reported: [Node<Int>]) {
   require world.is_orderly(), world.is_quiet(), world.round() > 0, world.marks_safely(reported)
+  require every node in world.nodes { node.phase != :idle }
 
   white = left_white(reported)
   claim world.sweeps_safely(white)
 
-  prove every target: Address { times_batched(world.in_transit, target) == 0 }
-  prove every id, node in reported { node.will_miss(white) } by {
-    prove follows_report(world.nodes[id], node)
-    settled_node_misses(node, white)
+  all_is_heard(world, reported)
+  prove every id, node in reported { follows_report(world.nodes[id], node) }
+  prove every id, node in reported {
+    every object: Address {
+      every other in 0..reported.size {
+        if node.condemns(object) {
+          not reported[other].has_reached(object)
+            and if id == object.node and other != id { not reported[other].is_white(object) }
+        }
+      }
+    }
+  } by {
+    nodes_agree(world, reported, id, other, object)
   }
 
+  prove every node in reported {
+    every object: Address {
+      if node.condemns(object) { white.has(object) }
+    }
+  }
+
+  prove every node in reported { node.will_miss(white) } by { settled_node_misses(node, white) }
   prove world.keeps_out_of(reported, white)
+  prove world.is_cut_off(white)
+  prove every object: Address { world.is_only_condemned_at_home(object) }
 }
 
 proof fn sweeping_goes_on(move: Move, doomed: Group) {
   require move.is_orderly(), move.step.marks_soundly(), move.after.round() == move.before.round()
   require move.before.is_quiet(), move.after.is_quiet(), move.before.sweeps_safely(doomed)
+  require move.after.has_no_duplicates()
   claim move.after.sweeps_safely(move.after.remnant_of(doomed))
 
   stays_cut_off(move, doomed)
+  prove not move.step.joins() and move.step.after.spares_as_much(move.step.before)
   prove move.step.after.is_settled()
-}
-
-proof fn only_garbage_is_freed(move: Move, marks: Marks) {
-  require move.is_lawful(), move.before.is_orderly(), move.before.is_safe(marks)
-  claim every object: Address {
-    if move.before.has_object(object) and not move.after.has_object(object) {
-      not move.before.can_reach(object) and move.before.nodes[object.node].phase == :sweeping
-    }
+  prove every object: Address { move.after.is_only_condemned_at_home(object) } by {
+    prove move.before.is_only_condemned_at_home(object)
   }
 
+  prove every node in move.after.nodes {
+    every object: Address {
+      if node.condemns(object) { doomed.has(object) and move.after.is_taken(object) }
+    }
+  } by {
+    prove move.before.is_only_condemned_at_home(object)
+  }
+}
+
+proof fn only_garbage_is_freed(move: Move, marks: Marks, object: Address) {
+  require move.is_lawful(), move.before.is_orderly(), move.before.is_safe(marks)
+  claim if (move.before.has_object(object) and not move.after.has_object(object))
+      or (move.before.is_taken(object) and not move.after.is_taken(object)) {
+    not move.before.can_reach(object) and move.before.nodes[move.id()].phase == :sweeping
+  }
+
+  copies_after(move, object)
   if not move.before.is_marking() { cut_off_is_unreachable(move.before, marks.doomed) }
 }
