@@ -1,3 +1,15 @@
+// Adds events until two nodes have nothing left to do, and returns the last state. The newest
+// packet is delivered first, so mail is as late as it can be.
+fn settle(edit events: List<Event>) -> World {
+  for _ in 0..20 {
+    for id in 0..2 { events.push(:call(id, :work(10))) }
+    packets = replay(2, 1, events)[events.size].in_transit
+    if not packets.is_empty() { events.push(:deliver(packets.size - 1)) }
+  }
+
+  replay(2, 1, events)[events.size]
+}
+
 // The claims would hold of a replay in which nothing ever happened.
 test "a replay can wait for mail, free garbage and end a round" {
   // Any new node 1 gives out the same handles.
@@ -12,15 +24,27 @@ test "a replay can wait for mail, free garbage and end a round" {
     :call(0, :begin_round),
   ]
 
-  // The newest packet is delivered first, so the mail is as late as it can be.
-  for _ in 0..20 {
-    for id in 0..2 { events.push(:call(id, :work(10))) }
-    packets = replay(2, 1, events)[events.size].in_transit
-    if packets.is_empty() { break }
-    events.push(:deliver(packets.size - 1))
-  }
-
-  states = replay(2, 1, events)
-  report = states[events.size].nodes[0].report() else panic("the round didn't end")
+  report = settle(edit events).nodes[0].report() else panic("the round didn't end")
   expect report.freed == 1 and report.kept == 1 and report.mail_awaited == 1
+}
+
+test "a replay can move an object during a round, send it mail, and free it and its address" {
+  var twins = List.filled_by(2, id => node.Node<Int>.new(id, 2))
+  (object, moved, mailed) = (twins[0].create(0), twins[1].create(0), twins[1].create(0))
+  var events: List<Event> = [
+    :call(0, :create(7, 0)),
+    :call(0, :begin_round),
+    :call(0, :move(1, [object], [])),
+    :call(0, :send_to_object(object, [], [])),
+    :call(0, :release(object)),
+  ]
+
+  expect settle(edit events).nodes.map(each => each.object_count()) == [0, 1]
+  events.append([:call(1, :release(moved)), :call(1, :release(mailed)), :call(0, :begin_round)])
+  expect settle(edit events).nodes[0].report()?.freed == 1
+
+  events.push(:call(0, :begin_round))
+  var home = copy settle(edit events).nodes[0]
+  fresh = home.create(8)
+  expect home.address(fresh) == Address { node: 0, slot: 0 }
 }

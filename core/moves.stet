@@ -12,6 +12,17 @@ pub data Codec<T: Owned> { encode: fn(T) -> List<u8>, decode: fn([u8]) -> T? }
 // being local at once, and the sender still has its own handles.
 pub fn Node.move(edit self, to: Size, objects: [Handle], body: [u8] = []) {
   require to < @node_count
+  claim @step_from(old self, none).sent is [packet]
+    and packet.to == to
+    and packet.message().content is :mail(letter)
+    and @stands_for(Mail { from: @id, handles: objects, body }, letter)
+    and (every traveler in travelers_in(letter) { (old self).matches(traveler) })
+    // Just the listed objects leave, once each.
+    and every object: Address {
+      leaves = to != @id and letter.references.has(object)
+      @has_object(object) == ((old self).has_object(object) and not leaves)
+        and copies_among(travelers_in(letter), object) == Int(leaves)
+    }
 
   if not objects.all(object => @is_local(object)) { panic("only a local object can be moved") }
   if to == @id or objects.is_empty() { return @send(to, objects, body) }

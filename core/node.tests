@@ -443,6 +443,41 @@ test "a round keeps a guest that only its home refers to, and then frees it once
   expect rig.collect()?.freed == 0 and not rig.nodes[0].arena.has(0)
 }
 
+test "no message makes a node panic once objects have moved" (id: Bool, contents: List<Content>) {
+  round: Size = each(0, 1)
+  var (rig, object) = rig_with_guest()
+  rig.nodes[0].send_to_object(object)
+  rig.nodes[0].begin_round()
+  for content in contents {
+    rig.nodes[Int(id)].receive(wire.encode(Message { round, content })) catch _ {}
+    rig.nodes[Int(id)].work(10)
+  }
+}
+
+fn errand_of(errand: wire.Errand) -> List<u8> {
+  first_round_packet(:mail(Letter { from: 0, references: [], body: [], errand }))
+}
+
+test "a move, mail to an object or news of one that makes no sense is refused" {
+  var (rig, _) = rig_with_guest()
+  var node = copy rig.nodes[1]
+  good = Traveler { address: Address { node: 0, slot: 1 }, moves: 1, value: [], fields: [nowhere] }
+  stray = each(Address { node: 2, slot: 0 }, Address { node: 1, slot: 0 })
+  expect node.receive(errand_of(:move([
+    Traveler { ..good, address: stray },
+  ]))) fails :unknown_address
+  expect node.receive(errand_of(:move([
+    Traveler { ..good, fields: [stray] },
+  ]))) fails :unknown_address
+  expect node.receive(errand_of(:move([Traveler { ..good, value: [0xff] }]))) fails :malformed
+  expect node.receive(errand_of(:move([Traveler { ..good, moves: 1 << 56 }]))) fails :unexpected
+  expect node.receive(errand_of(:move([good, good]))) fails :unexpected
+  expect node.receive(errand_of(:to_object(0))) fails :unknown_address
+  expect node.receive(errand_of(:announce([Arrival { slot: 0, moves: 1 }]))) fails :unknown_address
+  expect node == rig.nodes[1]
+  expect node.receive(errand_of(:move([good]))) succeeds
+}
+
 fn notes_of(topic: note.Topic, from: u32, slot: u32) -> List<u8> {
   first_round_packet(:notes(Notes { topic, from, slots: [slot] }))
 }

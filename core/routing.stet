@@ -11,6 +11,13 @@ part of node
 // Sends mail to the node where an object lives when the mail reaches it. The mail's first handle is
 // to the object, and the others follow.
 pub fn Node.send_to_object(edit self, object: Handle, handles: [Handle] = [], body: [u8] = []) {
+  claim @step_from(old self, none).sent is [packet]
+    and packet.message().content is :mail(letter)
+    and letter.errand is :to_object(_)
+    and letter.from == @id
+    and letter.body == body
+    and @handles.are_for([object] + handles, letter.references)
+
   references = @addresses_of([object] + handles)
   to = if @is_local(object) { @id } else { @address(object).node }
   @post_letter(to, Letter { from: @id, references, body, errand: :to_object(0) })

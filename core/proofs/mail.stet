@@ -14,6 +14,13 @@ spec fn Node.has_same_natives(self, before: Node<T>) -> Bool {
   every slot: u32 { @arena.owns(slot) == before.arena.owns(slot) }
 }
 
+// Whether the object lives here, and refers to the same objects as the traveler does.
+spec fn Node.matches(self, traveler: Traveler) -> Bool {
+  @has_object(traveler.address) and every target: Address {
+    @has_link(traveler.address, target) == (target != nowhere and traveler.fields.has(target))
+  }
+}
+
 // Whether just these objects have left, and have taken their references with them.
 spec fn Node.has_packed(self, before: Node<T>, travelers: [Traveler]) -> Bool {
   @still_marks(before)
@@ -22,6 +29,7 @@ spec fn Node.has_packed(self, before: Node<T>, travelers: [Traveler]) -> Bool {
     and (every object: Address {
       Int(before.has_object(object)) == Int(@has_object(object)) + copies_among(travelers, object)
     })
+    and (every traveler in travelers { before.matches(traveler) })
     and (if before.is_settled() and before.holds_no_white() { @is_settled() })
     and every group: Group {
       if before.is_clear_of(group) { @is_clear_of(group) and all_avoid(travelers, group) }
@@ -36,6 +44,7 @@ spec fn Node.has_unpacked(self, before: Node<T>, travelers: [Traveler]) -> Bool 
     and (every object: Address {
       Int(@has_object(object)) == Int(before.has_object(object)) + copies_among(travelers, object)
     })
+    and (every traveler in travelers { @matches(traveler) })
     and every group: Group {
       if before.is_clear_of(group) and all_avoid(travelers, group) { @is_clear_of(group) }
     }
@@ -93,7 +102,7 @@ spec fn Node.has_run_errand(self, before: Node<T>, letter: Letter) -> Bool {
     :move(travelers) => before.inbox.items().is_prefix_of(@inbox.items())
       and @inbox.items().get(before.inbox.items().size) is some(mail)
       and @stands_for(mail, letter)
-      and every traveler in travelers { @has_object(traveler.address) }
+      and every traveler in travelers { @matches(traveler) }
     :to_object(_) => if letter.references.first() is some(object) and @has_object(object) {
       @has_delivered(before, letter)
     } else {
