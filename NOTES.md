@@ -1,7 +1,10 @@
 # Notes
 
 ## Open questions about the spec
-None.
+- **Must mail catch up with an object that never stops moving?** The ticket only asks that rounds
+  end then, and that the mail arrives once the moving stops. Here it's never lost, but it can keep
+  missing an object that leaves each node as it arrives, unless that passes through its home. To be
+  sure of catching it, every move would have to go by way of the home, or wait for its answer.
 
 ## Rules that must always hold
 These take it that every packet arrives exactly once, and that no node crashes.
@@ -29,15 +32,17 @@ These take it that every packet arrives exactly once, and that no node crashes.
 - An object that becomes garbage during a round, or is made during one, may last until the next.
 - Mail that has arrived keeps its objects alive until it's read and its handles are released.
 - `next_mail` gives mail in the order that it arrived, which needn't be the order that it was sent.
-- A round waits for all the mail that was sent before it, even mail with no references.
+- A round waits for all the mail that was sent before it, even mail with no references. For mail to
+  an object, it only waits for the hop that was under way.
 - The budget of `work` covers scanning and sweeping. Sending the batches that are ready is extra.
+  So are listing a node's guests as it joins a round, and freeing the room that guests have left.
 - A round ends when node 0 has heard that every node has swept.
 - `receive` fails with `BadPacket` if the bytes aren't a message, name a node or a local object that
-  doesn't exist, or don't fit the stage of the round. It can't notice every repeat or all damage.
+  doesn't exist, bring an object that's already there, or don't fit the stage of the round.
+  It can't notice every repeat or all damage.
 - A node holds at most 2^32 − 1 objects, and as many fields. Past that, `create` fails with `Full`.
   Room that's rounded up or waiting to be reused counts too, so no object has over 2^31 fields.
 - Moving to the same node, or moving an empty list, needs no codec. Any other move panics without
   one. A node that has none, or can't decode a value, refuses the packet as `malformed`.
 - A node that has no room for the objects that arrive panics, as it would if it ran out of memory.
-- Mail to an object that's never still may not catch up until it stops. It holds up no round.
 - Mail to an object goes in a packet even if the object is local, as mail to the same node does.

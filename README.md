@@ -1,5 +1,5 @@
 # clustergc
-A tracing collector for objects that are spread over simulated compute nodes. Each node marks its own objects and batches the references that cross to others. A token that counts sent and received messages decides when marking has ended, and then each node sweeps on its own. The application keeps running throughout, and its messages can carry references.
+A tracing collector for objects that are spread over simulated compute nodes. Each node marks its own objects and batches the references that cross to others. A token that counts sent and received messages decides when marking has ended, and then each node sweeps on its own. The application keeps running throughout, its messages can carry references, and it can move objects between nodes.
 
 Add it to a project with `stet add DIR lab/clustergc`, where DIR is this folder.
 
@@ -31,7 +31,7 @@ fn main() {
 }
 ```
 
-demo/ refines a mesh on 36 nodes, and moves patches between nodes while rounds run:
+demo/ refines a mesh on 36 nodes while rounds run, and then evens out the load by moving cells:
 
     stet build demo/main.stet -o tmp/demo && tmp/demo
 
@@ -41,16 +41,18 @@ An object has a value of your own type, and a fixed number of fields that refer 
 | On a `Node` | What it does |
 |-|-|
 | `create(value, field_count)` | Makes an object, and returns a handle. |
-| `value(handle)`, `field_count(handle)` | Read an object of this node's. The value can be changed in place. |
+| `value(handle)`, `field_count(handle)` | Read an object that lives on this node. The value can be changed in place. |
 | `load(handle, field)`, `store(handle, field, target)` | Read a field as a new handle, or set it. `none` is an empty field. |
 | `duplicate(handle)`, `release(handle)`, `holds(handle)` | Manage handles. |
-| `address(handle)`, `is_local(handle)` | Say where an object lives. |
+| `address(handle)`, `is_local(handle)` | Say which object it is, and whether it lives here now. |
 | `send(to, handles, body)`, `next_mail()` | Send and read mail. The receiver gets its own handles. |
-| `object_count()`, `each_value(visit)` | Look at every object, including garbage that isn't freed yet. |
+| `move(to, handles, body)` | Moves local objects to another node, which gets one mail with a handle for each entry. |
+| `send_to_object(object, handles, body)` | Sends mail to wherever an object lives. Its first handle is to that object. |
+| `object_count()`, `each_value(visit)` | Look at every object that lives here, including garbage that isn't freed yet. |
 
 | On a `Cluster` | What it does |
 |-|-|
-| `new(node_count, options)` | `Options` has the seed, the range of delays, the work for each tick and the batch size. |
+| `new(node_count, options, codec)` | `Options` has the seed, the range of delays, the work for each tick and the batch size. The codec is only for moves. |
 | `node(id)` | Returns a node to work on. |
 | `share(handle, from, to)` | Gives another node a handle at once, for setting up. |
 | `begin_round()`, `tick()`, `is_collecting()`, `report()` | Run a round a tick at a time, with the application's work in between. |
@@ -58,12 +60,55 @@ An object has a value of your own type, and a fixed number of fields that refer 
 
 A `Report` counts the objects `freed` and `kept`, and the collector's traffic: `references`, `batches`, `token_hops`, `control_messages`, `messages()` and `bytes`. `mail_awaited` is the application's messages that the round had to wait for.
 
-It's a panic to use a handle that was released or is from another node of the cluster, to read a remote object or a field that isn't there, or to begin a round while one is running.
+It's a panic to use a handle that was released or is from another node of the cluster, to read or move an object that isn't local, to read a field that isn't there, to move objects without a codec, or to begin a round while one is running.
 
 **Don't use one cluster's handles in another.** That isn't always noticed, and can read, change or release a different object.
 
+### Moving objects
+A node can move its objects at any time, even during a round. They travel in a packet, so give the cluster a `Codec` that turns a value into bytes and back. Every handle, field and mail still refers to the same object afterward. An address never changes, so its `node` is only the object's *home*, where it was made.
+
+```stet
+import lab/clustergc { Cluster, Codec }
+
+fn encode(name: Text) -> List<u8> { copy name.bytes }
+
+fn decode(bytes: [u8]) -> Text? { Text(try bytes.utf8()) }
+
+fn main() {
+  var cluster = Cluster<Text>.new(3, codec: Codec { encode, decode })
+  cell = cluster.node(0).create("cell")
+  cell_on_2 = cluster.share(cell, from: 0, to: 2)
+
+  // Node 2 doesn't have to know where the cell has gone.
+  cluster.node(0).move(1, [cell], "yours")
+  cluster.node(2).send_to_object(cell_on_2, body: "hello")
+  for _ in 0..100 { cluster.tick() }
+
+  edit node = cluster.node(1)
+  while node.next_mail() is some(mail) {
+    // "yours" and then "hello"
+    Console.print("{mail.body.utf8_lossy()} for {node.value(mail.handles[0])} from {mail.from}")
+    node.release(mail.handles[0])
+  }
+}
+```
+
+Only the listed objects move, and one that's listed twice moves once. They stop being local at once, and no node can read them on the way. Moving to the same node, or moving an empty list, is ordinary mail. A report's `kept` is only exact if no object was on its way during the round.
+
+Mail to an object arrives once, on a node where the object is local at that moment, and stays there if the object moves on. It may not catch up with an object that never rests, but it holds up no round meanwhile.
+
+**What a move costs.** None of this grows with the number of times that an object has moved.
+
+| For | Messages | Counted in a report's traffic |
+|-|-|-|
+| A move | One packet. Then the receiver sends one letter to each other node that's home to some of the objects. | No |
+| Mail to an object | One packet to its home, and one from there to the node where it lives. If it has left, the mail goes back and waits for news, so each miss costs two more. | No |
+| Each round | A node sends each *guest* (an object that has another home) to its home as one reference, in batches. That's a byte or two each, until the round that frees it. The home sends one back if it has found the object in use by some other way. Links between guests of the same node cost nothing more. | Yes |
+
+An object that lives away from its home takes about 250 bytes more, in hash tables on those two nodes, and is slower to read and to mark. Its home keeps its slot and the room for its fields, until the round after the one that frees it. A node that it only passes through can reuse its room at once, or when the node has swept if a round is running.
+
 ### On a network of your own
-A Node does no input or output. Call `work` when there's time, and carry its packets. They can be delayed and reordered, but **each has to arrive once, intact and at its own node.** A node can't always tell if one doesn't: a repeat can get a live object freed, and a loss can keep the round from ever ending. Node 0 begins each round and has its report.
+A Node does no input or output. Call `work` when there's time, and carry its packets. If objects move, give every `Node.new` the codec, and note that `receive` can make packets too. They can be delayed and reordered, but **each has to arrive once, intact and at its own node.** A node can't always tell if one doesn't: a repeat can get a live object freed, and a loss can keep the round from ever ending. Node 0 begins each round and has its report.
 
 ```stet
 import lab/clustergc { Node, Packet }
@@ -89,6 +134,8 @@ fn main() {
 ## How it works
 - **A round marks a snapshot** (core/rounds.stet). Every message carries its sender's round, which tells a node when to join, and whether mail was sent before the round. That mail is marked from as it arrives. A write barrier keeps the fields that are overwritten, and new objects aren't swept.
 - **The token has a count for each node** (core/token.stet). So it waits where a slow message is due, and skips the nodes that have nothing new.
+- **A move is mail, and an object is marked where it lived as the round began** (core/moves.stet, core/marker.stet). So marking never chases an object. References go to its home, which its host tells in each round that it has it. These notes leave with the token.
+- **Mail to an object goes by way of its home** (core/routing.stet), which each host tells as the object arrives. An object leaves no trail.
 - **A batch leaves when it's full, or with the token.** It's sorted and written as gaps, which usually takes a byte or two for each reference.
 
 A round on n nodes sends 3(n − 1) control messages. The token makes at most n − 1 hops, and one more for each batch and each awaited mail.
@@ -100,6 +147,7 @@ These are single rounds from bench/, with 64 nodes simulated on one core:
 | A mesh, a fifth of it dead | 20,000,000 | 0.5 s | 112,000 | 224 | 186 | 184 KB |
 | A random graph | 3,200,000 | 0.8 s | 9,232,863 | 4,032 | 126 | 9.3 MB |
 | A list whose every link crosses | 100,000 | 0.2 s | 99,999 | 99,999 | 100,062 | 7.2 MB |
+| A mesh that has moved from one node to all the others | 4,000,000 | 1.1 s | 4,277,692 | 1,197 | 253 | 5.9 MB |
 
 The list is the worst case, since no link is known until the one before it has been followed.
 
@@ -107,38 +155,43 @@ An object takes about 8 bytes, 8 more for each field, and its value as an option
 
 ## What's proved, and what's tested
 ### Proved of a whole cluster
-proved.stet makes these claims of real `Node`s and the bytes that they send, for any number of nodes and rounds, any calls by the application, and any delay and order of packets:
-- **Nothing that can be reached is freed,** even if only mail in transit, or unread mail, refers to it.
+proved.stet makes these claims of real `Node`s and the bytes that they send, for any number of nodes and rounds, any calls by the application (including moves and mail to objects), and any delay and order of packets:
+- **Nothing that can be reached is freed,** even if only mail in transit, unread mail or an object that's on its way refers to it. An object that's on its way counts as reachable, so a move never loses one.
+- **An object is never in two places,** counting nodes and packets. Its home gives its address to no other object while it exists, or while anything can reach it.
 - **No node sweeps before marking has ended everywhere.** While any node is sweeping, every node has joined the round and has nothing left to scan or send, and no batch or mail from before the round is in transit.
 - **Everything that's unreachable when a round begins has been freed once node 0's `is_collecting()` is false.**
 - The token is only sent to a node that it hasn't visited yet, that has received a batch or awaited mail since its last visit, or that has one on the way.
 
 ### Proved of each call that returns
 - `work` follows no more references than its budget, and frees no more objects. That scanning an object counts against the budget too is only tested. Sending batches doesn't count against it.
-- A node never puts a reference in a batch if it has already sent it in that round.
-- Only `release` ends a handle. Only `store` and `value` change what a surviving object refers to, or its value.
+- A node never puts a reference or a note in a batch if it has already sent it in that round.
+- Only `release` ends a handle. Only `store` and `value` change the value of an object that stays on its node, or what it refers to.
 - `load` gives what's in the field, `store` puts its target there, and `duplicate` gives a new handle to the same object. Mail arrives with the sender, the body and the objects that it was sent with. That `next_mail` hands it over, in order, is only tested.
-- Objects never share a slot or a field. A freed object's slot and fields are reused before more are taken for an object of that size.
-- A refused packet changes nothing. Mail or a batch is refused if it names an object of the receiver's that doesn't exist.
+- `move` takes just the listed objects off the node, and puts each in the packet once. When that's accepted they're local, and refer to the same objects as before. That each field keeps its position, and that the value comes through the codec, is only tested.
+- Mail to an object is sent with its sender, its body, and the object first. A node that receives it delivers it there and then exactly if the object is local. That it's passed on or held unchanged, and so arrives exactly once, is only tested.
+- Objects never share a slot or a field. Once they're freed, an object's slot and fields are reused before more are taken for an object of that size.
+- A refused packet changes nothing. Mail or a batch is refused if it names an address of the receiver's that isn't in use.
 - Every message reads back as it was written. Decoding ends and never panics, whatever the bytes.
 
 ### Where the proofs stop
-- They don't say that a round ever ends, that a node accepts the packets that it's sent, that `create` succeeds, or that no call panics. Those are only tested.
+- They don't say that a round ever ends, that a node accepts the packets that it's sent, that `create` succeeds, that a moved object's address is ever reused, or that no call panics. Those are only tested.
 - It's only tested that `create` uses the value and the number of fields that it's given, that `value` gives the right object's value, and that `report` gives none until the round has ended.
 - The guarantees of a whole cluster assume that no packet is repeated, damaged or given to the wrong node, and that no handle comes from another cluster.
-- They're checked for sample types of value, such as Int. The collector never looks at a value.
+- They're checked for sample types of value, such as Int. The collector never looks at a value, except through the codec.
 - They drive the nodes themselves (core/world.stet, which also defines their words). `Cluster` is only tested.
 
 ### Checked at run time, on every call
-A handle has the node's number and hasn't been released, an object that's read is local and has the field, and a round only begins on node 0, once the last has ended. A node also checks that the token is sure to come back before it sends a batch, and that it has nothing left to scan or send before it passes the token, sweeps or joins a round.
+A handle has the node's number and hasn't been released, an object that's read or moved is local, a field that's read exists, and a round only begins on node 0, once the last has ended. A node also checks that the token is sure to come back before it sends a batch, and that it has nothing left to scan or send before it passes the token, sweeps or joins a round.
 
 ### Only tested
-tests/model.tests runs nodes against a plain graph, with random delivery and a random application that leaves some mail unread. It has thousands of small worlds, 30 of up to 48 nodes, and 30 whose objects have up to 40 fields. Besides the three guarantees, it checks that:
+tests/model.tests runs nodes against a plain graph, with random delivery and a random application that leaves some mail unread. It has thousands of small worlds, 30 of up to 48 nodes, and 30 whose objects have up to 40 fields. Over a thousand more also move objects and send them mail. Besides the three guarantees, it checks that:
 - Every round ends, with no panic and no packet refused.
 - The report matches the packets that were really sent and the objects that were really freed.
 - The token's hops and the control messages are within the bounds above.
+- Each object is counted, visited and local just where it should be, with its value and fields.
+- All mail arrives exactly once, and mail to an object arrives where that lives.
 
-Other tests cover that rounds end while the application never stops, that `work` spends its budget exactly, that a mesh that's refined again and again needs no more slots, fields or handles, and that a `Cluster` follows each of its options.
+Other tests cover that rounds end while the application never stops working or moving an object, that 10,000 moves need no more memory than 1,000, that a chain that moved together takes a few batches, that `work` spends its budget exactly, that a mesh that's refined again and again needs no more slots, fields or handles, and that a `Cluster` follows each of its options.
 
 ### Finding your way in the proof
-Each call on a `Node` claims to keep the rules in core/proofs/protocol.stet and marking.stet. The rest follows from those alone, and is best read in this order: order.stet, ending.stet (with core/termination.stet), reach.stet, safety.stet, garbage.stet and run.stet. So a change to a node that keeps those rules leaves these files alone.
+Each call on a `Node` claims to keep the rules in core/proofs/protocol.stet and marking.stet. The rest follows from those alone, and is best read in this order: order.stet, ending.stet (with core/termination.stet), reach.stet, safety.stet, copies.stet, garbage.stet and run.stet. So a change to a node that keeps those rules leaves these files alone.

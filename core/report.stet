@@ -1,12 +1,15 @@
 // What a round did, and what it cost.
 
-// The traffic is the collector's own. It leaves out the application's mail.
+// The traffic is the collector's own. It leaves out the application's mail, moves and mail to
+// objects, and the letters that tell a home of an arrival.
 pub data Report {
   // Objects that were freed.
   freed: Size = 0,
   // Objects that each node still had as it finished its sweep, including those made in the round.
+  // One that's moving during the round may be counted on several nodes, or on none.
   kept: Size = 0,
-  // References that marking sent to other nodes, and the messages that carried them.
+  // References that marking sent to other nodes, and the messages that carried them. These include
+  // the notes about objects that live away from their homes.
   references: Size = 0,
   batches: Size = 0,
   token_hops: Size = 0,
@@ -15,7 +18,7 @@ pub data Report {
   // The size of all the batches, token hops and control messages.
   bytes: Size = 0,
   // The application's messages that were in transit across the round's start, and so were marked
-  // from as they arrived.
+  // from as they arrived. These include all that the traffic leaves out.
   mail_awaited: Size = 0,
 }
 
