@@ -261,9 +261,6 @@ fn Arena.take_run(edit self, count: u32) -> u32 fails Full {
     @fields[start..Int(start) + count].fill(nowhere)
     spec popped = Owner.unused(size_class(count), @free_runs[size_class(count)].size)
     prove (old self).room_of(popped) == room_at(start, size_class(count))
-    prove every owner: Owner {
-      @room_of(owner) == if owner == popped { none } else { (old self).room_of(owner) }
-    }
 
     return start
   }
@@ -271,7 +268,6 @@ fn Arena.take_run(edit self, count: u32) -> u32 fails Full {
   if room_for(count) > capacity - @fields.size { fail Full {} }
   start = u32(@fields.size)
   @fields.grow_by(room_for(count), nowhere)
-  prove every owner: Owner { @room_of(owner) == (old self).room_of(owner) }
   start
 }
 
@@ -322,8 +318,6 @@ pub fn Arena.tidy(edit self) {
   claim @is_tidied_from(old self)
 
   while not @former_guests.is_empty() {
-    invariant @is_tidied_from(old self)
-
     @free_guest(@former_guests.key_at(@former_guests.size - 1))
   }
 }

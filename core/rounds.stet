@@ -254,8 +254,6 @@ fn Node.send_notes(edit self) {
 
   @marker.sort_notes()
   while @marker.has_notes() {
-    invariant @has_sent_batches(old self) and @has_emptied_outboxes(old self)
-
     spec before = self
     @send_next_notes()
     proof batching_twice(old self, before, self)

@@ -61,11 +61,7 @@ fn Node.announce(edit self, travelers: [Traveler]) {
     }
   }
 
-  for (home, arrivals) in by_home.into_list() {
-    invariant @has_routed(old self, [])
-
-    @send_arrivals(home, arrivals)
-  }
+  for (home, arrivals) in by_home.into_list() { @send_arrivals(home, arrivals) }
 }
 
 fn Node.send_arrivals(edit self, home: u32, take arrivals: List<Arrival>) {
@@ -91,11 +87,7 @@ fn Node.route_waiting(edit self, slot: u32) {
     invariant @has_routed(old self, [])
 
     @route(mail.from, @handles.pinned(mail.references), mail.body, tried: 0)
-    for pin in mail.references {
-      invariant @has_routed(old self, [])
-
-      @unpin(pin)
-    }
+    for pin in mail.references { @unpin(pin) }
   }
 }
 

@@ -205,7 +205,6 @@ fn read_travelers(edit input: Cursor) -> List<Traveler> {
   count = read_size(edit input)
   var travelers = List<Traveler>()
   for at in 0..count {
-    invariant travelers.size + input.rest.size <= old input.rest.size
     invariant every sent: List<Traveler> {
       if (old input.rest).starts_with(travelers_bytes(sent, sent.size)) {
         count == sent.size

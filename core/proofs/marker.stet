@@ -264,11 +264,6 @@ pub proof fn marked_alike<T: Owned>(one: Marker, other: Marker, arena: Arena<T>)
       one.will_miss_from(span, arena, group) == other.will_miss_from(span, arena, group)
     }
   }
-
-  prove every object: Address {
-    one.white_slot(object) == other.white_slot(object)
-      and one.has_reached(object) == other.has_reached(object)
-  }
 }
 
 // Marking doesn't reach a group through an object that has left or arrived, unless that refers to

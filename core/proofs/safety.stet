@@ -391,6 +391,7 @@ proof fn marking_ends(world: World, reported: [Node<Int>]) {
     }
   }
 
+  // No node has anything left to scan, so none will reach what's white.
   prove every node in reported { node.will_miss(white) } by { settled_node_misses(node, white) }
   prove world.keeps_out_of(reported, white)
   prove world.is_cut_off(white)
