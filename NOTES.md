@@ -1,15 +1,17 @@
 # Notes
 
 ## Open questions about the spec
-- **Must mail catch up with an object that never stops moving?** The ticket only asks that rounds
-  end then, and that the mail arrives once the moving stops. Here it's never lost, but it can keep
-  missing an object that leaves each node as it arrives, unless that passes through its home. To be
-  sure of catching it, every move would have to go by way of the home, or wait for its answer.
+- **Should a discard free an object that something else may still refer to?** The ticket says that
+  it frees any object that was made on the node and lives there. That would break rule 1: another
+  handle, a field or mail would lead to whatever took its address next. So here such a discard only
+  releases the handle and returns false, and the object is left to the rounds. That includes two
+  cases in which only a round can tell that it's safe: an object that has ever been mailed or moved
+  to another node, and one that's in a field of garbage that no round has found yet.
 
 ## Rules that must always hold
 These take it that every packet arrives exactly once, and that no node crashes.
 1. Nothing that the application can still reach is freed, even if its only reference is in a message
-   in transit, and whatever the application does or moves during a round.
+   in transit, and whatever the application does, moves or discards during a round.
 2. No node sweeps before marking has ended everywhere, however messages are delayed or reordered.
 3. Everything that's unreachable when a round begins is freed by that round's end, including patches
    that span several nodes, and objects that have moved.
@@ -17,16 +19,21 @@ These take it that every packet arrives exactly once, and that no node crashes.
    moving objects.
 5. Traffic stays small. A node sends each remote reference at most once a round, in a batch, and a
    slow message causes at most one extra token hop, however long it takes.
-6. The report's counts are what really crossed the network and what was really freed. A moved object
-   is freed once. `kept` is exact for a round during which no object is on its way.
+6. The report's counts are what really crossed the network and what its round really swept. `kept`
+   is exact for a round during which no object is on its way.
 7. A move never loses, duplicates or changes an object. It lives on exactly one node or is on its
    way to one, and every reference to it stays good. Its address never changes, and no other living
    object has it.
-8. Mail to an object arrives exactly once, on a node where the object is local at that moment.
+8. Mail to an object arrives exactly once, on a node where the object is local at that moment. It
+   needn't catch up with an object that never rests, so long as it arrives when the object does.
 9. Memory and a round's traffic don't grow with the number of times that an object has moved, and
    links within a patch that moved together don't cost a message each.
 10. A program that never moves anything needs no change, gets the same reports, and stays about as
-    fast and as small.
+    fast and as small. The same goes for one that never discards.
+11. An object is freed only once, whether by a discard or by a round, and even if it has moved.
+12. A discard frees no object but its own, and sends no packet.
+13. Making and discarding scratch objects, one after another, needs no more memory however long it
+    goes on, even during a round.
 
 ## Other rules
 - An object that becomes garbage during a round, or is made during one, may last until the next.
