@@ -10,6 +10,7 @@
 part proofs/arena
 
 import ./address { Address, nowhere }
+import ./ref_counts { RefCounts }
 import ./slot_bits { is_set }
 
 // Slots and fields are both numbered by a u32.
@@ -34,7 +35,10 @@ pub type Arena<T: Owned> {
   // These two have an item for each slot.
   pub readonly spans: List<Span> = [],
   values: List<T?> = [],
+  // Those that no object is using are empty.
   pub readonly fields: List<Address> = [],
+  // How many of the fields refer to each native.
+  links: RefCounts = RefCounts.off(),
   pub readonly object_count: Size = 0,
   // A bit for each slot, which is set unless the slot is free.
   occupied: List<u64> = [],
@@ -258,7 +262,6 @@ fn Arena.take_run(edit self, count: u32) -> u32 fails Full {
   claim if (old self).has_unused_run(count) { @fields.size == old @fields.size }
 
   if @free_runs[size_class(count)].pop() is some(start) {
-    @fields[start..Int(start) + count].fill(nowhere)
     spec popped = Owner.unused(size_class(count), @free_runs[size_class(count)].size)
     prove (old self).room_of(popped) == room_at(start, size_class(count))
 
@@ -335,6 +338,7 @@ inline fn Arena.recycle(edit self, slot: u32) {
   claim @has_recycled(old self, slot) and @keeps_addresses_of(old self)
   claim @object_count == old @object_count - Int((old self).has_value(slot))
 
+  @clear_fields(slot)
   span = @spans[slot]
   if span.count > 0 { @free_runs[size_class(span.count)].push(span.start) }
   if @values[slot].take() is not none { @object_count -= 1 }
@@ -361,9 +365,8 @@ pub fn Arena.remove(edit self, address: Address) -> List<Address> {
   claim @has_moved(old self, address, lost: result, gained: [])
 
   slot = @find(address) else panic("only a local object can leave")
-  span = @spans[slot]
-  held = copy @fields[span.start..span.start + span.count]
-  @fields[span.start..span.start + span.count].fill(nowhere)
+  held = copy @fields_of(slot)
+  @clear_fields(slot)
   proof rewriting(old self, @fields, slot)
   @values[slot] = none
   @object_count -= 1
@@ -419,6 +422,7 @@ fn Arena.refill(edit self, address: Address, take value: T, fields: [Address]) -
   slot = @find_vacant(address) else panic("a slot is kept for it")
   span = @spans[slot]
   @fields[span.start..span.start + span.count].copy_from(fields)
+  @links.add_all(fields)
   proof rewriting(old self, @fields, slot)
   @values[slot] = value
   @object_count += 1
@@ -480,7 +484,28 @@ pub fn Arena.set_field(edit self, slot: u32, index: Int, target: Address) -> ign
   }
 
   overwritten = replace(edit @fields[@spans[slot].start + index], target)
+  @links.add(target)
+  @links.remove(overwritten)
   overwritten
+}
+
+pub fn Arena.fields_of(self, slot: u32) -> [Address] {
+  span = @spans[slot]
+  @fields[span.start..span.start + span.count]
+}
+
+pub inline fn Arena.clear_fields(edit self, slot: u32) {
+  span = @spans[slot]
+  @links.remove_all(@fields[span.start..span.start + span.count])
+  @fields[span.start..span.start + span.count].fill(nowhere)
+}
+
+// Whether a field of some other object here refers to the native in this slot. The first call
+// counts all the fields.
+pub fn Arena.is_linked(edit self, slot: u32) -> Bool {
+  if not @links.is_on() { @links = RefCounts.of(@node, @fields) }
+  count = @links.get(slot)
+  count > 0 and count > @fields_of(slot).count(field => field == Address { node: @node, slot })
 }
 
 pub fn Arena.each_value(self, visit: fn(T)) {

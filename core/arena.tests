@@ -121,3 +121,24 @@ test "guests that come and go need no more memory" {
 
   expect arena.spans.size == 1 and arena.fields.size == 1 and arena.object_count == 0
 }
+
+test "a native is linked for as long as another object here has it in a field" {
+  var arena = Arena<Int>.new(0)
+  target = Address { node: 0, slot: arena.allocate(1, 1) }
+  arena.set_field(target.slot, 0, target)
+
+  // Counting begins either before the holder is made, or after.
+  if each(false, true) { expect not arena.is_linked(target.slot) }
+
+  holder = arena.allocate(2, 2)
+  for field in 0..2 { arena.set_field(holder, field, target) }
+  arena.set_field(holder, 0, nowhere)
+  expect arena.is_linked(target.slot)
+  arena.free(holder)
+  expect not arena.is_linked(target.slot)
+
+  _ = arena.admit(neighbor, 3, [target])
+  expect arena.is_linked(target.slot)
+  if each(false, true) { _ = arena.remove(neighbor) } else { arena.free_guest(neighbor) }
+  expect not arena.is_linked(target.slot)
+}

@@ -4,6 +4,7 @@
 // see it, or get one to another node except by mail.
 
 import ./address { Address, nowhere }
+import ./ref_counts { RefCounts }
 
 // Keeps an object alive until it's released. It's only good on the node that gave it out. Copies of
 // a handle are the same handle, so releasing one releases them all. Nothing ties it to one cluster,
@@ -29,6 +30,7 @@ pub type Handles {
   entries: List<Entry> = [],
   free_entries: List<Size> = [],
   last_serial: Size = 0,
+  counts: RefCounts = RefCounts.off(),
 }
   claim every entry in @entries { entry.serial <= @last_serial }
   claim every index in @free_entries {
@@ -67,7 +69,7 @@ pub spec fn Handles.extends(self, earlier: Handles, targets: [Address]) -> Bool 
 
 pub fn Handles.new(node: u32) -> Handles { Handles { node } }
 
-pub fn Handles.add(edit self, target: Address) -> Handle {
+pub inline fn Handles.add(edit self, target: Address) -> Handle {
   claim @extends(old self, [target]) and not (old self).has(result)
   claim every handle: Handle {
     @lookup(handle) == if handle == result { some(target) } else { (old self).lookup(handle) }
@@ -87,6 +89,7 @@ inline fn Handles.insert(edit self, entry: Entry) -> Size {
   index = @free_entries.pop() else @entries.size
   if index == @entries.size { @entries.push(unused) }
   @entries[index] = entry
+  @counts.add(entry.target)
   index
 }
 
@@ -102,6 +105,15 @@ pub fn Handles.add_all(edit self, targets: [Address]) -> List<Handle> {
 
 pub fn Handles.has(self, handle: Handle) -> Bool {
   handle.node == @node and @entries.get(handle.index)?.serial == handle.serial
+}
+
+// Whether any handle or pin is to the native in this slot. The first call counts them all.
+pub fn Handles.has_any_to(edit self, slot: u32) -> Bool {
+  if not @counts.is_on() {
+    @counts = RefCounts.of(@node, @entries.map(entry => entry.target))
+  }
+
+  @counts.get(slot) > 0
 }
 
 pub fn Handles.target(self, handle: Handle) -> Address {
@@ -123,6 +135,7 @@ pub fn Handles.remove(edit self, handle: Handle) -> Address {
   target = @target(handle)
   @entries[handle.index] = unused
   @free_entries.push(handle.index)
+  @counts.remove(target)
   target
 }
 
@@ -158,6 +171,7 @@ pub fn Handles.unpin(edit self, pin: Pin) -> Address {
   target = @pinned_target(pin)
   @entries[pin.index] = unused
   @free_entries.push(pin.index)
+  @counts.remove(target)
   target
 }
 

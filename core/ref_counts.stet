@@ -1,0 +1,61 @@
+// How many references of one kind there are to each of a node's natives. Only a discard goes by
+// these, and a round never does.
+
+import hint
+import ./address { Address }
+
+const largest_small = 255
+
+// A count takes a byte for each slot. The few that don't fit keep the rest in `excess`.
+pub type RefCounts { pub readonly node: u32?, small: List<u8> = [], excess: Map<u32, Size> = Map() }
+
+// These count nothing, so that a node that never discards doesn't pay for them.
+pub fn RefCounts.off() -> RefCounts { RefCounts { node: none } }
+
+pub fn RefCounts.of(node: u32, targets: [Address]) -> RefCounts {
+  var counts = RefCounts { node }
+  counts.add_all(targets)
+  counts
+}
+
+pub fn RefCounts.is_on(self) -> Bool { @node is not none }
+
+pub fn RefCounts.get(self, slot: u32) -> Int {
+  small = Int(@small.get(slot) else 0)
+  if small < largest_small { small } else { small + (@excess.get(slot) else 0) }
+}
+
+// These four ignore the addresses of other nodes.
+pub inline fn RefCounts.add(edit self, target: Address) {
+  if target.node == @node { @increment(target.slot) }
+}
+
+pub inline fn RefCounts.remove(edit self, target: Address) {
+  if target.node == @node { @decrement(target.slot) }
+}
+
+pub inline fn RefCounts.add_all(edit self, targets: [Address]) {
+  if not @is_on() { return }
+  for target in targets { @add(target) }
+}
+
+pub inline fn RefCounts.remove_all(edit self, targets: [Address]) {
+  if not @is_on() { return }
+  for target in targets { @remove(target) }
+}
+
+// Inlining these two would slow down the callers that count nothing.
+fn RefCounts.increment(edit self, slot: u32) {
+  hint.no_inline()
+  @small.grow_to(Int(slot) + 1, 0)
+  if @small[slot] < largest_small { @small[slot] += 1 } else { @excess.get_or_insert(slot, 0) += 1 }
+}
+
+fn RefCounts.decrement(edit self, slot: u32) {
+  hint.no_inline()
+  if @small[slot] == largest_small and @excess.swap_remove(slot) is some(excess) {
+    if excess > 1 { @excess[slot] = excess - 1 }
+  } else {
+    @small[slot] -= 1
+  }
+}
