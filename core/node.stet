@@ -10,6 +10,7 @@ import ./address { Address, Group, NodeCount, nowhere }
 import ./arena { Arena, Full }
 import ./directory { Directory, Stop, Waiting }
 import ./handles { Handle, Handles, Pin }
+import ./mail_log { MailLog }
 import ./marker { Marker }
 import ./note { Note, Notes }
 import ./report { Report }
@@ -46,6 +47,7 @@ pub type Node<T: Owned> {
   arena: Arena<T>,
   handles: Handles,
   directory: Directory,
+  mail_log: MailLog,
   inbox: Deque<Mail> = Deque(),
   outgoing: List<Packet> = [],
   batch_size: BatchSize,
@@ -101,6 +103,7 @@ pub fn Node.new(
     arena: Arena.new(u32(id)),
     handles: Handles.new(u32(id)),
     directory: Directory.new(u32(id)),
+    mail_log: MailLog.new(u32(id)),
     marker: Marker.new(u32(id), node_count),
     ledger: Ledger.new(node_count),
     next_ledger: Ledger.new(node_count),
@@ -118,6 +121,7 @@ pub fn Node.create(edit self, take value: T, field_count: Size = 0) -> Handle fa
   }
 
   slot = @arena.allocate(value, field_count)
+  @mail_log.record_made(slot)
   @handles.add(Address { node: @id, slot })
 }
 
@@ -223,6 +227,7 @@ fn Node.post_letter(edit self, to: Size, take letter: Letter) {
   claim every other: Int { @letters_taken(other) == (old self).letters_taken(other) }
 
   @next_ledger.count_sent(to)
+  @mail_log.record_sent(to, all_references(letter))
   _ = @post(to, :mail(letter))
 }
 

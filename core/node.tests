@@ -496,3 +496,41 @@ test "notes that are repeated, or name the wrong object, are refused and change 
   expect rig.nodes[1].receive(notes_of(:in_use, each(1, 2), 1)) fails :unknown_address
   expect rig.nodes == before
 }
+
+type Errand = mail | mail_to_object | move | field_of_move
+
+test "a native is logged for good once mail takes it to another node, or else until that arrives" {
+  var (rig, guest) = rig_with_guest()
+  (object, holder) = (rig.nodes[0].create("object"), rig.nodes[0].create("holder", field_count: 1))
+  rig.nodes[0].store(holder, 0, object)
+  slot = rig.nodes[0].address(object).slot
+  expect not rig.nodes[0].mail_log.has(slot)
+
+  to = each(0, 1)
+  errand = each(Errand.all)
+  match errand {
+    :mail => rig.nodes[0].send(to, [object, object])
+    :mail_to_object => rig.nodes[0].send_to_object(if to == 0 { holder } else { guest }, [object])
+    :move => rig.nodes[0].move(to, [object])
+    :field_of_move => rig.nodes[0].move(to, [holder])
+  }
+
+  expect rig.nodes[0].mail_log.has(slot) == (to == 1 or errand != :field_of_move)
+  rig.settle()
+  expect rig.nodes[0].mail_log.has(slot) == (to == 1)
+}
+
+test "a new object isn't logged, though the last one in its slot was" {
+  var (rig, guest) = rig_with_guest()
+  rig.nodes[0].release(guest)
+  for _ in 0..2 { _ = rig.collect() }
+  fresh = rig.nodes[0].create("fresh")
+  expect rig.nodes[0].address(fresh).slot == 0 and not rig.nodes[0].mail_log.has(0)
+}
+
+test "no node can be the host of an object that was never sent anywhere" {
+  var rig = Rig.new(2)
+  rig.nodes[0].begin_round()
+  _ = rig.nodes[0].create("new")
+  expect rig.nodes[0].receive(notes_of(:hosted, 1, 0)) fails :unexpected
+}

@@ -84,6 +84,7 @@ fn Node.expects(self, message: Message) -> Bool {
 }
 
 fn Node.can_be_hosted(self, slot: u32, round: Size) -> Bool {
+  if not @mail_log.is_exported(slot) { return false }
   if round == @round { @marker.can_be_hosted(slot) } else { @arena.is_absent(slot) }
 }
 
@@ -105,6 +106,7 @@ fn Node.join_round(edit self) {
 fn Node.mark_from_mail(edit self, round: Size, letter: Letter) {
   claim @has_marked_from(old self, letter, is_awaited: round != @round)
 
+  @mail_log.record_received(letter.references)
   if round == @round {
     @next_ledger.count_received()
     return

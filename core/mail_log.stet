@@ -1,0 +1,38 @@
+// Which of a node's natives have gone out in mail, so that it can't tell who refers to them.
+
+import bitset { BitSet }
+import ./address { Address }
+import ./ref_counts { RefCounts }
+
+pub type MailLog {
+  pub readonly node: u32,
+  // The slots that other nodes have been told of. They never say when they let go.
+  exported: BitSet = BitSet.new(),
+  // The references in this node's mail to itself that hasn't arrived yet.
+  returning: RefCounts,
+}
+
+pub fn MailLog.new(node: u32) -> MailLog { MailLog { node, returning: RefCounts.of(node, []) } }
+
+pub fn MailLog.is_exported(self, slot: u32) -> Bool { @exported.has(slot) }
+
+// Whether another node, or mail in transit, may refer to the native in this slot.
+pub fn MailLog.has(self, slot: u32) -> Bool { @is_exported(slot) or @returning.get(slot) > 0 }
+
+pub fn MailLog.record_sent(edit self, to: Size, references: [Address]) {
+  if to == @node { return @returning.add_all(references) }
+  for reference in references {
+    if reference.node == @node { @exported.add(reference.slot) }
+  }
+}
+
+// A letter doesn't say where its last hop began. If that was on another node, its natives are all
+// exported, so it does no harm that their counts come down early.
+pub fn MailLog.record_received(edit self, references: [Address]) {
+  for reference in references {
+    if @returning.get(reference.slot) > 0 { @returning.remove(reference) }
+  }
+}
+
+// No other node knows of a new object, whatever had its slot before.
+pub fn MailLog.record_made(edit self, slot: u32) { @exported.remove(slot) }
