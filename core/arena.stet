@@ -30,6 +30,10 @@ Full is Shown {
 // A run of `Arena.fields`.
 pub data Span { start: u32, count: u32 }
 
+pub const no_fields = Span { start: 0, count: 0 }
+
+pub fn Span.covers(self, at: Int) -> Bool { @start <= at < Int(@start) + @count }
+
 pub type Arena<T: Owned> {
   pub readonly node: u32,
   // These two have an item for each slot.
@@ -275,14 +279,14 @@ fn Arena.take_run(edit self, count: u32) -> u32 fails Full {
 }
 
 fn Arena.add_slot(edit self) -> u32 {
-  claim result == old @spans.size and @spans == old @spans + [Span { start: 0, count: 0 }]
+  claim result == old @spans.size and @spans == old @spans + [no_fields]
   claim every other: u32 { @is_occupied(other) == (old self).is_occupied(other) }
   claim every owner: Owner { @room_of(owner) == (old self).room_of(owner) }
   claim @keeps_addresses_of(old self) and @values.size == old @values.size + 1
   claim every other: u32 { identical(@value_in(other), (old self).value_in(other)) }
 
   slot = u32(@spans.size)
-  @spans.push(Span { start: 0, count: 0 })
+  @spans.push(no_fields)
   @values.push(none)
   if slot % 64 == 0 {
     @occupied.push(0)
@@ -339,7 +343,7 @@ inline fn Arena.recycle(edit self, slot: u32) {
   claim @object_count == old @object_count - Int((old self).has_value(slot))
 
   @clear_fields(slot)
-  span = @spans[slot]
+  span = replace(edit @spans[slot], no_fields)
   if span.count > 0 { @free_runs[size_class(span.count)].push(span.start) }
   if @values[slot].take() is not none { @object_count -= 1 }
   slot_bits.remove(edit @occupied, slot)

@@ -12,7 +12,7 @@ part proofs/marker
 
 import bitset { BitSet }
 import ./address { Address, Group, NodeCount, nowhere }
-import ./arena { Arena, Span }
+import ./arena { Arena, Span, no_fields }
 import ./note { Note, Notes }
 import ./slot_bits { is_set }
 
@@ -37,7 +37,7 @@ pub type Marker {
   grey: List<u32> = [],
   scanned: Size = 0,
   // The fields that are left of an object that didn't fit in the last slice.
-  unfinished: Span = Span { start: 0, count: 0 },
+  unfinished: Span = no_fields,
   peers: List<Peer>,
 }
   claim @node < @peers.size <= nowhere.node and @peers[@node].outbox.is_empty()
@@ -236,6 +236,14 @@ pub fn Marker.scan<T: Owned>(edit self, arena: Arena<T>, budget: Size) {
   }
 }
 
+// Finishes with a native that's about to be freed, so that the sweep leaves its slot alone. The
+// slot may stay in the queue, where it will have no fields, or those of an object that's in use.
+pub fn Marker.scan_now<T: Owned>(edit self, arena: Arena<T>, slot: u32) {
+  @shade_local(slot)
+  @shade_all(arena.fields_of(slot))
+  if arena.spans[slot].covers(@unfinished.start) { @unfinished = no_fields }
+}
+
 pub fn Marker.waiting_for(self, node: Size) -> Size { @peers[node].outbox.size }
 
 // Removes up to `limit` of the slots that are waiting to go to a node, and returns them in order.
@@ -296,6 +304,20 @@ pub fn Marker.take_notes(edit self, limit: Size) -> (u32, Notes) {
 
   slots.sort()
   (to, Notes { topic, from: @node, slots })
+}
+
+// The slots of the objects that are still white, including guests.
+pub fn Marker.white_slots(self) -> List<u32> {
+  var slots = List<u32>(), left = copy @white
+  while not left.is_empty() {
+    if slot_bits.take_last(edit left) is some(slot) { slots.push(slot) }
+  }
+
+  for guest, slot in @guests {
+    if not @peers[guest.node].found.has(guest.slot) { slots.push(slot) }
+  }
+
+  slots
 }
 
 pub fn Marker.is_swept(self) -> Bool {

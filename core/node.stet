@@ -4,7 +4,8 @@
 // packets from `take_packets` to their receivers' `receive`. They may take any time and arrive in
 // any order, but each has to arrive exactly once.
 
-part rounds, moves, routing, proofs/packet, proofs/protocol, proofs/marking, proofs/mail
+part rounds, moves, routing, discards
+part proofs/packet, proofs/protocol, proofs/marking, proofs/mail
 
 import ./address { Address, Group, NodeCount, nowhere }
 import ./arena { Arena, Full }
@@ -58,6 +59,8 @@ pub type Node<T: Owned> {
   marker: Marker,
   // The handles below this index haven't been shaded yet.
   roots_left: Size = 0,
+  // The last round in which a discard emptied the fields of the garbage, ahead of the sweep.
+  unlinked_round: Size = 0,
   // This counts the batches of this round, and the mail that was sent before it.
   ledger: Ledger,
   // This counts the mail that's sent in this round or after it, which the next round waits for.

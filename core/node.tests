@@ -534,3 +534,23 @@ test "no node can be the host of an object that was never sent anywhere" {
   _ = rig.nodes[0].create("new")
   expect rig.nodes[0].receive(notes_of(:hosted, 1, 0)) fails :unexpected
 }
+
+test "a million scratch objects need no more memory than a thousand, in any phase of a round" {
+  set_time_limit(120s)
+  var node = Node<Text>.new(0, 1)
+  _ = node.create("kept", field_count: 4)
+  slices = each(0, 1, 2, 3, 7)
+  if slices > 0 { node.begin_round() }
+  for _ in 1..slices { node.work(1) }
+  expect node.phase
+    == if slices == 0 { Phase.idle } else if slices < 7 { :marking } else { :sweeping }
+
+  marker = copy node.marker
+  for made in 1..=1_000_000 {
+    scratch = node.create("scratch", field_count: 4)
+    expect node.object_count() == 2 and node.discard(scratch)
+    if made % 1000 == 0 {
+      expect footprint(node) == (2, 8, 2) and node.marker == marker
+    }
+  }
+}
