@@ -4,7 +4,7 @@
 import random { Rng }
 import ../core/address { Address }
 import ../core/handles { Handle }
-import ../core/node { Node, Packet }
+import ../core/node { Node, Packet, Phase }
 import ../core/report { Report }
 import ../core/wire
 import ./network { int_codec }
@@ -32,6 +32,7 @@ type Action =
   | begin
   | move
   | send_to_object
+  | discard
 
 // The most that a world has of each thing. Races turn up soonest in a small one. A crowded one
 // fills several words of a node's bit sets, and has objects whose room is rounded up.
@@ -58,6 +59,10 @@ type World {
   eagerness: F64,
   // The names of the objects that were on a node or on their way after the last step.
   existing: Set<Int> = Set(),
+  // The addresses that have been in a packet between two nodes, since their objects were made.
+  crossed: Set<Address> = Set(),
+  // The phase that its node was in, for each object that a discard has freed.
+  discarded_in: List<Phase> = [],
   // The rest describes the latest round.
   round: Size = 0,
   is_open: Bool = false,
@@ -67,7 +72,7 @@ type World {
   observed: Report = Report {},
 }
 
-fn World.new(seed: Int, scale: Scale, has_moves: Bool) -> World {
+fn World.new(seed: Int, scale: Scale, has_moves: Bool, has_discards: Bool) -> World {
   var rng = random.new(seed)
   count = rng.between(1, scale.nodes)
   batch_size = rng.between(1, scale.batch_size)
@@ -75,7 +80,10 @@ fn World.new(seed: Int, scale: Scale, has_moves: Bool) -> World {
   eagerness = if rng.chance(0.5) { 1.0 } else { rng.float() }
   held = List.filled(count, List<Held>())
   unread = List.filled(count, List<Post>())
-  actions = Action.all.filter(action => has_moves or action is not :move | :send_to_object)
+  actions = Action.all.filter(action => {
+    (has_moves or action is not :move | :send_to_object) and (has_discards or action != :discard)
+  })
+
   World { rng, scale, actions, nodes, batch_size, held, unread, eagerness }
 }
 
@@ -111,6 +119,7 @@ fn World.step(edit self, action: Action) {
     :begin => @begin()
     :move => @move(id)
     :send_to_object => @send_to_object(id)
+    :discard => @discard(id)
   }
 
   @check_objects()
@@ -127,6 +136,7 @@ fn World.create(edit self, id: Size) {
   address = @nodes[id].address(object.handle)
   expect address.node == id
   expect not @existing.any(other => @objects[other].address == address)
+  @crossed.swap_remove(address)
   @objects.push(Object { address, place: id, fields: List.filled(field_count, none) })
   for field in 0..field_count {
     target = @give_up(id) else break
@@ -158,6 +168,31 @@ fn World.give_up(edit self, id: Size) -> Held? {
 
 fn World.release(edit self, id: Size) {
   if @give_up(id) is some(held) { @nodes[id].release(held.handle) }
+}
+
+// It often takes what's in the fields first, so that marking loses its way to those.
+fn World.discard(edit self, id: Size) {
+  held = @give_up(id) else return
+  object = copy @objects[held.name]
+  for field in 0..object.fields.size {
+    if object.place == id and @rng.chance(0.5) { @hold_field(id, held, field) }
+  }
+
+  was_freed = @nodes[id].discard(held.handle)
+  expect not @nodes[id].holds(held.handle) and @nodes[id].take_packets().is_empty()
+
+  may_free = object.address.node == id and object.place == id and not @reachable().has(held.name)
+  is_linked = @existing.any(other => {
+    @objects[other].fields.has(held.name)
+      and other != held.name
+      and not (@nodes[id].phase == :sweeping and @garbage.has(other))
+  })
+
+  if may_free and not is_linked and not @crossed.has(object.address) { expect was_freed }
+  if not was_freed { return }
+  expect may_free and @existing.swap_remove(held.name)
+  @nodes[id].each_value(name => { expect name != held.name })
+  @discarded_in.push(@nodes[id].phase)
 }
 
 // Picks a field of an object that the node holds, and that lives there.
@@ -234,12 +269,22 @@ fn World.move(edit self, id: Size) {
 fn World.post(edit self, take post: Post, chosen: [Held]) {
   id = post.from
   [packet] = @nodes[id].take_packets() else panic("sending makes one packet")
-  @flights.push(packet)
+  @launch_mail(id, packet)
   @undelivered[@post_count] = post
   @post_count += 1
   if @rng.chance(0.2) { return }
   for held in chosen { @nodes[id].release(held.handle) }
   @held[id].retain(held => not chosen.has(held))
+}
+
+fn World.launch_mail(edit self, from: Size, packet: Packet) {
+  :mail(letter) = wire.decode(packet.bytes).content else panic("it isn't mail")
+  @flights.push(packet)
+  if packet.to == from { return }
+  @crossed.extend(letter.references)
+  if letter.errand is :move(travelers) {
+    for traveler in travelers { @crossed.extend(traveler.fields) }
+  }
 }
 
 fn World.deliver(edit self) {
@@ -253,8 +298,7 @@ fn World.deliver(edit self) {
     return
   }
 
-  expect replies.all(packet => wire.decode(packet.bytes).content is :mail(_))
-  @flights.append(replies)
+  for reply in replies { @launch_mail(to, reply) }
   if message.round < @nodes[to].round { @observed.mail_awaited += 1 }
   for body in if letter.errand is :plain { List.filled(1, letter.body) } else { @new_mail(to) } {
     @arrive(to, body.to_int() else panic("a body has changed"))
@@ -428,8 +472,13 @@ fn World.finish_round(edit self) {
   panic("the round never ended")
 }
 
-fn check_world(seed: Int, scale: Scale, has_moves: Bool = false) -> ignorable World {
-  var world = World.new(seed, scale, has_moves)
+fn check_world(
+  seed: Int,
+  scale: Scale,
+  has_moves: Bool = false,
+  has_discards: Bool = false,
+) -> ignorable World {
+  var world = World.new(seed, scale, has_moves, has_discards)
 
   // It takes two rounds for a moved object's address to be reused.
   for _ in 0..if has_moves { 4 } else { 2 } {
@@ -494,4 +543,26 @@ test "the rules hold when objects move among dozens of nodes, or have up to 40 f
   worlds = List.filled_by(8, seed => check_world(seed, scale, has_moves: true))
   guests = worlds.sum(world => world.objects.count(object => object.place != object.address.node))
   expect guests >= 200
+}
+
+test "the rules hold whatever the application discards" (seed: u32, has_moves: Bool) {
+  set_time_limit(120s)
+  for variant in 0..5 {
+    check_world(5 * Int(seed) + variant, :small, has_moves, has_discards: true)
+  }
+}
+
+test "the rules hold at each scale when objects are discarded, in every phase of a round" {
+  set_time_limit(120s)
+  scale = each(Scale.all)
+  var phases = List<Phase>()
+  for seed in 0..if scale == :small { 1500 } else { 12 } {
+    world = check_world(-seed, scale, has_moves: seed % 2 == 0, has_discards: true)
+    phases.extend(world.discarded_in)
+  }
+
+  expect phases.size >= 50
+  if scale == :small {
+    for phase in Phase.all { expect phases.count(each => each == phase) >= 50 }
+  }
 }
