@@ -16,9 +16,7 @@ pub fn Node.discard(edit self, handle: Handle) -> ignorable Bool {
   if @phase == :sweeping and @arena.is_linked(object.slot) { @unlink_garbage() }
   if @arena.is_linked(object.slot) { return false }
 
-  // As in `store`, marking has to follow the fields as they were when the node joined the round.
-  if @marker.may_scan(object) { @marker.scan_now(@arena, object.slot) }
-  @arena.free(object.slot)
+  @marker.free_now(edit @arena, object.slot)
   true
 }
 

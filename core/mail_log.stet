@@ -34,5 +34,5 @@ pub fn MailLog.record_received(edit self, references: [Address]) {
   }
 }
 
-// No other node knows of a new object, whatever had its slot before.
-pub fn MailLog.record_made(edit self, slot: u32) { @exported.remove(slot) }
+// A round has found that no node can reach the address, so the next object to get it starts afresh.
+pub fn MailLog.record_swept(edit self, slot: u32) { @exported.remove(slot) }

@@ -13,6 +13,7 @@ part proofs/marker
 import bitset { BitSet }
 import ./address { Address, Group, NodeCount, nowhere }
 import ./arena { Arena, Span, no_fields }
+import ./mail_log { MailLog }
 import ./note { Note, Notes }
 import ./slot_bits { is_set }
 
@@ -236,9 +237,17 @@ pub fn Marker.scan<T: Owned>(edit self, arena: Arena<T>, budget: Size) {
   }
 }
 
-// Finishes with a native that's about to be freed, so that the sweep leaves its slot alone. The
-// slot may stay in the queue, where it will have no fields, or those of an object that's in use.
-pub fn Marker.scan_now<T: Owned>(edit self, arena: Arena<T>, slot: u32) {
+// Frees a native that has never left, whatever stage the round is at. Its slot may stay in the
+// queue, where it will have no fields, or those of an object that's in use.
+pub fn Marker.free_now<T: Owned>(edit self, edit arena: Arena<T>, slot: u32) {
+  require not slot_bits.has(@unfound, slot)
+
+  // Marking has to follow the fields as they were when the node joined the round.
+  if @may_scan(Address { node: @node, slot }) { @scan_now(arena, slot) }
+  arena.free(slot)
+}
+
+fn Marker.scan_now<T: Owned>(edit self, arena: Arena<T>, slot: u32) {
   @shade_local(slot)
   @shade_all(arena.fields_of(slot))
   if arena.spans[slot].covers(@unfinished.start) { @unfinished = no_fields }
@@ -327,7 +336,12 @@ pub fn Marker.is_swept(self) -> Bool {
 // Frees white objects until there are none, or the budget is spent, and returns how many it freed.
 // Each object costs 1, and so does each 64 slots and each guest that's kept. It works down from the
 // last slot, so that the freed slots are reused in rising order.
-pub fn Marker.sweep<T: Owned>(edit self, edit arena: Arena<T>, budget: Size) -> Size {
+pub fn Marker.sweep<T: Owned>(
+  edit self,
+  edit arena: Arena<T>,
+  edit log: MailLog,
+  budget: Size,
+) -> Size {
   require @is_finished()
   proved require @fits(arena)
   claim @is_swept_from(old self, arena, old arena)
@@ -339,11 +353,11 @@ pub fn Marker.sweep<T: Owned>(edit self, edit arena: Arena<T>, budget: Size) -> 
     invariant 0 <= count - arena.object_count <= spent
 
     if not @white.is_empty() {
-      if slot_bits.take_last(edit @white) is some(slot) { arena.free(slot) }
+      if slot_bits.take_last(edit @white) is some(slot) { free_native(edit arena, edit log, slot) }
     } else if not @guests.is_empty() {
       @sweep_guest(edit arena)
     } else if not @unfound.is_empty() {
-      @sweep_absent(edit arena)
+      @sweep_absent(edit arena, edit log)
     } else {
       break
     }
@@ -364,11 +378,16 @@ fn Marker.sweep_guest<T: Owned>(edit self, edit arena: Arena<T>) {
 
 // An address is kept for as long as some node hosts its object, even in the round that frees it.
 // If it were reused any sooner, a host that hadn't swept yet would take a new object for the old.
-fn Marker.sweep_absent<T: Owned>(edit self, edit arena: Arena<T>) {
+fn Marker.sweep_absent<T: Owned>(edit self, edit arena: Arena<T>, edit log: MailLog) {
   proved require @is_finished() and @fits(arena)
   claim @is_swept_from(old self, arena, old arena)
   claim 0 <= (old arena).object_count - arena.object_count <= 1
 
   slot = slot_bits.take_last(edit @unfound) else return
-  if not @hosts.has(slot) { arena.free(slot) }
+  if not @hosts.has(slot) { free_native(edit arena, edit log, slot) }
+}
+
+inline fn free_native<T: Owned>(edit arena: Arena<T>, edit log: MailLog, slot: u32) {
+  arena.free(slot)
+  log.record_swept(slot)
 }

@@ -32,13 +32,13 @@ test "it keeps what a plain search finds, and queues each remote slot once" (
     at += 1
   }
 
-  var arena = arena_of(objects), marker = Marker.new(0, 2), freed = 0
+  var arena = arena_of(objects), marker = Marker.new(0, 2), freed = 0, log = MailLog.new(0)
   marker.begin(arena)
   marker.shade(Address { node: 0, slot: 0 })
   while marker.has_grey() { marker.scan(arena, budget) }
   expect marker.take_batch(1, 256) == remote.sorted()
 
-  while not marker.is_swept() { freed += marker.sweep(edit arena, budget) }
+  while not marker.is_swept() { freed += marker.sweep(edit arena, edit log, budget) }
   expect freed == objects.size - local.size
   for slot in 0..objects.size { expect arena.has(u32(slot)) == local.has(slot) }
 }
@@ -62,19 +62,20 @@ test "a large object is scanned a slice at a time" {
 
 test "objects that are made during a round outlive it" {
   var arena = Arena<Int>.new(0), marker = Marker.new(0, 1), made = List<u32>()
+  var log = MailLog.new(0)
   for name in 0..130 { _ = arena.allocate(name, 0) }
   marker.begin(arena)
   while not marker.is_swept() {
     made.push(arena.allocate(0, 0))
-    expect marker.sweep(edit arena, 3) <= 3
+    expect marker.sweep(edit arena, edit log, 3) <= 3
   }
 
   expect arena.object_count == made.size and made.all(slot => arena.has(slot))
 }
 
 fn finish_sweep(edit marker: Marker, edit arena: Arena<Int>) -> Int {
-  var freed = 0
-  while not marker.is_swept() { freed += marker.sweep(edit arena, 1) }
+  var freed = 0, log = MailLog.new(0)
+  while not marker.is_swept() { freed += marker.sweep(edit arena, edit log, 1) }
   freed
 }
 

@@ -124,7 +124,6 @@ pub fn Node.create(edit self, take value: T, field_count: Size = 0) -> Handle fa
   }
 
   slot = @arena.allocate(value, field_count)
-  @mail_log.record_made(slot)
   @handles.add(Address { node: @id, slot })
 }
 

@@ -308,7 +308,7 @@ fn Node.broadcast(edit self, content: Content) {
 }
 
 fn Node.sweep(edit self, budget: Size) {
-  @tally.freed += @marker.sweep(edit @arena, budget)
+  @tally.freed += @marker.sweep(edit @arena, edit @mail_log, budget)
   if not @marker.is_swept() { return }
   @phase = :idle
   @arena.tidy()
