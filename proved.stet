@@ -1,6 +1,6 @@
 // The spec's guarantees, proved of real nodes: for any number of them, any calls by the
-// application, including moves, and any delay and order of their packets. This file is only here
-// for its claims.
+// application, including moves and discards, and any delay and order of their packets. This file is
+// only here for its claims.
 
 import ./core/address { Address, NodeCount }
 import ./core/node { BatchSize }
@@ -10,21 +10,27 @@ import ./core/world { Event, Move, Run, World, frees, gives_up, spans_round }
 pub fn replay(node_count: NodeCount, batch_size: BatchSize, events: [Event]) -> List<World> {
   claim result.size == events.size + 1
 
-  // Nothing that can be reached is freed, even if only mail in transit refers to it.
+  // Nothing that can be reached is freed, even if only mail in transit refers to it. For a discard,
+  // that's once its own handle has gone.
   claim every at, state in result {
     every object: Address {
-      if frees(result, at, object) { not state.can_reach(object) }
+      if frees(result, at, object) {
+        not result[at + 1].can_reach(object)
+          and (not state.can_reach(object) or state.is_discard_of(events[at], object))
+      }
     }
   }
 
-  // No node sweeps, or frees anything, before marking has ended everywhere.
+  // No node sweeps, or frees anything that isn't discarded, before marking has ended everywhere.
   claim every state in result {
     if any node in state.nodes { node.phase == :sweeping } { state.has_marking_ended() }
   }
 
   claim every at, state in result {
     every object: Address {
-      if frees(result, at, object) { state.has_marking_ended() }
+      if frees(result, at, object) {
+        state.has_marking_ended() or state.is_discard_of(events[at], object)
+      }
     }
   }
 
@@ -47,7 +53,10 @@ pub fn replay(node_count: NodeCount, batch_size: BatchSize, events: [Event]) -> 
 
   claim every at, state in result {
     every object: Address {
-      if gives_up(result, at, object) { not state.can_reach(object) }
+      if gives_up(result, at, object) {
+        not result[at + 1].can_reach(object)
+          and (not state.can_reach(object) or state.is_discard_of(events[at], object))
+      }
     }
   }
 
@@ -62,6 +71,7 @@ pub fn replay(node_count: NodeCount, batch_size: BatchSize, events: [Event]) -> 
 
     // Each event keeps the rules that Node claims, and the guarantees follow from those alone.
     invariant latest.has_taken_packets() and Run { states, moves }.is_lawful()
+    invariant every at, move in moves { move.only_discards_for(events[at]) }
 
     move = latest.apply(event)
     spec moves = moves + [move]

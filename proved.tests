@@ -48,3 +48,19 @@ test "a replay can move an object during a round, send it mail, and free it and 
   fresh = home.create(8)
   expect home.address(fresh) == Address { node: 0, slot: 0 }
 }
+
+test "a replay can discard an object during a round, and leaves one that's in the mail" {
+  var twin = node.Node<Int>.new(0, 2)
+  (mailed, scratch) = (twin.create(0), twin.create(0))
+  var events: List<Event> = [
+    :call(0, :create(0, 0)),
+    :call(0, :create(0, 0)),
+    :call(0, :send(1, [mailed], [])),
+    :call(0, :begin_round),
+    :call(0, :discard(mailed)),
+    :call(0, :discard(scratch)),
+  ]
+
+  report = settle(edit events).nodes[0].report() else panic("the round didn't end")
+  expect report.freed == 0 and report.kept == 1
+}

@@ -80,6 +80,13 @@ pub type Arena<T: Owned> {
       if @slot_of(first) is some(slot) and @slot_of(second) == slot { first == second }
     }
   }
+  claim @links.matches(@node, @fields)
+  claim every at, field in @fields {
+    field == nowhere or any slot: u32 { @spans.get(slot) is some(span) and span.covers(at) }
+  }
+  claim every slot: u32 {
+    if @spans.get(slot) is some(span) and not @is_occupied(slot) { span == no_fields }
+  }
   claim @free_runs.size == size_class(capacity) + 1
   claim every slot in @free_slots { slot < @spans.size and not @is_occupied(slot) }
   claim every second in 0..@free_slots.size {
@@ -268,6 +275,13 @@ fn Arena.take_run(edit self, count: u32) -> u32 fails Full {
   if @free_runs[size_class(count)].pop() is some(start) {
     spec popped = Owner.unused(size_class(count), @free_runs[size_class(count)].size)
     prove (old self).room_of(popped) == room_at(start, size_class(count))
+    prove every slot: u32 {
+      if @spans.get(slot) is some(span) and span.count > 0 {
+        (old self).room_of(:object(slot)) is some(room)
+          and are_apart(room, room_at(start, size_class(count)))
+          and (span.start + span.count <= start or start + count <= span.start)
+      }
+    }
 
     return start
   }
@@ -301,7 +315,15 @@ pub fn Arena.free(edit self, slot: u32) {
   require @has(slot)
   claim @has_freed(old self, Address { node: @node, slot })
   claim @has_recycled(old self, slot)
+  claim every span: Span {
+    if (old self).is_in_use(span)
+        and (span.count == 0 or not (old @spans)[slot].covers(span.start)) {
+      @is_in_use(span)
+        and every target: Address { @span_has(span, target) == (old self).span_has(span, target) }
+    }
+  }
 
+  proof has_own_fields(self, slot)
   if slot_bits.has(@natives, slot) {
     slot_bits.remove(edit @natives, slot)
   } else {
@@ -427,6 +449,7 @@ fn Arena.refill(edit self, address: Address, take value: T, fields: [Address]) -
   span = @spans[slot]
   @fields[span.start..span.start + span.count].copy_from(fields)
   @links.add_all(fields)
+  proof recounting(old @fields, @fields, span)
   proof rewriting(old self, @fields, slot)
   @values[slot] = value
   @object_count += 1
@@ -494,20 +517,32 @@ pub fn Arena.set_field(edit self, slot: u32, index: Int, target: Address) -> ign
 }
 
 pub fn Arena.fields_of(self, slot: u32) -> [Address] {
+  claim result == @fields_in(slot)
+  claim every target: Address {
+    @refers_to(slot, target) == (target != nowhere and result.has(target))
+  }
+
   span = @spans[slot]
   @fields[span.start..span.start + span.count]
 }
 
 pub inline fn Arena.clear_fields(edit self, slot: u32) {
+  claim @has_cleared(old self, slot)
+
   span = @spans[slot]
   @links.remove_all(@fields[span.start..span.start + span.count])
   @fields[span.start..span.start + span.count].fill(nowhere)
+  proof has_own_fields(old self, slot)
+  proof recounting(old @fields, @fields, span)
 }
 
 // Whether a field of some other object here refers to the native in this slot. The first call
 // counts all the fields.
 pub fn Arena.is_linked(edit self, slot: u32) -> Bool {
+  claim if @node != nowhere.node { result == @has_link_to(slot) }
+
   if not @links.is_on() { @links = RefCounts.of(@node, @fields) }
+  proof counting_links(self, slot)
   count = @links.get(slot)
   count > 0 and count > @fields_of(slot).count(field => field == Address { node: @node, slot })
 }

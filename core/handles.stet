@@ -26,13 +26,14 @@ type Entry { target: Address, serial: Size }
 const unused = Entry { target: nowhere, serial: 0 }
 
 pub type Handles {
-  node: u32,
+  pub readonly node: u32,
   entries: List<Entry> = [],
   free_entries: List<Size> = [],
   last_serial: Size = 0,
   counts: RefCounts = RefCounts.off(),
 }
   claim every entry in @entries { entry.serial <= @last_serial }
+  claim @counts.matches(@node, @entries.map(entry => entry.target))
   claim every index in @free_entries {
     @entries.get(index) == unused and @free_entries.count_of(index) == 1
   }
@@ -109,6 +110,8 @@ pub fn Handles.has(self, handle: Handle) -> Bool {
 
 // Whether any handle or pin is to the native in this slot. The first call counts them all.
 pub fn Handles.has_any_to(edit self, slot: u32) -> Bool {
+  claim if @node != nowhere.node { result == @refers_to(Address { node: @node, slot }) }
+
   if not @counts.is_on() {
     @counts = RefCounts.of(@node, @entries.map(entry => entry.target))
   }

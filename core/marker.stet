@@ -12,7 +12,7 @@ part proofs/marker
 
 import bitset { BitSet }
 import ./address { Address, Group, NodeCount, nowhere }
-import ./arena { Arena, Span, no_fields }
+import ./arena { Arena, Span, has_own_fields, no_fields }
 import ./mail_log { MailLog }
 import ./note { Note, Notes }
 import ./slot_bits { is_set }
@@ -241,6 +241,22 @@ pub fn Marker.scan<T: Owned>(edit self, arena: Arena<T>, budget: Size) {
 // queue, where it will have no fields, or those of an object that's in use.
 pub fn Marker.free_now<T: Owned>(edit self, edit arena: Arena<T>, slot: u32) {
   require not slot_bits.has(@unfound, slot)
+  proved require @fits(arena)
+
+  spec object = Address { node: old @node, slot }
+  claim arena.has_freed(old arena, object) and arena.has_cleared(old arena, slot)
+  claim @fits(arena) and @follows(old self)
+  claim (old self).may_scan(object) or identical(self, old self)
+  claim @has_only_shaded(old self, old arena, slot)
+  claim every group: Group {
+    if @will_miss(arena, group) { (old self).will_miss(old arena, group) }
+  }
+
+  claim every group: Group {
+    if (old self).will_miss(old arena, group) and is_apart(old arena, slot, group) {
+      @will_miss(arena, group)
+    }
+  }
 
   // Marking has to follow the fields as they were when the node joined the round.
   if @may_scan(Address { node: @node, slot }) { @scan_now(arena, slot) }
@@ -248,9 +264,29 @@ pub fn Marker.free_now<T: Owned>(edit self, edit arena: Arena<T>, slot: u32) {
 }
 
 fn Marker.scan_now<T: Owned>(edit self, arena: Arena<T>, slot: u32) {
+  proved require @fits(arena)
+  claim @fits(arena) and @follows(old self) and @is_done_with(arena, slot)
+  claim @has_only_shaded(old self, arena, slot)
+  claim every group: Group {
+    @will_miss(arena, group)
+      == ((old self).will_miss(arena, group) and is_apart(arena, slot, group))
+  }
+
   @shade_local(slot)
-  @shade_all(arena.fields_of(slot))
-  if arena.spans[slot].covers(@unfinished.start) { @unfinished = no_fields }
+  spec queued = self
+  proof shading(old self, queued, arena, [Address { node: @node, slot }])
+  fields = arena.fields_of(slot)
+  @shade_all(fields)
+  proof shading(queued, self, arena, fields)
+  if not arena.spans[slot].covers(@unfinished.start) { return }
+  proof has_own_fields(arena, slot)
+  prove every target: Address {
+    if arena.span_has(@unfinished, target) { arena.refers_to(slot, target) }
+  }
+
+  spec shaded = self
+  @unfinished = no_fields
+  proof marked_alike(self, shaded, arena)
 }
 
 pub fn Marker.waiting_for(self, node: Size) -> Size { @peers[node].outbox.size }
@@ -317,12 +353,31 @@ pub fn Marker.take_notes(edit self, limit: Size) -> (u32, Notes) {
 
 // The slots of the objects that are still white, including guests.
 pub fn Marker.white_slots(self) -> List<u32> {
+  claim every slot: u32 {
+    if result.has(slot) {
+      any object: Address { @white_slot(object) == slot }
+    }
+  }
+
   var slots = List<u32>(), left = copy @white
   while not left.is_empty() {
+    invariant every slot: u32 {
+      if slots.has(slot) or is_set(left, slot) {
+        @white_slot(Address { node: @node, slot }) == slot
+      }
+    }
+
     if slot_bits.take_last(edit left) is some(slot) { slots.push(slot) }
   }
 
   for guest, slot in @guests {
+    invariant every each: u32 {
+      if slots.has(each) {
+        any object: Address { @white_slot(object) == each }
+      }
+    }
+
+    prove @has_found(guest) or @white_slot(guest) == slot
     if not @peers[guest.node].found.has(guest.slot) { slots.push(slot) }
   }
 
@@ -345,11 +400,13 @@ pub fn Marker.sweep<T: Owned>(
   require @is_finished()
   proved require @fits(arena)
   claim @is_swept_from(old self, arena, old arena)
+  claim (old self).explains(log, old log)
   claim result == (old arena).object_count - arena.object_count and result <= budget
 
   count = arena.object_count
   for spent in 0..budget {
     invariant @is_swept_from(old self, arena, old arena)
+    invariant (old self).explains(log, old log)
     invariant 0 <= count - arena.object_count <= spent
 
     if not @white.is_empty() {
@@ -382,6 +439,7 @@ fn Marker.sweep_absent<T: Owned>(edit self, edit arena: Arena<T>, edit log: Mail
   proved require @is_finished() and @fits(arena)
   claim @is_swept_from(old self, arena, old arena)
   claim 0 <= (old arena).object_count - arena.object_count <= 1
+  claim (old self).explains(log, old log)
 
   slot = slot_bits.take_last(edit @unfound) else return
   if not @hosts.has(slot) { free_native(edit arena, edit log, slot) }

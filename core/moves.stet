@@ -83,6 +83,7 @@ fn Node.depart(edit self, address: Address, slot: u32) -> Traveler {
 // All that a letter keeps alive. It may include `nowhere`.
 fn all_references(letter: Letter) -> List<Address> {
   claim every target: Address { result.has(target) == letter_refers_to(letter, target) }
+  claim letter.errand is :move(_) or result == letter.references
 
   var references = copy letter.references
   :move(travelers) = letter.errand else return references

@@ -73,7 +73,10 @@ pub type Node<T: Owned> {
 }
   claim @id < @node_count and @marker.node == @id and @marker.node_count() == @node_count
   claim @ledger.sent.size == @node_count and @next_ledger.sent.size == @node_count
-  claim @next_ledger.received > 0
+  claim @next_ledger.received > 0 and @handles.node == @id and @mail_log.node == @id
+  claim every slot: u32 {
+    if @phase == :marking and @host_of(slot) is not none { @has_exported(slot) }
+  }
   claim @marker.suits(@arena) and @marker.fits(@arena) and @roots_left <= @handles.entry_count()
   claim if @phase == :idle { @marker.is_swept() and not @marker.has_grey() }
   // The guarantees in proved.stet follow from these two, which also cover any method that's added
@@ -85,8 +88,8 @@ pub type Node<T: Owned> {
     @step_from(old self, none).marks_soundly()
   }
   // Only the application lets go of a handle, or changes an object.
-  claim every pub method except [release, value] { @keeps_handles_of(old self) }
-  claim every pub method except [store, value] { @arena.keeps_objects_of(old @arena) }
+  claim every pub method except [release, discard, value] { @keeps_handles_of(old self) }
+  claim every pub method except [store, discard, value] { @arena.keeps_objects_of(old @arena) }
 
 // A node needs a codec to move objects, or to receive them.
 pub fn Node.new(
@@ -124,7 +127,20 @@ pub fn Node.create(edit self, take value: T, field_count: Size = 0) -> Handle fa
   }
 
   slot = @arena.allocate(value, field_count)
-  @handles.add(Address { node: @id, slot })
+  prove every group: Group {
+    @marker.will_miss(@arena, group) == @marker.will_miss(old @arena, group)
+  }
+
+  prove every source: Address {
+    every target: Address {
+      if @has_link(source, target) { (old self).has_link(source, target) }
+    }
+  }
+
+  prove @marks_as_before(old self)
+  handle = @handles.add(Address { node: @id, slot })
+  proof working_locally(old self, self)
+  handle
 }
 
 // Returns a second handle to the same object, which is released separately.
@@ -197,7 +213,17 @@ pub fn Node.store(edit self, object: Handle, field: Size, target: Handle?) {
   if @marker.may_scan(@address(object)) {
     @marker.shade(overwritten)
     proof marker.shading(old @marker, @marker, @arena, [overwritten])
+    prove every group: Group {
+      if @marker.will_miss(@arena, group) { (old @marker).will_miss(old @arena, group) }
+    }
+  } else {
+    prove every source: Address { @marker.white_slot(source) != slot }
+    prove every group: Group {
+      if @marker.will_miss(@arena, group) { @marker.will_miss(old @arena, group) }
+    }
   }
+
+  proof working_locally(old self, self)
 }
 
 // These two cover the objects that live here, including the garbage that hasn't been freed yet.
@@ -221,16 +247,28 @@ fn Node.addresses_of(self, handles: [Handle]) -> List<Address> {
 }
 
 fn Node.post_letter(edit self, to: Size, take letter: Letter) {
+  proved require to != @id or letter.errand is not :move(_)
   claim @outgoing.last() is some(packet)
     and @outgoing == old @outgoing + [packet]
     and packet.to == to
     and packet.message() == Message { round: @round, content: :mail(letter) }
   claim to < @node_count and @step_from(old self, none).counts_for(@round + 1)
   claim every other: Int { @letters_taken(other) == (old self).letters_taken(other) }
+  claim @has_logged_letters(old self)
 
   @next_ledger.count_sent(to)
   @mail_log.record_sent(to, all_references(letter))
+  spec references = letter.references
   _ = @post(to, :mail(letter))
+  spec packet = @outgoing[@outgoing.size - 1]
+  prove every object: Address {
+    times_mailed(@outgoing, object)
+      == times_mailed(old @outgoing, object) + references.count_of(object)
+  }
+
+  prove every slot: u32 {
+    @has_exported(slot) or packet.keeps_home(Address { node: @id, slot })
+  }
 }
 
 // Returns the mail that has waited longest since it arrived.
@@ -307,7 +345,7 @@ fn Node.accept(edit self, take message: Message, take values: List<T>, bytes: [u
   proved require if message.content is :sweep { @phase == :marking and message.round == @round }
   proved require if message.content is :token(_) { @token is none }
   proved require if message.content is :notes(notes) and notes.topic == :hosted {
-    every slot in notes.slots { @marker.can_be_hosted(slot) }
+    every slot in notes.slots { @marker.can_be_hosted(slot) and @has_exported(slot) }
   }
 
   claim (old @outgoing).is_prefix_of(@outgoing)

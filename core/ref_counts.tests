@@ -17,7 +17,7 @@ test "a count is exact however high it goes, and needs no more than its byte onc
 
 test "an empty field, or another node's address, isn't counted" {
   var counts = RefCounts.of(1, [])
-  target = each(Address { node: 0, slot: 3 }, address.nowhere)
+  target = each(Address { node: 0, slot: 3 }, nowhere)
   counts.add(target)
   expect counts == RefCounts.of(1, [])
   counts.remove(target)

@@ -138,7 +138,7 @@ fn Node.accept_batch(edit self, slots: [u32]) {
 
 fn Node.accept_notes(edit self, notes: Notes) {
   proved require if notes.topic == :hosted {
-    every slot in notes.slots { @marker.can_be_hosted(slot) }
+    every slot in notes.slots { @marker.can_be_hosted(slot) and @has_exported(slot) }
   }
 
   claim @ledger.received == old @ledger.received + 1 and @ledger.sent == old @ledger.sent

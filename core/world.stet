@@ -6,6 +6,7 @@ part proofs/ending
 part proofs/reach
 part proofs/copies
 part proofs/safety
+part proofs/privacy
 part proofs/garbage
 part proofs/run
 
@@ -13,7 +14,8 @@ import ./address { Address, Group, NodeCount }
 import ./handles { Handle }
 import ./node {
   BatchSize, Codec, Node, Packet, Step, awaited_count, coordinator, copies_in,
-  settled_node_has_told, settled_node_misses, taking_packets, times_batched, times_noted,
+  settled_node_has_told, settled_node_misses, taking_packets, times_batched, times_mailed,
+  times_noted,
 }
 import ./note { Note }
 import ./termination { Counts, Member }
@@ -27,6 +29,7 @@ pub type Call =
   | create(Int, Size)
   | duplicate(Handle)
   | release(Handle)
+  | discard(Handle)
   | set_value(Handle, Int)
   | load(Handle, Size)
   | store(Handle, Size, Handle?)
@@ -53,7 +56,7 @@ fn decode(bytes: [u8]) -> Int? { bytes.to_int() }
 pub fn World.apply(edit self, event: Event) -> ProofOnly<Move> {
   proved require @has_taken_packets()
   claim @has_taken_packets()
-  claim result.leads(old self, self)
+  claim result.leads(old self, self) and result.only_discards_for(event)
 
   match event {
     :call(id, call) => {
@@ -73,11 +76,17 @@ pub fn World.apply(edit self, event: Event) -> ProofOnly<Move> {
 fn perform(edit node: Node<Int>, call: Call) {
   claim node.step_from(old node, none).keeps_protocol()
   claim node.step_from(old node, none).marks_soundly()
+  claim every object: Address {
+    if node.step_from(old node, none).discards(object) {
+      call is :discard(handle) and (old node).target_of(handle) == object
+    }
+  }
 
   match call {
     :create(value, field_count) => _ = node.create(value, field_count) catch _ {}
     :duplicate(handle) => _ = node.duplicate(handle)
     :release(handle) => node.release(handle)
+    :discard(handle) => _ = node.discard(handle)
     :set_value(handle, value) => node.value(handle) = value
     :load(object, field) => _ = node.load(object, field)
     :store(object, field, target) => node.store(object, field, target)
@@ -99,6 +108,11 @@ fn World.update(edit self, take node: Node<Int>, received: Size?) -> ProofOnly<M
   proved require node.step_from(@nodes[node.id], input).marks_soundly()
   proved require if input is some(packet) { packet.to == node.id }
   claim @has_taken_packets() and result.leads(old self, self)
+  claim every object: Address {
+    if result.step.discards(object) {
+      (old node).step_from((old @nodes)[(old node).id], input).discards(object)
+    }
+  }
 
   spec called = node
   sent = node.take_packets()
@@ -140,6 +154,13 @@ pub spec fn frees(states: [World], at: Int, object: Address) -> Bool {
   0 <= at < states.size - 1
     and states[at].has_object(object)
     and not states[at + 1].has_object(object)
+}
+
+// Whether the event would discard a handle to the object.
+pub spec fn World.is_discard_of(self, event: Event, object: Address) -> Bool {
+  event is :call(id, :discard(handle))
+    and @nodes.get(id) is some(node)
+    and node.target_of(handle) == object
 }
 
 // Whether the event that follows `states[start]` begins a round, which has ended by `states[end]`.
@@ -201,6 +222,12 @@ pub spec data Move { before: World, after: World, step: Step<Int>, position: Int
 
 pub spec fn Move.leads(self, from: World, to: World) -> Bool {
   identical(@before, from) and identical(@after, to) and @is_lawful()
+}
+
+pub spec fn Move.only_discards_for(self, event: Event) -> Bool {
+  every object: Address {
+    if @step.discards(object) { @before.is_discard_of(event, object) }
+  }
 }
 
 spec fn Move.is_lawful(self) -> Bool { @is_in_order() and @step.marks_soundly() }

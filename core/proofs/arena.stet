@@ -36,6 +36,13 @@ pub spec fn Arena.refers_to(self, slot: u32, target: Address) -> Bool {
   @is_occupied(slot) and @spans.get(slot) is some(span) and @span_has(span, target)
 }
 
+// Whether another object here refers to the native in the slot.
+pub spec fn Arena.has_link_to(self, slot: u32) -> Bool {
+  any other: u32 {
+    other != slot and @refers_to(other, Address { node: @node, slot })
+  }
+}
+
 pub spec fn Arena.span_has(self, span: Span, target: Address) -> Bool {
   run_has(@fields, span, target)
 }
@@ -102,12 +109,26 @@ pub spec fn Arena.has_freed(self, earlier: Arena<T>, address: Address) -> Bool {
     and @object_count == earlier.object_count - Int(earlier.is_local(address))
 }
 
+// Whether a slot's fields have been emptied, and no others have changed.
+pub spec fn Arena.has_cleared(self, earlier: Arena<T>, slot: u32) -> Bool {
+  own = earlier.spans.get(slot) else return false
+  @fields.size == earlier.fields.size
+    and (every at, field in @fields {
+      field == if own.covers(at) { nowhere } else { earlier.fields[at] }
+    })
+    and every other: u32 {
+      every target: Address {
+        @refers_to(other, target) == (other != slot and earlier.refers_to(other, target))
+      }
+    }
+}
+
 // Whether a slot and its fields are ready to be reused, and no others have changed.
 spec fn Arena.has_recycled(self, earlier: Arena<T>, slot: u32) -> Bool {
-  @spans == earlier.spans
-    and @fields == earlier.fields
+  earlier.spans.get(slot) is some(span)
+    and @spans == earlier.spans.with_item_at(slot, no_fields)
+    and @has_cleared(earlier, slot)
     and @free_slots == earlier.free_slots + [slot]
-    and @spans.get(slot) is some(span)
     and every class: Int {
       @unused_runs(class)
         == earlier.unused_runs(class) + Int(class > 0 and class == size_class(span.count))
@@ -137,6 +158,7 @@ pub spec fn Arena.has_moved(
 ) -> Bool {
   @keeps_all_but(earlier, address)
     and @keeps_objects_of(earlier)
+    and @spans.size >= earlier.spans.size
     and @slot_of(address) is some(own)
     and (earlier.slot_of(address) == own
       or (address.node != @node and earlier.slot_of(address) is none))
@@ -234,5 +256,68 @@ proof fn rewriting<T: Owned>(before: Arena<T>, fields: [Address], slot: u32) {
         and before.room_of(:object(slot)) is some(b) {
       are_apart(a, b)
     }
+  }
+}
+
+proof fn recounting(before: [Address], after: [Address], span: Span) {
+  (start, end) = (Int(span.start), Int(span.start) + span.count)
+
+  require end <= before.size == after.size
+  require every at in 0..after.size { span.covers(at) or after[at] == before[at] }
+
+  claim every target: Address {
+    after.count_of(target) - after[start..end].count_of(target)
+      == before.count_of(target) - before[start..end].count_of(target)
+  }
+
+  prove before == before[..start] + before[start..end] + before[end..]
+  prove after == before[..start] + after[start..end] + before[end..]
+}
+
+// A span that's in use is either inside a slot's fields, or clear of them.
+pub proof fn has_own_fields<T: Owned>(arena: Arena<T>, slot: u32) {
+  require slot < arena.spans.size
+
+  own = arena.spans[slot]
+  claim every other: u32 {
+    if other != slot and arena.spans.get(other) is some(span) { is_clear_of(span, own) }
+  }
+
+  claim every span: Span {
+    if arena.is_in_use(span) {
+      is_clear_of(span, own)
+        or (own.start <= span.start and span.start + span.count <= own.start + own.count)
+    }
+  }
+
+  prove every other: u32 {
+    if other != slot
+        and arena.room_of(:object(other)) is some(a)
+        and arena.room_of(:object(slot)) is some(b) {
+      are_apart(a, b)
+    }
+  }
+}
+
+spec fn is_clear_of(a: Span, b: Span) -> Bool {
+  a.count == 0 or b.count == 0 or a.start + a.count <= b.start or b.start + b.count <= a.start
+}
+
+proof fn counting_links<T: Owned>(arena: Arena<T>, slot: u32) {
+  target = Address { node: arena.node, slot }
+  claim if target != nowhere and slot < arena.spans.size {
+    arena.has_link_to(slot)
+      == (arena.fields.count_of(target) > arena.fields_in(slot).count_of(target))
+  }
+
+  if target == nowhere or slot >= arena.spans.size { return }
+  own = arena.spans[slot]
+  has_own_fields(arena, slot)
+  prove if arena.room_of(:object(slot)) is some(room) { room.end <= arena.fields.size }
+  (below, above) = (arena.fields[..own.start], arena.fields[own.start + own.count..])
+  prove arena.fields == below + arena.fields_in(slot) + above
+  prove if arena.has_link_to(slot) { below.has(target) or above.has(target) }
+  prove every at, field in arena.fields {
+    if field == target and not own.covers(at) { arena.has_link_to(slot) }
   }
 }

@@ -31,7 +31,9 @@ proof fn nothing_is_duplicated(move: Move, marks: Marks) {
     move.after.copies_of(object) <= Int(move.after.is_taken(object))
   } by {
     copies_after(move, object)
-    if move.before.is_taken(object) and not move.after.is_taken(object) {
+    if move.before.is_taken(object)
+        and not move.after.is_taken(object)
+        and not move.step.discards(object) {
       prove move.before.fits_node(move.step.before) and not move.before.is_marking()
       prove marks.doomed.has(object) and move.before.is_only_condemned_at_home(object)
       prove every packet in move.after.in_transit { packet.avoids(marks.doomed) }

@@ -116,6 +116,16 @@ proof fn left_or_freed(run: Run, start: Int, end: Int, object: Address) {
   if end > start { left_or_freed(run, start, end - 1, object) }
 }
 
+proof fn none_is_left(world: World, group: Group, round: Int, object: Address) {
+  require world.will_free(group, round), group.has(object)
+  require every node in world.nodes { node.round >= round and node.phase == :idle }
+  claim not world.has_object(object)
+
+  prove world.is_nowhere(object)
+
+  counted_where_it_lives(world, object)
+}
+
 proof fn garbage_is_freed(run: Run, start: Int, end: Int, object: Address) {
   require run.is_lawful(), spans_round(run.states, start, end), run.states[start].is_garbage(object)
   claim any at in start..end { frees(run.states, at, object) }
@@ -126,5 +136,12 @@ proof fn garbage_is_freed(run: Run, start: Int, end: Int, object: Address) {
   condemned_at(run, start, end)
   round_has_ended(run.states[end])
   left_or_freed(run, start, end, object)
-  counted_where_it_lives(run.states[end], object)
+  prove if run.garbage_left(start, end).has(object) { not run.states[end].has_object(object) } by {
+    none_is_left(
+      run.states[end],
+      run.garbage_left(start, end),
+      run.states[start].round() + 1,
+      object,
+    )
+  }
 }

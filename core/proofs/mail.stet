@@ -55,6 +55,7 @@ spec fn Node.has_sent_letters(self, before: Node<T>) -> Bool {
   before.outgoing.is_prefix_of(@outgoing)
     and @next_ledger.received == before.next_ledger.received
     and (every to: Int { @letters_taken(to) == before.letters_taken(to) })
+    and @has_logged_letters(before)
     and every at in before.outgoing.size..@outgoing.size {
       @outgoing[at].is_bare_letter(@round) and @outgoing[at].to < @node_count
     }
@@ -63,6 +64,24 @@ spec fn Node.has_sent_letters(self, before: Node<T>) -> Bool {
 // The letters that have been counted, and aren't among the outgoing packets.
 spec fn Node.letters_taken(self, to: Int) -> Int {
   @sent_in(@round + 1, to) - awaited_count(@outgoing, @round + 1, to)
+}
+
+// Whether each native in the new letters is exported, or else is counted and is only sent home.
+spec fn Node.has_logged_letters(self, before: Node<T>) -> Bool {
+  every slot: u32 {
+    if not @has_exported(slot) {
+      not before.has_exported(slot)
+        and @returning_taken(slot) == before.returning_taken(slot)
+        and every at in before.outgoing.size..@outgoing.size {
+          @outgoing[at].keeps_home(Address { node: @id, slot })
+        }
+    }
+  }
+}
+
+// The references to a native that have been counted, and aren't among the outgoing packets.
+spec fn Node.returning_taken(self, slot: u32) -> Int {
+  @returning_count(slot) - times_mailed(@outgoing, Address { node: @id, slot })
 }
 
 spec fn Packet.is_bare_letter(self, round: Int) -> Bool {
@@ -123,6 +142,7 @@ spec fn Node.has_marked_from(self, before: Node<T>, letter: Letter, is_awaited: 
     and @ledger.sent == before.ledger.sent
     and @next_ledger.sent == before.next_ledger.sent
     and @still_marks(before)
+    and @mail_log.has_received(before.mail_log, letter.references)
     and (is_awaited or identical(@marker, before.marker))
     and every group: Group {
       (if is_awaited and @will_miss(group) { letter_avoids(letter, group) })
@@ -170,6 +190,7 @@ proof fn marking_then_opening<T: Owned>(
   require identical(marked, Node {
     ..before,
     marker: marked.marker,
+    mail_log: marked.mail_log,
     ledger: marked.ledger,
     next_ledger: marked.next_ledger,
     tally: marked.tally,
@@ -200,4 +221,10 @@ proof fn marking_then_opening<T: Owned>(
   prove step.invents_nothing()
   prove step.loses_nothing()
   prove step.batches_once()
+  prove every object: Address {
+    times_mailed(after.outgoing, object)
+      == times_mailed(before.outgoing, object) + times_mailed(step.sent, object)
+  }
+
+  prove step.logs_mail()
 }

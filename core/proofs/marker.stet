@@ -104,7 +104,7 @@ pub spec fn Marker.fits<T: Owned>(self, arena: Arena<T>) -> Bool {
 spec fn Marker.has_only_objects_of<T: Owned>(self, arena: Arena<T>) -> Bool {
   arena.node == @node
     and (every slot: u32 {
-      if @is_queued(slot) { arena.is_occupied(slot) }
+      if @is_queued(slot) { slot < arena.spans.size }
     })
     and every object: Address {
       if object.node == @node {
@@ -208,6 +208,46 @@ pub spec fn Marker.is_swept_from<T: Owned>(
     }
 }
 
+// Whether the log has only changed by dropping the exports of addresses that a sweep would free.
+pub spec fn Marker.explains(self, log: MailLog, earlier: MailLog) -> Bool {
+  log.node == earlier.node and every slot: u32 {
+    log.returning_count(slot) == earlier.returning_count(slot)
+      and (log.is_exported(slot) == earlier.is_exported(slot)
+        or @condemns(Address { node: @node, slot }))
+  }
+}
+
+// Whether marking has reached a native and all that it refers to, and isn't partway through it.
+spec fn Marker.is_done_with<T: Owned>(self, arena: Arena<T>, slot: u32) -> Bool {
+  @has_reached(Address { node: @node, slot })
+    and (every target: Address {
+      if arena.refers_to(slot, target) { @has_reached(target) }
+    })
+    and arena.spans.get(slot) is some(span)
+    and (@unfinished.count == 0 or not span.covers(@unfinished.start))
+}
+
+// Whether all that's newly reached is a native, or something that it refers to.
+pub spec fn Marker.has_only_shaded<T: Owned>(
+  self,
+  earlier: Marker,
+  arena: Arena<T>,
+  slot: u32,
+) -> Bool {
+  every target: Address {
+    if @has_reached(target) and not earlier.has_reached(target) {
+      target == Address { node: @node, slot } or arena.refers_to(slot, target)
+    }
+  }
+}
+
+// Whether a native is outside the group, and doesn't refer to it.
+pub spec fn is_apart<T: Owned>(arena: Arena<T>, slot: u32, group: Group) -> Bool {
+  not group.has(Address { node: arena.node, slot }) and every target: Address {
+    if group.has(target) { not arena.refers_to(slot, target) }
+  }
+}
+
 pub proof fn shading<T: Owned>(before: Marker, after: Marker, arena: Arena<T>, targets: [Address]) {
   require after.is_shaded_from(before, targets)
   claim every group: Group {
@@ -244,10 +284,8 @@ proof fn taking_next<T: Owned>(before: Marker, after: Marker, arena: Arena<T>) {
   }
 
   claim every group: Group {
-    if arena.is_occupied(next) {
-      after.will_miss_from(arena.spans[next], arena, group)
-        == before.will_miss_from(Span { start: 0, count: 0 }, arena, group)
-    }
+    after.will_miss_from(arena.spans[next], arena, group)
+      == before.will_miss_from(no_fields, arena, group)
   }
 }
 

@@ -11,7 +11,19 @@ internal spec fn Node.owns(self, object: Address) -> Bool {
   object.node == @id and @arena.owns(object.slot)
 }
 
-spec fn Node.target_of(self, handle: Handle) -> Address? { @handles.lookup(handle) }
+internal spec fn Node.has_exported(self, slot: u32) -> Bool { @mail_log.is_exported(slot) }
+
+internal spec fn Node.returning_count(self, slot: u32) -> Int { @mail_log.returning_count(slot) }
+
+// Whether the object was made here and lives here, and isn't in the mail log.
+internal spec fn Node.has_to_itself(self, object: Address) -> Bool {
+  object.node == @id
+    and @has_object(object)
+    and not @has_exported(object.slot)
+    and @returning_count(object.slot) == 0
+}
+
+internal spec fn Node.target_of(self, handle: Handle) -> Address? { @handles.lookup(handle) }
 
 spec fn Node.keeps_handles_of(self, before: Node<T>) -> Bool {
   every handle: Handle {
@@ -120,17 +132,54 @@ internal spec fn Packet.avoids(self, group: Group) -> Bool {
 }
 
 internal spec fn Step.marks_soundly(self) -> Bool {
-  @frees_only_white() and @invents_nothing() and @loses_nothing() and @batches_once() and @settles()
+  @frees_only_white()
+    and @invents_nothing()
+    and @loses_nothing()
+    and @batches_once()
+    and @settles()
+    and @logs_mail()
 }
 
-// An object is only made along with its address, and only ends when a sweep frees it. Otherwise it
-// stays, or goes between the node and a packet.
+// An object is only made along with its address, and only ends when a sweep or a discard frees it.
+// Otherwise it stays, or goes between the node and a packet.
 internal spec fn Step.frees_only_white(self) -> Bool {
   (@joins() or @after.spares_as_much(@before)) and every object: Address {
     is_made = not @before.owns(object) and @after.owns(object)
-    may_free = @before.phase == :sweeping and @before.condemns(object)
+    may_free = @may_sweep(object) or @discards(object)
     (if @before.owns(object) and not @after.owns(object) { may_free })
       and (@gain_of(object) == Int(is_made) or (may_free and @gain_of(object) == -1))
+  }
+}
+
+internal spec fn Step.may_sweep(self, object: Address) -> Bool {
+  @before.phase == :sweeping and @before.condemns(object)
+}
+
+// Whether the node frees a native that it held, that isn't in its mail log, and that nothing on the
+// node refers to afterward.
+internal spec fn Step.discards(self, object: Address) -> Bool {
+  @input is none
+    and @sent.is_empty()
+    and @before.has_handle_to(object)
+    and @before.has_to_itself(object)
+    and not @after.owns(object)
+    and not @after.has_handle_to(object)
+    and every source: Address { not @after.has_link(source, object) }
+}
+
+// A native stays exported until it's swept. Until it's exported, the node only sends it to itself,
+// and counts it while it's in the mail.
+internal spec fn Step.logs_mail(self) -> Bool {
+  every slot: u32 {
+    object = Address { node: @before.id, slot }
+    if not @after.has_exported(slot) {
+      (if @before.has_exported(slot) { @may_sweep(object) })
+        and (every packet in @sent { packet.keeps_home(object) })
+        and @after.returning_count(slot)
+          >= @before.returning_count(slot)
+            + times_mailed(@sent, object)
+            - (@input?.times_in_mail(object) else 0)
+    }
   }
 }
 
@@ -227,11 +276,44 @@ spec fn Node.holds_no_white(self) -> Bool {
   }
 }
 
+// Whether an object's fields are of no more use, since the sweep has yet to free it.
+spec fn Node.awaits_sweep(self, object: Address) -> Bool {
+  @phase == :sweeping and @is_white(object)
+}
+
+// Whether an object is where it was, with its value, and refers to what it did. If it's waiting for
+// the sweep, it may refer to less.
+spec fn Node.leaves_alone(self, before: Node<T>, object: Address) -> Bool {
+  @has_object(object) == before.has_object(object)
+    and @arena.slot_of(object) == before.arena.slot_of(object)
+    and (if @arena.find(object) is some(slot) {
+      identical(@arena.value_in(slot), before.arena.value_in(slot))
+    })
+    and every target: Address {
+      if @has_link(object, target) {
+        before.has_link(object, target)
+      } else {
+        not before.has_link(object, target) or before.awaits_sweep(object)
+      }
+    }
+}
+
+// Whether the application has hidden nothing from marking since `before`, and come by no garbage.
+spec fn Node.marks_as_before(self, before: Node<T>) -> Bool {
+  @marker.follows(before.marker)
+    and (if before.is_settled() and before.holds_no_white() { @is_settled() })
+    and every group: Group {
+      (if @phase == :marking and @will_miss(group) { before.will_miss(group) })
+        and if before.is_clear_of(group) { @is_clear_of(group) }
+    }
+}
+
 spec fn Node.has_just_joined(self, before: Node<T>) -> Bool {
   @has_next_counts_of(before)
     and identical(@inbox, before.inbox)
     and identical(@arena, before.arena)
     and identical(@handles, before.handles)
+    and identical(@mail_log, before.mail_log)
     and (every target: Address { not @has_batched(target) })
     and (every note: Note { not @has_noted(note) })
     and (every slot: u32 {
@@ -253,6 +335,7 @@ spec fn Node.has_only_sent(self, before: Node<T>) -> Bool {
   step = @step_from(before, none)
   identical(@arena, before.arena)
     and identical(@handles, before.handles)
+    and identical(@mail_log, before.mail_log)
     and @roots_left == before.roots_left
     and @has_emptied_outboxes(before)
     and (every packet in step.sent { not packet.is_mail() and packet.is_from(@id) })
@@ -261,6 +344,27 @@ spec fn Node.has_only_sent(self, before: Node<T>) -> Bool {
 
 spec fn Node.has_emptied_outboxes(self, before: Node<T>) -> Bool {
   @marker.is_marked_like(before.marker) and @step_from(before, none).counts_what_is_sent()
+}
+
+// That's enough for a call that sends nothing, and takes in no object but a new one.
+proof fn working_locally<T: Owned>(before: Node<T>, after: Node<T>) {
+  require after.marks_as_before(before)
+  require identical(after, Node {
+    ..before,
+    arena: after.arena,
+    handles: after.handles,
+    marker: after.marker,
+    unlinked_round: after.unlinked_round,
+  })
+
+  require every object: Address {
+    if after.has_object(object) {
+      before.has_object(object) or (object.node == before.id and not before.owns(object))
+    }
+  }
+
+  step = after.step_from(before, none)
+  claim step.invents_nothing() and step.loses_nothing() and step.settles()
 }
 
 proof fn batching_twice<T: Owned>(first: Node<T>, middle: Node<T>, last: Node<T>) {
@@ -314,6 +418,21 @@ proof fn scanning_then_sending<T: Owned>(before: Node<T>, scanned: Node<T>, afte
       prove times_noted(step.sent, before.id, note) >= packet.times_in_notes(before.id, note)
     }
   }
+
+  prove every packet in step.sent {
+    every slot: u32 {
+      if packet.refers_to(Address { node: before.id, slot }) and packet.to != before.id {
+        before.has_exported(slot)
+      }
+    }
+  } by {
+    note = Note { topic: :in_use, to: u32(packet.to), slot }
+    prove times_noted(step.sent, before.id, note) >= packet.times_in_notes(before.id, note) > 0
+    prove after.has_noted(note) and before.host_of(slot) is not none
+  }
+
+  prove every object: Address { times_mailed(step.sent, object) == 0 }
+  prove step.logs_mail()
 }
 
 // No rule depends on which packets a node has handed over.

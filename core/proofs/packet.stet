@@ -102,3 +102,22 @@ internal spec fn Packet.times_in_notes(self, from: Int, note: Note) -> Int {
 spec fn Packet.is_from(self, id: Int) -> Bool {
   if @message().content is :notes(notes) { notes.from == id }
 }
+
+internal spec fn times_mailed(packets: [Packet], target: Address) -> Int {
+  packets.sum(packet => packet.times_in_mail(target))
+}
+
+// This leaves out the objects that a letter moves, and their fields.
+internal spec fn Packet.times_in_mail(self, target: Address) -> Int {
+  claim result >= 0 and if result > 0 { @is_mail() and @refers_to(target) }
+
+  if @message().content is :mail(letter) { letter.references.count_of(target) } else { 0 }
+}
+
+// Whether it tells no other node of the object than its home, and has no reference that
+// `times_in_mail` would miss.
+internal spec fn Packet.keeps_home(self, object: Address) -> Bool {
+  if @refers_to(object) {
+    @to == object.node and if @is_mail() { @times_in_mail(object) > 0 }
+  }
+}

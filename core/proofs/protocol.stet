@@ -24,7 +24,7 @@ internal spec fn Node.is_new(self, id: Int, node_count: Int) -> Bool {
     and @reports_due == 0
     and @outgoing.is_empty()
     and @is_settled()
-    and (every object: Address { not @has_object(object) })
+    and (every object: Address { not @has_object(object) and not @has_handle_to(object) })
     and @next_ledger.received == 1
     and every count in @next_ledger.sent { count == 0 }
 }

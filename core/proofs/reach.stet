@@ -7,6 +7,17 @@ spec fn World.is_cut_off(self, group: Group) -> Bool {
     and every packet in @in_transit { packet.avoids(group) }
 }
 
+// This much is enough to say that it can't be reached now.
+spec fn World.is_sealed(self, group: Group) -> Bool {
+  every target: Address {
+    if group.has(target) {
+      not @is_root(target) and every source: Address {
+        if @has_link(source, target) { group.has(source) }
+      }
+    }
+  }
+}
+
 // A group is made by filtering this.
 spec fn all_addresses() -> List<Address> {
   opaque
@@ -51,8 +62,8 @@ spec fn World.remnant_of(self, group: Group) -> Group {
   Group { members: group.members.filter(object => @is_taken(object)) }
 }
 
-proof fn cut_off_is_unreachable(world: World, group: Group) {
-  require world.is_orderly(), world.is_cut_off(group)
+proof fn sealed_is_unreachable(world: World, group: Group) {
+  require world.is_sealed(group)
   claim every object: Address {
     if group.has(object) { not world.can_reach(object) }
   }
@@ -67,7 +78,7 @@ proof fn cut_off_is_unreachable(world: World, group: Group) {
 }
 
 proof fn no_path_enters(world: World, group: Group, links: Int) {
-  require world.is_orderly(), world.is_cut_off(group)
+  require world.is_sealed(group)
   claim every object: Address {
     if group.has(object) { not world.is_within(links, object) }
   }

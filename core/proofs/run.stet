@@ -32,17 +32,20 @@ proof fn sound_at(run: Run, at: Int) {
     and state.is_counted(run.counts_at(at))
     and state.is_safe(run.marks_at(at))
     and state.has_no_duplicates()
+    and state.matches_mail_logs(state.dead(run.marks_at(at)))
 
   decreases at
 
   if at == 0 {
     order_at_first(state)
     counted_at_first(state)
+    private_at_first(state)
   } else {
     sound_at(run, at - 1)
     counts_are_kept(run.moves[at - 1], run.counts_at(at - 1))
     nothing_is_duplicated(run.moves[at - 1], run.marks_at(at - 1))
     safety_is_kept(run.moves[at - 1], run.marks_at(at - 1))
+    privacy_is_kept(run.moves[at - 1], run.marks_at(at - 1))
   }
 }
 
@@ -69,7 +72,9 @@ spec fn Run.is_safe_at(self, at: Int) -> Bool {
     and (if any node in state.nodes { node.phase == :sweeping } { state.has_marking_ended() })
     and every object: Address {
       if frees(@states, at, object) or gives_up(@states, at, object) {
-        not state.can_reach(object) and state.has_marking_ended()
+        not @states[at + 1].can_reach(object)
+          and (@moves[at].step.discards(object)
+            or (not state.can_reach(object) and state.has_marking_ended()))
       }
     }
 }
@@ -83,9 +88,13 @@ proof fn guarantees_at(run: Run, at: Int) {
   token_has_cause(state, run.counts_at(at))
   prove every object: Address {
     if frees(run.states, at, object) or gives_up(run.states, at, object) {
-      not state.can_reach(object) and any node in state.nodes { node.phase == :sweeping }
+      not run.states[at + 1].can_reach(object)
+        and (run.moves[at].step.discards(object)
+          or (not state.can_reach(object) and any node in state.nodes { node.phase == :sweeping }))
     }
   } by {
     only_garbage_is_freed(run.moves[at], run.marks_at(at), object)
+    sound_at(run, at + 1)
+    freed_is_unreachable(run.moves[at], run.marks_at(at), object)
   }
 }

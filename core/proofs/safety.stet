@@ -424,9 +424,10 @@ proof fn only_garbage_is_freed(move: Move, marks: Marks, object: Address) {
   require move.is_lawful(), move.before.is_orderly(), move.before.is_safe(marks)
   claim if (move.before.has_object(object) and not move.after.has_object(object))
       or (move.before.is_taken(object) and not move.after.is_taken(object)) {
-    not move.before.can_reach(object) and move.before.nodes[move.id()].phase == :sweeping
+    move.step.discards(object)
+      or (not move.before.can_reach(object) and move.step.may_sweep(object))
   }
 
   copies_after(move, object)
-  if not move.before.is_marking() { cut_off_is_unreachable(move.before, marks.doomed) }
+  if not move.before.is_marking() { sealed_is_unreachable(move.before, marks.doomed) }
 }

@@ -1,0 +1,192 @@
+// No other node can reach a native that isn't in its home's mail log. So what a discard frees can't
+// be reached once its handle has gone.
+//
+// Garbage that another node has yet to sweep may refer to an address that has since been reused. So
+// the argument is about the object together with the doomed group, which is called `dead` here.
+
+part of world
+
+spec fn World.dead(self, marks: Marks) -> Group {
+  if @is_marking() { Group { members: [] } } else { marks.doomed }
+}
+
+spec fn with_member(group: Group, member: Address) -> Group {
+  opaque
+
+  claim every object: Address {
+    result.has(object) == (group.has(object) or object == member)
+  }
+
+  Group { members: group.members + [member] }
+}
+
+spec fn World.is_unexported(self, object: Address) -> Bool {
+  @nodes.get(object.node) is some(home) and not home.has_exported(object.slot)
+}
+
+spec fn World.matches_mail_logs(self, dead: Group) -> Bool {
+  @has_all_white(dead) and every object: Address {
+    if @is_unexported(object) { @mails_home(object) and @others_avoid(object, dead) }
+  }
+}
+
+spec fn World.has_all_white(self, dead: Group) -> Bool {
+  every node in @nodes {
+    every object: Address {
+      if dead.has(object) and node.has_object(object) { node.is_white(object) }
+    }
+  }
+}
+
+// Whether the packets that refer to the object are for its home, which has counted those of mail.
+spec fn World.mails_home(self, object: Address) -> Bool {
+  @nodes.get(object.node) is some(home)
+    and times_mailed(@in_transit, object) <= home.returning_count(object.slot)
+    and every packet in @in_transit { packet.keeps_home(object) }
+}
+
+spec fn World.others_avoid(self, object: Address, dead: Group) -> Bool {
+  every id, node in @nodes {
+    if id != object.node {
+      node.avoids(with_member(dead, object)) and not node.has_object(object)
+    }
+  }
+}
+
+proof fn private_at_first(world: World) {
+  require world.is_new()
+  claim world.matches_mail_logs(world.dead(first_marks()))
+}
+
+proof fn privacy_is_kept(move: Move, marks: Marks) {
+  next = move.next_marks(marks)
+  (dead, next_dead) = (move.before.dead(marks), move.after.dead(next))
+
+  require move.is_orderly(), move.step.marks_soundly()
+  require move.before.is_safe(marks), move.after.is_safe(next), move.before.matches_mail_logs(dead)
+  require move.after.has_no_duplicates(), move.after.is_marking() or move.after.is_quiet()
+
+  claim move.after.matches_mail_logs(next_dead)
+
+  dead_stay_dead(move, marks)
+  prove move.before.is_cut_off(dead) and move.after.is_cut_off(next_dead)
+  prove every object: Address {
+    if move.after.is_unexported(object) {
+      move.after.mails_home(object) and move.after.others_avoid(object, next_dead)
+    }
+  } by {
+    was_private(move, marks, object)
+    stays_private(move, dead, object)
+    avoided_with_next(move.after, dead, next_dead, object)
+  }
+}
+
+// Whether each member that's still on a node is in the next group too.
+spec fn World.carries_over(self, dead: Group, next_dead: Group) -> Bool {
+  every node in @nodes {
+    every object: Address {
+      if dead.has(object) and node.has_object(object) { next_dead.has(object) }
+    }
+  }
+}
+
+proof fn dead_stay_dead(move: Move, marks: Marks) {
+  next = move.next_marks(marks)
+  (dead, next_dead) = (move.before.dead(marks), move.after.dead(next))
+
+  require move.is_orderly(), move.step.marks_soundly(), move.after.has_no_duplicates()
+  require move.before.is_safe(marks), move.after.is_safe(next), move.before.has_all_white(dead)
+  require move.after.is_marking() or move.after.is_quiet()
+
+  claim move.after.has_all_white(next_dead) and move.after.carries_over(dead, next_dead)
+
+  token_is_kept(move)
+  stays_cut_off(move, dead)
+  prove move.after.has_all_white(dead)
+  if move.step.begins() {
+    round_has_ended(move.before)
+    prove move.after.carries_over(dead, next_dead)
+  } else if move.step.ends_marking() {
+    prove every node in move.after.nodes { node.phase != :idle }
+  } else if not move.before.is_marking() {
+    prove every node in move.after.nodes {
+      every object: Address {
+        if node.has_object(object) { move.after.is_taken(object) }
+      }
+    } by {
+      counted_where_it_lives(move.after, object)
+    }
+  }
+}
+
+// An export is only dropped if its address is cut off.
+proof fn was_private(move: Move, marks: Marks, object: Address) {
+  dead = move.before.dead(marks)
+
+  require move.is_orderly(), move.step.logs_mail(), move.after.is_unexported(object)
+  require move.before.is_safe(marks), move.before.matches_mail_logs(dead)
+
+  claim move.before.mails_home(object) and move.before.others_avoid(object, dead)
+
+  if not move.before.is_unexported(object) {
+    prove object.node == move.id() and move.step.may_sweep(object)
+    prove move.before.fits_node(move.step.before) and not move.before.is_marking()
+    prove dead.has(object) and move.before.is_only_condemned_at_home(object)
+    prove every packet in move.before.in_transit { not packet.refers_to(object) }
+    prove times_mailed(move.before.in_transit, object) == 0
+  }
+}
+
+proof fn stays_private(move: Move, dead: Group, object: Address) {
+  require move.is_orderly(), move.step.marks_soundly(), move.before.is_cut_off(dead)
+  require move.before.mails_home(object), move.before.others_avoid(object, dead)
+  require move.after.is_unexported(object)
+  claim move.after.mails_home(object) and move.after.others_avoid(object, dead)
+
+  (step, group) = (move.step, with_member(dead, object))
+  prove times_mailed(move.after.in_transit, object)
+    == times_mailed(move.before.in_transit, object)
+      + times_mailed(step.sent, object)
+      - (step.input?.times_in_mail(object) else 0)
+
+  if move.id() != object.node {
+    prove step.before.knows(group) and step.before.avoids(group)
+    prove if step.input is some(packet) { packet.avoids(group) }
+    prove step.after.avoids(group) and not step.after.has_object(object)
+    prove every packet in step.sent { not packet.refers_to(object) }
+    prove times_mailed(step.sent, object) == 0
+  } else {
+    prove every packet in step.sent { packet.keeps_home(object) }
+  }
+}
+
+proof fn avoided_with_next(world: World, dead: Group, next_dead: Group, object: Address) {
+  require world.others_avoid(object, dead), world.is_cut_off(next_dead)
+  require world.carries_over(dead, next_dead)
+  claim world.others_avoid(object, next_dead)
+}
+
+proof fn freed_is_unreachable(move: Move, marks: Marks, object: Address) {
+  dead = move.before.dead(marks)
+
+  require move.is_orderly(), move.step.marks_soundly()
+  require move.before.is_safe(marks), move.before.matches_mail_logs(dead)
+  require move.step.may_sweep(object) or move.step.discards(object)
+
+  claim not move.after.can_reach(object)
+
+  group = with_member(dead, object)
+  prove move.before.is_cut_off(dead)
+  prove every node in move.after.nodes { node.avoids(dead) }
+  prove every packet in move.after.in_transit { packet.avoids(dead) }
+  if move.step.may_sweep(object) {
+    prove move.before.fits_node(move.step.before) and dead.has(object)
+  } else {
+    prove move.before.is_unexported(object)
+    prove move.before.mails_home(object) and move.before.others_avoid(object, dead)
+    prove every packet in move.before.in_transit { packet.times_in_mail(object) == 0 }
+    prove not move.after.is_root(object)
+  }
+
+  sealed_is_unreachable(move.after, group)
+}
