@@ -1,5 +1,5 @@
 # clustergc
-A tracing collector for objects that are spread over simulated compute nodes. Each node marks its own objects and batches the references that cross to others. A token that counts sent and received messages decides when marking has ended, and then each node sweeps on its own. The application keeps running throughout, its messages can carry references, and it can move objects between nodes.
+A tracing collector for objects that are spread over simulated compute nodes. Each node marks its own objects and batches the references that cross to others. A token that counts sent and received messages decides when marking has ended, and then each node sweeps on its own. The application keeps running throughout, its messages can carry references, and it can move objects between nodes, or discard a scratch object without waiting for a round.
 
 Add it to a project with `stet add DIR lab/clustergc`, where DIR is this folder.
 
@@ -44,6 +44,7 @@ An object has a value of your own type, and a fixed number of fields that refer 
 | `value(handle)`, `field_count(handle)` | Read an object that lives on this node. The value can be changed in place. |
 | `load(handle, field)`, `store(handle, field, target)` | Read a field as a new handle, or set it. `none` is an empty field. |
 | `duplicate(handle)`, `release(handle)`, `holds(handle)` | Manage handles. |
+| `discard(handle)` | Releases a handle, frees its object at once if nothing else can refer to that, and says whether it did. |
 | `address(handle)`, `is_local(handle)` | Say which object it is, and whether it lives here now. |
 | `send(to, handles, body)`, `next_mail()` | Send and read mail. The receiver gets its own handles. |
 | `move(to, handles, body)` | Moves local objects to another node, which gets one mail with a handle for each entry. |
@@ -58,11 +59,36 @@ An object has a value of your own type, and a fixed number of fields that refer 
 | `begin_round()`, `tick()`, `is_collecting()`, `report()` | Run a round a tick at a time, with the application's work in between. |
 | `collect()` | Runs a whole round, and returns its report. |
 
-A `Report` counts the objects `freed` and `kept`, and the collector's traffic: `references`, `batches`, `token_hops`, `control_messages`, `messages()` and `bytes`. `mail_awaited` is the application's messages that the round had to wait for.
+A `Report` counts the objects that its round `freed` and `kept`, and the collector's traffic: `references`, `batches`, `token_hops`, `control_messages`, `messages()` and `bytes`. `mail_awaited` is the application's messages that the round had to wait for.
 
 It's a panic to use a handle that was released or is from another node of the cluster, to read or move an object that isn't local, to read a field that isn't there, to move objects without a codec, or to begin a round while one is running.
 
 **Don't use one cluster's handles in another.** That isn't always noticed, and can read, change or release a different object.
+
+### Discarding scratch objects
+`discard` releases a handle and frees its object there and then, even during a round. The object's room can be reused at once. No packet is sent, no report counts it as freed, and whatever its fields referred to is left to the rounds.
+
+```stet
+import lab/clustergc { Node }
+
+fn main() {
+  var node = Node<Text>.new(0, 1)
+  (step, residual) = (node.create("step", field_count: 1), node.create("residual"))
+  node.store(step, 0, residual)
+
+  // An object goes before those that it refers to.
+  for scratch in [step, residual] { Console.print("{node.discard(scratch)}") }  // true, and true
+  Console.print("{node.object_count()} left")  // 0 left
+}
+```
+
+**It never frees an object that may still be in use.** It only releases the handle, returns false and leaves the object to the rounds, if any of these holds:
+- The object was made on another node, or doesn't live here.
+- Another handle refers to it, or mail that this node has sent to itself does.
+- A field of another object refers to it. That includes garbage, until the node begins the sweep that will free it. So empty a field to break a cycle of several objects before you discard them.
+- Mail or a move has ever taken a reference to it to another node, as `share` does. Nodes don't say when they let go.
+
+Making and discarding an object takes about 30 ns. A node's first discard of one of its own objects counts all its handles and fields, which took 0.3 s for 20,000,000 objects on one node. From then on it keeps the counts, which take two bytes for each object, and can make `load`, `store` and the sweep a few times slower where links have no locality. A node that never discards pays for none of that. At most once a round, a discard during the sweep also empties the fields of all the node's garbage, at about 25 ns an object.
 
 ### Moving objects
 A node can move its objects at any time, even during a round. They travel in a packet, so give the cluster a `Codec` that turns a value into bytes and back. Every handle, field and mail still refers to the same object afterward. An address never changes, so its `node` is only the object's *home*, where it was made.
@@ -136,6 +162,7 @@ fn main() {
 - **The token has a count for each node** (core/token.stet). So it waits where a slow message is due, and skips the nodes that have nothing new.
 - **A move is mail, and an object is marked where it lived as the round began** (core/moves.stet, core/marker.stet). So marking never chases an object. References go to its home, which its host tells in each round that it has it. These notes leave with the token.
 - **Mail to an object goes by way of its home** (core/routing.stet), which each host tells as the object arrives. An object leaves no trail.
+- **A discard goes by what one node can see** (core/discards.stet): counts of its own handles and fields, and a log of the objects that have gone out in mail. Marking still follows the object's fields, as if they had been overwritten.
 - **A batch leaves when it's full, or with the token.** It's sorted and written as gaps, which usually takes a byte or two for each reference.
 
 A round on n nodes sends 3(n − 1) control messages. The token makes at most n − 1 hops, and one more for each batch and each awaited mail.
@@ -151,12 +178,12 @@ These are single rounds from bench/, with 64 nodes simulated on one core:
 
 The list is the worst case, since no link is known until the one before it has been followed.
 
-An object takes about 8 bytes, 8 more for each field, and its value as an optional. Room for more than 16 fields is rounded up to a power of two. For each other node that it refers to, a node also keeps up to a bit for every object there. Freed memory isn't given back, and freed fields are only reused by an object that needs the same room.
+An object takes about 8 bytes, 8 more for each field, and its value as an optional. Room for more than 16 fields is rounded up to a power of two. For each other node that it refers to, a node also keeps up to a bit for every object there. Its log of mail takes up to a bit for each of its own objects, and a byte more if it sends them to itself. Freed memory isn't given back, and freed fields are only reused by an object that needs the same room.
 
 ## What's proved, and what's tested
 ### Proved of a whole cluster
-proved.stet makes these claims of real `Node`s and the bytes that they send, for any number of nodes and rounds, any calls by the application (including moves and mail to objects), and any delay and order of packets:
-- **Nothing that can be reached is freed,** even if only mail in transit, unread mail or an object that's on its way refers to it. An object that's on its way counts as reachable, so a move never loses one.
+proved.stet makes these claims of real `Node`s and the bytes that they send, for any number of nodes and rounds, any calls by the application (including moves, mail to objects and discards), and any delay and order of packets:
+- **Nothing that can be reached is freed,** even if only mail in transit, unread mail or an object that's on its way refers to it. An object that's on its way counts as reachable, so a move never loses one. A discard only frees the object of its handle, and only if nothing in the cluster can reach it once that handle has gone.
 - **An object is never in two places,** counting nodes and packets. Its home gives its address to no other object while it exists, or while anything can reach it.
 - **No node sweeps before marking has ended everywhere.** While any node is sweeping, every node has joined the round and has nothing left to scan or send, and no batch or mail from before the round is in transit.
 - **Everything that's unreachable when a round begins has been freed once node 0's `is_collecting()` is false.**
@@ -165,7 +192,9 @@ proved.stet makes these claims of real `Node`s and the bytes that they send, for
 ### Proved of each call that returns
 - `work` follows no more references than its budget, and frees no more objects. That scanning an object counts against the budget too is only tested. Sending batches doesn't count against it.
 - A node never puts a reference or a note in a batch if it has already sent it in that round.
-- Only `release` ends a handle. Only `store` and `value` change the value of an object that stays on its node, or what it refers to.
+- Only `release` and `discard` end a handle. Only `store` and `value` change the value of an object that stays on its node, or what it refers to, except that `discard` may empty the fields of garbage that's being swept.
+- `discard` ends just its own handle, says truly whether it freed the object, frees no other, sends nothing and adds nothing to a report. It doesn't leave a freed object for a sweep to free again.
+- `discard` does free an object that was made on the node and lives there, if no other handle or object there refers to it, and it isn't in the log of mail. That the log has no object that it needn't, and that garbage that's being swept doesn't keep one, is only tested.
 - `load` gives what's in the field, `store` puts its target there, and `duplicate` gives a new handle to the same object. Mail arrives with the sender, the body and the objects that it was sent with. That `next_mail` hands it over, in order, is only tested.
 - `move` takes just the listed objects off the node, and puts each in the packet once. When that's accepted they're local, and refer to the same objects as before. That each field keeps its position, and that the value comes through the codec, is only tested.
 - Mail to an object is sent with its sender, its body, and the object first. A node that receives it delivers it there and then exactly if the object is local. That it's passed on or held unchanged, and so arrives exactly once, is only tested.
@@ -184,14 +213,15 @@ proved.stet makes these claims of real `Node`s and the bytes that they send, for
 A handle has the node's number and hasn't been released, an object that's read or moved is local, a field that's read exists, and a round only begins on node 0, once the last has ended. A node also checks that the token is sure to come back before it sends a batch, and that it has nothing left to scan or send before it passes the token, sweeps or joins a round.
 
 ### Only tested
-tests/model.tests runs nodes against a plain graph, with random delivery and a random application that leaves some mail unread. It has thousands of small worlds, 30 of up to 48 nodes, and 30 whose objects have up to 40 fields. Over a thousand more also move objects and send them mail. Besides the three guarantees, it checks that:
+tests/model.tests runs nodes against a plain graph, with random delivery and a random application that leaves some mail unread. It has thousands of small worlds, 30 of up to 48 nodes, and 30 whose objects have up to 40 fields. Over a thousand more also move objects and send them mail, and over 1,500 discard them. Besides the three guarantees, it checks that:
 - Every round ends, with no panic and no packet refused.
 - The report matches the packets that were really sent and the objects that were really freed.
 - The token's hops and the control messages are within the bounds above.
 - Each object is counted, visited and local just where it should be, with its value and fields.
+- A discard frees its object unless it has one of the reasons above, in every phase of a round.
 - All mail arrives exactly once, and mail to an object arrives where that lives.
 
-Other tests cover that rounds end while the application never stops working or moving an object, that 10,000 moves need no more memory than 1,000, that a chain that moved together takes a few batches, that `work` spends its budget exactly, that a mesh that's refined again and again needs no more slots, fields or handles, and that a `Cluster` follows each of its options.
+Other tests cover that rounds end while the application never stops working or moving an object, that 10,000 moves need no more memory than 1,000, that a million discarded objects need no more than a thousand, that a chain that moved together takes a few batches, that `work` spends its budget exactly, that a mesh that's refined again and again needs no more slots, fields or handles, and that a `Cluster` follows each of its options.
 
 ### Finding your way in the proof
-Each call on a `Node` claims to keep the rules in core/proofs/protocol.stet and marking.stet. The rest follows from those alone, and is best read in this order: order.stet, ending.stet (with core/termination.stet), reach.stet, safety.stet, copies.stet, garbage.stet and run.stet. So a change to a node that keeps those rules leaves these files alone.
+Each call on a `Node` claims to keep the rules in core/proofs/protocol.stet and marking.stet. The rest follows from those alone, and is best read in this order: order.stet, ending.stet (with core/termination.stet), reach.stet, safety.stet, copies.stet, privacy.stet, garbage.stet and run.stet. So a change to a node that keeps those rules leaves these files alone.
