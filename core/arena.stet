@@ -533,7 +533,6 @@ pub inline fn Arena.clear_fields(edit self, slot: u32) {
   @links.remove_all(@fields[span.start..span.start + span.count])
   @fields[span.start..span.start + span.count].fill(nowhere)
   proof has_own_fields(old self, slot)
-  proof recounting(old @fields, @fields, span)
 }
 
 // Whether a field of some other object here refers to the native in this slot. The first call

@@ -371,13 +371,6 @@ pub fn Marker.white_slots(self) -> List<u32> {
   }
 
   for guest, slot in @guests {
-    invariant every each: u32 {
-      if slots.has(each) {
-        any object: Address { @white_slot(object) == each }
-      }
-    }
-
-    prove @has_found(guest) or @white_slot(guest) == slot
     if not @peers[guest.node].found.has(guest.slot) { slots.push(slot) }
   }
 

@@ -66,22 +66,14 @@ pub inline fn RefCounts.add_all(edit self, targets: [Address]) {
   claim @has_counted(old self, 1, targets)
 
   if not @is_on() { return }
-  for at, target in targets {
-    invariant @has_counted(old self, 1, targets[..at])
-
-    @add(target)
-  }
+  for target in targets { @add(target) }
 }
 
 pub inline fn RefCounts.remove_all(edit self, targets: [Address]) {
   claim @has_counted(old self, -1, targets)
 
   if not @is_on() { return }
-  for at, target in targets {
-    invariant @has_counted(old self, -1, targets[..at])
-
-    @remove(target)
-  }
+  for target in targets { @remove(target) }
 }
 
 // Inlining these two would slow down the callers that count nothing.

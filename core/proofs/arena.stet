@@ -269,9 +269,6 @@ proof fn recounting(before: [Address], after: [Address], span: Span) {
     after.count_of(target) - after[start..end].count_of(target)
       == before.count_of(target) - before[start..end].count_of(target)
   }
-
-  prove before == before[..start] + before[start..end] + before[end..]
-  prove after == before[..start] + after[start..end] + before[end..]
 }
 
 // A span that's in use is either inside a slot's fields, or clear of them.

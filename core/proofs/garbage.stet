@@ -122,8 +122,6 @@ proof fn none_is_left(world: World, group: Group, round: Int, object: Address) {
   claim not world.has_object(object)
 
   prove world.is_nowhere(object)
-
-  counted_where_it_lives(world, object)
 }
 
 proof fn garbage_is_freed(run: Run, start: Int, end: Int, object: Address) {

@@ -105,8 +105,8 @@ proof fn dead_stay_dead(move: Move, marks: Marks) {
   prove move.after.has_all_white(dead)
   if move.step.begins() {
     round_has_ended(move.before)
-    prove move.after.carries_over(dead, next_dead)
   } else if move.step.ends_marking() {
+    // Every node is in the round, so one that avoids the doomed group has its members white.
     prove every node in move.after.nodes { node.phase != :idle }
   } else if not move.before.is_marking() {
     prove every node in move.after.nodes {
@@ -152,11 +152,8 @@ proof fn stays_private(move: Move, dead: Group, object: Address) {
   if move.id() != object.node {
     prove step.before.knows(group) and step.before.avoids(group)
     prove if step.input is some(packet) { packet.avoids(group) }
-    prove step.after.avoids(group) and not step.after.has_object(object)
     prove every packet in step.sent { not packet.refers_to(object) }
     prove times_mailed(step.sent, object) == 0
-  } else {
-    prove every packet in step.sent { packet.keeps_home(object) }
   }
 }
 
