@@ -1,7 +1,6 @@
 // How many references of one kind there are to each of a node's natives. Only a discard goes by
 // these, and a round never does.
 
-import hint
 import ./address { Address, nowhere }
 
 const largest_small = 255
@@ -76,15 +75,12 @@ pub inline fn RefCounts.remove_all(edit self, targets: [Address]) {
   for target in targets { @remove(target) }
 }
 
-// Inlining these two would slow down the callers that count nothing.
 fn RefCounts.increment(edit self, slot: u32) {
-  hint.no_inline()
   @small.grow_to(Int(slot) + 1, 0)
   if @small[slot] < largest_small { @small[slot] += 1 } else { @excess.get_or_insert(slot, 0) += 1 }
 }
 
 fn RefCounts.decrement(edit self, slot: u32) {
-  hint.no_inline()
   if @small[slot] == largest_small and @excess.swap_remove(slot) is some(excess) {
     if excess > 1 { @excess[slot] = excess - 1 }
   } else {
