@@ -183,20 +183,21 @@ An object takes about 8 bytes, 8 more for each field, and its value as an option
 ## What's proved, and what's tested
 ### Proved of a whole cluster
 proved.stet makes these claims of real `Node`s and the bytes that they send, for any number of nodes and rounds, any calls by the application (including moves, mail to objects and discards), and any delay and order of packets:
-- **Nothing that can be reached is freed,** even if only mail in transit, unread mail or an object that's on its way refers to it. An object that's on its way counts as reachable, so a move never loses one. A discard only frees the object of its handle, and only if nothing in the cluster can reach it once that handle has gone.
+- **Nothing that can be reached is freed,** even if only mail in transit, unread mail or an object that's on its way refers to it. An object that's on its way isn't freed either. A discard only frees the object of its handle, and only if nothing in the cluster can reach it once that handle has gone.
 - **An object is never in two places,** counting nodes and packets. Its home gives its address to no other object while it exists, or while anything can reach it.
 - **No node sweeps before marking has ended everywhere.** While any node is sweeping, every node has joined the round and has nothing left to scan or send, and no batch or mail from before the round is in transit.
-- **Everything that's unreachable when a round begins has been freed once node 0's `is_collecting()` is false.**
+- **Everything that's unreachable when a round begins has been freed once node 0's `is_collecting()` is false.** Here an object also counts as reachable while a node holds it for itself, as it does for mail that's waiting for a moving object. That the node lets go afterward is only tested.
 - The token is only sent to a node that it hasn't visited yet, that has received a batch or awaited mail since its last visit, or that has one on the way.
 
 ### Proved of each call that returns
 - `work` follows no more references than its budget, and frees no more objects. That scanning an object counts against the budget too is only tested. Sending batches doesn't count against it.
-- A node never puts a reference or a note in a batch if it has already sent it in that round.
+- A node's batches never repeat a reference, or a note about a moved object, within a round.
 - Only `release` and `discard` end a handle. Only `store` and `value` change the value of an object that stays on its node, or what it refers to, except that `discard` may empty the fields of garbage that's being swept.
 - `discard` ends just its own handle, says truly whether it freed the object, frees no other, sends nothing and adds nothing to a report. It doesn't leave a freed object for a sweep to free again.
-- `discard` does free an object that was made on the node and lives there, if no other handle or object there refers to it, and it isn't in the log of mail. That the log has no object that it needn't, and that garbage that's being swept doesn't keep one, is only tested.
-- `load` gives what's in the field, `store` puts its target there, and `duplicate` gives a new handle to the same object. Mail arrives with the sender, the body and the objects that it was sent with. That `next_mail` hands it over, in order, is only tested.
-- `move` takes just the listed objects off the node, and puts each in the packet once. When that's accepted they're local, and refer to the same objects as before. That each field keeps its position, and that the value comes through the codec, is only tested.
+- `discard` does free an object that was made on the node and lives there, if no other handle or object there refers to it, and the node has no record of mailing it. It's only tested that a node records no object needlessly, and that a field of garbage that's being swept doesn't block a discard.
+- `load` gives what's in the field, `store` puts its target there, and `duplicate` gives a new handle to the same object. That `store` changes no other field, and no value, is only tested.
+- Mail arrives with the sender, the body and the objects that it was sent with. That `next_mail` hands it over, in order, is only tested.
+- `move` takes just the listed objects off the node, and puts each in the packet once. When that's accepted they're local, and refer to the same objects as before. That the value comes through the codec is only tested. If the receiver can't decode a value, it refuses the packet: the objects in it are on no node, and the next round can't end. A `Cluster` panics.
 - Mail to an object is sent with its sender, its body, and the object first. A node that receives it delivers it there and then exactly if the object is local. That it's passed on or held unchanged, and so arrives exactly once, is only tested.
 - Objects never share a slot or a field. Once they're freed, an object's slot and fields are reused before more are taken for an object of that size.
 - A refused packet changes nothing. Mail or a batch is refused if it names an address of the receiver's that isn't in use.
@@ -204,6 +205,7 @@ proved.stet makes these claims of real `Node`s and the bytes that they send, for
 
 ### Where the proofs stop
 - They don't say that a round ever ends, that a node accepts the packets that it's sent, that `create` succeeds, that a moved object's address is ever reused, or that no call panics. Those are only tested.
+- Where a call is proved to leave an object referring to the same objects, it's only tested that each stays in the same field.
 - It's only tested that `create` uses the value and the number of fields that it's given, that `value` gives the right object's value, and that `report` gives none until the round has ended.
 - The guarantees of a whole cluster assume that no packet is repeated, damaged or given to the wrong node, and that no handle comes from another cluster.
 - They're checked for sample types of value, such as Int. The collector never looks at a value, except through the codec.
