@@ -186,3 +186,30 @@ test "a scratch object is freed though unswept garbage refers to the last object
   net.settle()
   expect net.nodes[0].report() is some(done) and done.freed == 2 and done.kept == 0
 }
+
+// This runs out of time if each discard looks at the table's fields.
+test "a table of a million fields can be loaded and discarded once for each of them" {
+  set_time_limit(60s)
+  size = 1_000_000
+  has_cells = each(true, false)
+  var cluster = Cluster<Int>.new(1)
+  edit node = cluster.node(0)
+  (root, made) = (node.create(0, field_count: 1), node.create(0, field_count: size))
+  node.store(root, 0, made)
+  node.release(made)
+  for field in 0..size {
+    table = node.load(root, 0) else panic("it was stored")
+    target = if has_cells { node.create(field) } else { node.duplicate(table) }
+    node.store(table, field, target)
+    node.release(target)
+    expect not node.discard(table)
+  }
+
+  cell_count = if has_cells { size } else { 0 }
+  expect node.object_count() == cell_count + 2
+  last = node.load(root, 0) else panic("it was stored")
+  node.store(root, 0, none)
+  expect node.discard(last)
+  report = cluster.collect()
+  expect report.freed == cell_count and report.kept == 1
+}
