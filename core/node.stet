@@ -7,6 +7,7 @@
 part rounds, moves, routing, discards
 part proofs/packet, proofs/protocol, proofs/marking, proofs/mail
 
+import cost
 import ./address { Address, Group, NodeCount, nowhere }
 import ./arena { Arena, Full }
 import ./directory { Directory, Stop, Waiting }
