@@ -42,7 +42,7 @@ pub type Arena<T: Owned> {
   values: List<T?> = [],
   // Those that no object is using are empty.
   pub readonly fields: List<Address> = [],
-  // How many of the fields refer to each native.
+  // How many fields of other objects refer to each native.
   links: RefCounts = RefCounts.off(),
   pub readonly object_count: Size = 0,
   // A bit for each slot, which is set unless the slot is free.
@@ -81,7 +81,7 @@ pub type Arena<T: Owned> {
       if @slot_of(first) is some(slot) and @slot_of(second) == slot { first == second }
     }
   }
-  claim @links.matches(@node, @fields)
+  claim if @links.is_on() { @is_counted_by(@links) }
   claim every at, field in @fields {
     field == nowhere or any slot: u32 { @spans.get(slot) is some(span) and span.covers(at) }
   }
@@ -449,8 +449,13 @@ fn Arena.refill(edit self, address: Address, take value: T, fields: [Address]) -
   slot = @find_vacant(address) else panic("a slot is kept for it")
   span = @spans[slot]
   @fields[span.start..span.start + span.count].copy_from(fields)
-  @links.add_all(fields)
+  @links.add_all(fields, except: Address { node: @node, slot })
   proof recounting(old @fields, @fields, span)
+  proof has_own_fields(old self, slot)
+  prove every other: u32 {
+    other == slot or @fields_in(other) == (old self).fields_in(other)
+  }
+
   proof rewriting(old self, @fields, slot)
   @values[slot] = value
   @object_count += 1
@@ -512,8 +517,9 @@ pub fn Arena.set_field(edit self, slot: u32, index: Int, target: Address) -> ign
   }
 
   overwritten = replace(edit @fields[@spans[slot].start + index], target)
-  @links.add(target)
-  @links.remove(overwritten)
+  itself = Address { node: @node, slot }
+  if target != itself { @links.add(target) }
+  if overwritten != itself { @links.remove(overwritten) }
   overwritten
 }
 
@@ -531,7 +537,8 @@ pub inline fn Arena.clear_fields(edit self, slot: u32) {
   claim @has_cleared(old self, slot)
 
   span = @spans[slot]
-  @links.remove_all(@fields[span.start..span.start + span.count])
+  itself = Address { node: @node, slot }
+  @links.remove_all(@fields[span.start..span.start + span.count], except: itself)
   @fields[span.start..span.start + span.count].fill(nowhere)
   proof has_own_fields(old self, slot)
 }
@@ -542,10 +549,24 @@ pub fn Arena.is_linked(edit self, slot: u32) -> Bool {
   claim if @node != nowhere.node { result == @has_link_to(slot) }
   claim if (old self).is_counting() { cost.steps() <= 10 }
 
-  if not @links.is_on() { @links = RefCounts.of(@node, @fields) }
+  if not @links.is_on() { @links = @count_links() }
   proof counting_links(self, slot)
-  count = @links.get(slot)
-  count > 0 and count > @fields_of(slot).count(field => field == Address { node: @node, slot })
+  @links.get(slot) > 0
+}
+
+fn Arena.count_links(self) -> RefCounts {
+  claim @is_counted_by(result)
+
+  var links = RefCounts.of(@node, [])
+  for slot in 0..u32(@spans.size) {
+    invariant @is_counted_below(slot, links)
+
+    links.add_all(@fields_of(slot), except: Address { node: @node, slot })
+    proof counting_next(self, slot)
+  }
+
+  prove @fields_below(@spans.size) == @fields
+  links
 }
 
 pub fn Arena.each_value(self, visit: fn(T)) {

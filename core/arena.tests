@@ -122,6 +122,28 @@ test "guests that come and go need no more memory" {
   expect arena.spans.size == 1 and arena.fields.size == 1 and arena.object_count == 0
 }
 
+test "a native's own fields never make it linked, or hide a link, though it leaves or is freed" {
+  var arena = Arena<Int>.new(0)
+  ring = Address { node: 0, slot: arena.allocate(1, 300) }
+  holder = arena.allocate(2, 1)
+  is_held = each(false, true)
+  if is_held { arena.set_field(holder, 0, ring) }
+
+  // Counting begins either before its fields are set, or after.
+  if each(false, true) { expect arena.is_linked(ring.slot) == is_held }
+
+  for field in 0..300 { arena.set_field(ring.slot, field, ring) }
+  expect arena.is_linked(ring.slot) == is_held
+  arena.set_field(ring.slot, 0, nowhere)
+  expect arena.is_linked(ring.slot) == is_held
+  fields = arena.remove(ring)
+  expect arena.is_linked(ring.slot) == is_held
+  _ = arena.admit(ring, 1, fields)
+  expect arena.is_linked(ring.slot) == is_held
+  arena.free(ring.slot)
+  expect arena.is_linked(ring.slot) == is_held
+}
+
 test "a native is linked for as long as another object here has it in a field" {
   var arena = Arena<Int>.new(0)
   target = Address { node: 0, slot: arena.allocate(1, 1) }

@@ -20,12 +20,20 @@ pub spec fn RefCounts.matches(self, node: u32, targets: [Address]) -> Bool {
   }
 }
 
-// Whether each count has changed by `sign` for each reference to its slot.
-pub spec fn RefCounts.has_counted(self, earlier: RefCounts, sign: Int, targets: [Address]) -> Bool {
+// Whether each count but that of `except` has changed by `sign` for each reference to its slot.
+pub spec fn RefCounts.has_counted(
+  self,
+  earlier: RefCounts,
+  sign: Int,
+  targets: [Address],
+  except: Address?,
+) -> Bool {
   @node == earlier.node
     and if @node is some(node) {
       every slot: u32 {
-        @get(slot) == earlier.get(slot) + sign * targets.count_of(Address { node, slot })
+        target = Address { node, slot }
+        @get(slot)
+          == earlier.get(slot) + if target == except { 0 } else { sign * targets.count_of(target) }
       }
     }
 }
@@ -50,29 +58,33 @@ pub fn RefCounts.get(self, slot: u32) -> Int {
 
 // These four ignore the addresses of other nodes.
 pub inline fn RefCounts.add(edit self, target: Address) {
-  claim @has_counted(old self, 1, [target])
+  claim @has_counted(old self, 1, [target], none)
 
   if target.node == @node { @increment(target.slot) }
 }
 
 pub inline fn RefCounts.remove(edit self, target: Address) {
-  claim @has_counted(old self, -1, [target])
+  claim @has_counted(old self, -1, [target], none)
 
   if target.node == @node { @decrement(target.slot) }
 }
 
-pub inline fn RefCounts.add_all(edit self, targets: [Address]) {
-  claim @has_counted(old self, 1, targets)
+pub inline fn RefCounts.add_all(edit self, targets: [Address], except: Address? = none) {
+  claim @has_counted(old self, 1, targets, except)
 
   if not @is_on() { return }
-  for target in targets { @add(target) }
+  for target in targets {
+    if target != except { @add(target) }
+  }
 }
 
-pub inline fn RefCounts.remove_all(edit self, targets: [Address]) {
-  claim @has_counted(old self, -1, targets)
+pub inline fn RefCounts.remove_all(edit self, targets: [Address], except: Address? = none) {
+  claim @has_counted(old self, -1, targets, except)
 
   if not @is_on() { return }
-  for target in targets { @remove(target) }
+  for target in targets {
+    if target != except { @remove(target) }
+  }
 }
 
 fn RefCounts.increment(edit self, slot: u32) {

@@ -45,6 +45,39 @@ pub spec fn Arena.has_link_to(self, slot: u32) -> Bool {
   }
 }
 
+// How many fields of other objects refer to the native in the slot.
+spec fn Arena.link_count(self, slot: u32) -> Int {
+  target = Address { node: @node, slot }
+  @fields.count_of(target) - @fields_in(slot).count_of(target)
+}
+
+spec fn Arena.is_counted_by(self, links: RefCounts) -> Bool {
+  links.node == @node and every slot: u32 {
+    @node == nowhere.node or links.get(slot) == @link_count(slot)
+  }
+}
+
+// The same, of just the objects in the slots below `end`.
+spec fn Arena.is_counted_below(self, end: Int, links: RefCounts) -> Bool {
+  links.node == @node and every slot: u32 {
+    target = Address { node: @node, slot }
+    own = if slot < end { @fields_in(slot).count_of(target) } else { 0 }
+    @node == nowhere.node or links.get(slot) == @fields_below(end).count_of(target) - own
+  }
+}
+
+// The fields as they would be if only the slots below `end` had objects.
+spec fn Arena.fields_below(self, end: Int) -> List<Address> {
+  range_list(0, @fields.size)
+    .map(at => if @has_field_below(end, at) { @fields[at] } else { nowhere })
+}
+
+spec fn Arena.has_field_below(self, end: Int, at: Int) -> Bool {
+  any slot: u32 {
+    slot < end and @spans.get(slot) is some(span) and span.covers(at)
+  }
+}
+
 pub spec fn Arena.span_has(self, span: Span, target: Address) -> Bool {
   run_has(@fields, span, target)
 }
@@ -300,6 +333,23 @@ pub proof fn has_own_fields<T: Owned>(arena: Arena<T>, slot: u32) {
 
 spec fn is_clear_of(a: Span, b: Span) -> Bool {
   a.count == 0 or b.count == 0 or a.start + a.count <= b.start or b.start + b.count <= a.start
+}
+
+proof fn counting_next<T: Owned>(arena: Arena<T>, slot: u32) {
+  require slot < arena.spans.size
+
+  (before, after) = (arena.fields_below(slot), arena.fields_below(slot + 1))
+  claim every target: Address {
+    target == nowhere
+      or after.count_of(target) == before.count_of(target) + arena.fields_in(slot).count_of(target)
+  }
+
+  span = arena.spans[slot]
+  has_own_fields(arena, slot)
+  prove if arena.room_of(:object(slot)) is some(room) { room.end <= arena.fields.size }
+  recounting(before, after, span)
+  prove every field in before[span.start..span.start + span.count] { field == nowhere }
+  prove after[span.start..span.start + span.count] == arena.fields_in(slot)
 }
 
 proof fn counting_links<T: Owned>(arena: Arena<T>, slot: u32) {
