@@ -55,6 +55,78 @@ test "an object that's on its way survives with all it refers to, and nobody swe
   expect report.freed == 2 and report.kept == 0
 }
 
+test "an object that's still on its way when the round ends is kept, and no node counts it" {
+  var net = Network.new(2)
+  (a, _, c) = (net.nodes[0].create(1), net.nodes[0].create(2), net.nodes[0].create(3))
+  net.nodes[0].release(c)
+  net.nodes[0].begin_round()
+  net.deliver(net.nodes[0].take_packets())
+  net.nodes[0].move(1, [a])
+  held_back = net.nodes[0].take_packets()
+  net.settle()
+  expect net.nodes[0].report() is some(done) and done.freed == 1 and done.kept == 2
+  expect net.counts() == [1, 0]
+
+  net.deliver(held_back)
+  next = net.collect()
+  expect next.freed == 0 and next.kept == 2
+}
+
+test "guests that leave during a round are kept, and those that are freed aren't" {
+  var net = Network.new(3)
+  made = List.filled_by(1000, name => net.nodes[1].create(name))
+  net.nodes[1].move(2, made)
+  net.settle()
+  guests = net.only_mail(2).handles
+  for handle in made { net.nodes[1].release(handle) }
+  for handle in guests[400..] { net.nodes[2].release(handle) }
+  net.nodes[0].begin_round()
+  net.deliver(net.nodes[0].take_packets())
+  net.nodes[2].move(0, guests[..400])
+  held_back = net.nodes[2].take_packets()
+  net.settle()
+  expect net.nodes[0].report() is some(done) and done.freed == 600 and done.kept == 400
+
+  net.deliver(held_back)
+  for _ in 0..2 {
+    next = net.collect()
+    expect next.freed == 0 and next.kept == 400
+  }
+}
+
+test "objects are kept once, at whatever tick of the round they move" {
+  set_time_limit(120s)
+  for seed in 0..1000 {
+    var cluster = Cluster<Int>.new(3, Options { seed }, int_codec())
+    made = List.filled_by(1000, name => cluster.node(1).create(name))
+    cluster.begin_round()
+    for _ in 0..seed % 40 { cluster.tick() }
+    cluster.node(1).move(2, made)
+    while cluster.is_collecting() { cluster.tick() }
+    expect cluster.report() is some(done) and done.freed == 0 and done.kept == 1000
+  }
+}
+
+test "an object that never stops moving is kept once by each round" (seed: Int) {
+  var cluster = Cluster<Int>.new(4, Options { seed: each(0, seed) }, int_codec())
+  object = cluster.node(0).create(0)
+  cluster.node(0).move(1, [object])
+  for _ in 0..20 {
+    cluster.begin_round()
+    while cluster.is_collecting() {
+      cluster.tick()
+      for id in 0..4 {
+        edit node = cluster.node(id)
+        mail = node.next_mail() else continue
+        node.move((id + 1) % 4, mail.handles)
+        node.release(mail.handles[0])
+      }
+    }
+
+    expect cluster.report() is some(done) and done.freed == 0 and done.kept == 1
+  }
+}
+
 test "a chain that moved together takes a few batches to keep, and is freed once" {
   var net = Network.new(3)
   chain = List.filled_by(10_000, name => net.nodes[0].create(name, field_count: 1))
