@@ -19,8 +19,10 @@ These take it that every packet arrives exactly once, and that no node crashes.
    moving objects.
 5. Traffic stays small. A node sends each remote reference at most once a round, in a batch, and a
    slow message causes at most one extra token hop, however long it takes.
-6. The report's counts are what really crossed the network and what its round really swept. `kept`
-   is exact for a round during which no object is on its way.
+6. The report's counts are what really crossed the network and what its round really swept. An
+   object that exists throughout a round counts as kept exactly once, wherever it lives or travels,
+   and that takes no extra message. So if none is made or discarded during a round, `freed` and
+   `kept` add up to the objects that there were as it began, including those on their way.
 7. A move never loses, duplicates or changes an object. It lives on exactly one node or is on its
    way to one, and every reference to it stays good. Its address never changes, and no other living
    object has it.

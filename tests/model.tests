@@ -67,7 +67,10 @@ type World {
   round: Size = 0,
   is_open: Bool = false,
   has_sweep_begun: Bool = false,
+  existing_at_start: Set<Int> = Set(),
   garbage: Set<Int> = Set(),
+  made_count: Size = 0,
+  has_any_traveled: Bool = false,
   sent_references: Set<(Size, Address)> = Set(),
   observed: Report = Report {},
 }
@@ -137,6 +140,7 @@ fn World.create(edit self, id: Size) {
   expect address.node == id
   expect not @existing.any(other => @objects[other].address == address)
   @crossed.swap_remove(address)
+  @made_count += 1
   @objects.push(Object { address, place: id, fields: List.filled(field_count, none) })
   for field in 0..field_count {
     target = @give_up(id) else break
@@ -359,7 +363,10 @@ fn World.begin(edit self) {
   @round += 1
   @is_open = true
   @has_sweep_begun = false
+  @existing_at_start = @existing
   @garbage = @existing.difference(@reachable())
+  @made_count = 0
+  @has_any_traveled = false
   @sent_references = Set()
   @observed = Report {}
   @nodes[0].begin_round()
@@ -405,7 +412,9 @@ fn World.check_objects(edit self) {
   }
 
   for _, post in @undelivered {
-    if post.is_move { existing.extend(post.names) }
+    if not post.is_move { continue }
+    existing.extend(post.names)
+    @has_any_traveled = true
   }
 
   expect existing.has_all(@reachable())
@@ -433,10 +442,19 @@ fn World.check_sweep(edit self) {
 fn World.check_end(edit self, report: Report) {
   expect @nodes.all(each => each.phase == :idle)
   expect not @existing.has_any(@garbage)
-  expect report == @observed
+  expect report == Report { ..@observed, kept: report.kept }
+  @check_kept(report.kept)
   expect report.token_hops <= @nodes.size - 1 + report.batches + report.mail_awaited
   expect report.control_messages == 3 * (@nodes.size - 1)
   @is_open = false
+}
+
+// An object that existed throughout counts once, one that the round freed doesn't, and any other
+// counts at most once. If nothing moved, each node counts what it had as its sweep ended.
+fn World.check_kept(self, kept: Size) {
+  expect kept >= @existing_at_start.intersection(@existing).size
+  expect kept <= @existing_at_start.size + @made_count - @observed.freed
+  if not @has_any_traveled { expect kept == @observed.kept }
 }
 
 // Builds paths that cross between the nodes many times.
@@ -451,9 +469,9 @@ fn World.grow(edit self) {
 
 // The odds of each action change from one stretch to the next, so that there are times when the
 // network stalls, or marking does, or the application drops nearly all that it holds.
-fn World.run(edit self, stretches: Size) {
+fn World.run(edit self, stretches: Size, except: [Action] = []) {
   for _ in 0..stretches {
-    var odds = List.filled_by(@actions.size, _ => @rng.float().powi(2))
+    var odds = @actions.map(action => if except.has(action) { 0.0 } else { @rng.float().powi(2) })
     odds[Int(Action.deliver)] *= 3.0
     odds[Int(Action.work)] *= 3.0
     for _ in 0..30 {
@@ -543,6 +561,18 @@ test "the rules hold when objects move among dozens of nodes, or have up to 40 f
   worlds = List.filled_by(8, seed => check_world(seed, scale, has_moves: true))
   guests = worlds.sum(world => world.objects.count(object => object.place != object.address.node))
   expect guests >= 200
+}
+
+// The rules then leave just one right answer for `kept`.
+test "the rules hold in rounds that move objects, and make and discard none" (seed: u32) {
+  set_time_limit(120s)
+  var world = World.new(seed, :small, has_moves: true, has_discards: false)
+  for _ in 0..4 {
+    world.grow()
+    world.step(:begin)
+    world.run(stretches: 12, except: [:create])
+    world.finish_round()
+  }
 }
 
 test "the rules hold whatever the application discards" (seed: u32, has_moves: Bool) {
