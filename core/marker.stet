@@ -431,11 +431,13 @@ fn Marker.sweep_guest<T: Owned>(edit self, edit arena: Arena<T>) {
 fn Marker.sweep_absent<T: Owned>(edit self, edit arena: Arena<T>, edit log: MailLog) {
   proved require @is_finished() and @fits(arena)
   claim @is_swept_from(old self, arena, old arena)
-  claim 0 <= (old arena).object_count - arena.object_count <= 1
+  claim arena.object_count == (old arena).object_count
   claim (old self).explains(log, old log)
 
   slot = slot_bits.take_last(edit @unfound) else return
-  if not @hosts.has(slot) { free_native(edit arena, edit log, slot) }
+
+  // Only a false packet can have brought the object home. No node counts it, so none frees it.
+  if not @hosts.has(slot) and arena.is_absent(slot) { free_native(edit arena, edit log, slot) }
 }
 
 inline fn free_native<T: Owned>(edit arena: Arena<T>, edit log: MailLog, slot: u32) {

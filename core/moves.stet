@@ -29,6 +29,7 @@ pub fn Node.move(edit self, to: Size, objects: [Handle], body: [u8] = []) {
 
   references = @addresses_of(objects)
   travelers = @pack(references)
+  @net_departures += travelers.size
   @post_letter(to, Letter { from: @id, references, body, errand: :move(travelers) })
 
   // Marking may still scan their slots, so during a round this waits for the end of the sweep.

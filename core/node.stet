@@ -69,6 +69,10 @@ pub type Node<T: Owned> {
   token: Token? = none,
   // This node's share of the report. The coordinator adds the others' shares to its own.
   tally: Report = Report {},
+  // The objects that have left since this node joined the round, less those that have arrived from
+  // nodes that had joined it. So an object counts as kept on the first node to have it in the
+  // round.
+  net_departures: Int = 0,
   // On the coordinator, how many other nodes haven't said that they've swept.
   reports_due: Size = 0,
 }

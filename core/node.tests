@@ -478,6 +478,20 @@ test "a move, mail to an object or news of one that makes no sense is refused" {
   expect node.receive(errand_of(:move([good]))) succeeds
 }
 
+test "a packet that brings a freed object home during a round can't make a count negative" {
+  var (rig, object) = rig_with_guest()
+  ghost = Traveler { address: rig.nodes[0].address(object), moves: 2, value: [], fields: [] }
+  rig.nodes[0].release(object)
+  expect rig.collect()?.freed == 1
+
+  // This is the round that would give up its address.
+  rig.nodes[0].begin_round()
+  letter = Letter { from: 1, references: [], body: [], errand: :move([ghost]) }
+  rig.nodes[0].receive(wire.encode(Message { round: 2, content: :mail(letter) }))
+  rig.settle()
+  expect rig.nodes[0].report() is some(done) and done.freed == 0 and done.kept == 0
+}
+
 fn notes_of(topic: note.Topic, from: u32, slot: u32) -> List<u8> {
   first_round_packet(:notes(Notes { topic, from, slots: [slot] }))
 }

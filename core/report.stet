@@ -5,8 +5,8 @@
 pub data Report {
   // Objects that were freed.
   freed: Size = 0,
-  // Objects that each node still had as it finished its sweep, including those made in the round.
-  // One that's moving during the round may be counted on several nodes, or on none.
+  // Objects that the round didn't free, once each, wherever they moved. One that was made or
+  // discarded during the round counts if it existed as its home finished its sweep.
   kept: Size = 0,
   // References that marking sent to other nodes, and the messages that carried them. These include
   // the notes about objects that live away from their homes.

@@ -101,6 +101,7 @@ fn Node.join_round(edit self) {
   @roots_left = @handles.entry_count()
   @ledger = replace(edit @next_ledger, Ledger.new(@node_count))
   @tally = Report {}
+  @net_departures = 0
 }
 
 fn Node.mark_from_mail(edit self, round: Size, letter: Letter) {
@@ -109,6 +110,7 @@ fn Node.mark_from_mail(edit self, round: Size, letter: Letter) {
   @mail_log.record_received(letter.references)
   if round == @round {
     @next_ledger.count_received()
+    if letter.errand is :move(travelers) { @net_departures -= travelers.size }
     return
   }
 
@@ -312,7 +314,7 @@ fn Node.sweep(edit self, budget: Size) {
   if not @marker.is_swept() { return }
   @phase = :idle
   @arena.tidy()
-  @tally.kept += @arena.object_count
+  @tally.kept += @arena.object_count + @net_departures
   if @id != coordinator { _ = @post(coordinator, :swept(@tally)) }
 }
 

@@ -194,6 +194,7 @@ proof fn marking_then_opening<T: Owned>(
     ledger: marked.ledger,
     next_ledger: marked.next_ledger,
     tally: marked.tally,
+    net_departures: marked.net_departures,
   })
 
   require after.id == marked.id, after.node_count == marked.node_count, after.round == marked.round

@@ -184,7 +184,8 @@ pub spec fn Marker.condemns(self, object: Address) -> Bool {
   @is_unmarked(object) or @is_forsaken(object)
 }
 
-// Whether what has been freed is exactly what has stopped being condemned.
+// Whether what has been freed is exactly what has stopped being condemned, apart from a forsaken
+// address whose object has come home.
 pub spec fn Marker.is_swept_from<T: Owned>(
   self,
   earlier: Marker,
@@ -198,7 +199,11 @@ pub spec fn Marker.is_swept_from<T: Owned>(
     and arena.keeps_objects_of(earlier_arena)
     and every object: Address {
       if earlier.condemns(object) and not @condemns(object) {
-        arena.slot_of(object) is none
+        if earlier.is_forsaken(object) and earlier_arena.is_local(object) {
+          arena.is_local(object)
+        } else {
+          arena.slot_of(object) is none
+        }
       } else {
         @is_unmarked(object) == earlier.is_unmarked(object)
           and @is_forsaken(object) == earlier.is_forsaken(object)
