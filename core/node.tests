@@ -1,3 +1,5 @@
+import random
+
 test "a field gives back what was stored in it" {
   var node = Node<Text>.new(0, 1)
   cell = node.create("cell", field_count: 2)
@@ -331,6 +333,45 @@ test "a slice of marking looks at as many handles, objects and fields as its bud
   cost = add_shape(edit node, each(Shape.all))
   node.begin_round()
   expect slices_in(edit node, :marking, budget) == cost.ceil_div(budget)
+}
+
+// The node makes some objects, works for a while, and then releases a share of its handles.
+data Wave { made: Int, slices: u8, released: u8, is_scattered: Bool } where 0 <= made <= 5000
+type Waves = List<Wave> where it.size <= 5
+
+test "however handles come and go, a later round only pays for those that are left" (
+  seed: u32,
+  waves: Waves,
+) {
+  set_time_limit(120s)
+  var node = Node<Int>.new(0, 1), rng = random.new(seed)
+  var held = List<(Handle, Int)>(), released = List<Handle>()
+  for wave in waves {
+    for _ in 0..wave.made {
+      name = held.size + released.size
+      held.push((node.create(name), name))
+    }
+
+    if not node.is_collecting() { node.begin_round() }
+    for _ in 0..wave.slices { node.work(rng.between(1, 100)) }
+    if wave.is_scattered { rng.shuffle(edit held) } else if rng.chance(0.5) { held.reverse() }
+    for (handle, _) in held.split_off(held.size - held.size * wave.released / 255) {
+      node.release(handle)
+      released.push(handle)
+    }
+  }
+
+  while node.is_collecting() { node.work(100) }
+  node.begin_round()
+  while node.is_collecting() { node.work(100) }
+
+  // Each handle costs 1, and so does its object.
+  budget = each(7, 100)
+  node.begin_round()
+  expect slices_in(edit node, :marking, budget) == max((2 * held.size).ceil_div(budget), 1)
+  expect node.object_count() == held.size
+  for (handle, name) in held { expect node.value(handle) == name }
+  expect not released.any(handle => node.holds(handle))
 }
 
 test "a slice of sweeping spends its budget on the objects that it frees, and on each 64 slots" {
