@@ -36,6 +36,9 @@ These take it that every packet arrives exactly once, and that no node crashes.
 12. A discard frees no object but its own, and sends no packet.
 13. Making and discarding scratch objects, one after another, needs no more memory however long it
     goes on, even during a round.
+14. A handle stays good until it's released or discarded, and a released one is still refused,
+    however many others come and go.
+15. A node's work keeps to its budget.
 
 ## Other rules
 - An object that becomes garbage during a round, or is made during one, may last until the next.

@@ -5,6 +5,7 @@
 
 import cost
 import ./address { Address, nowhere }
+import ./index_set { IndexSet }
 import ./ref_counts { RefCounts }
 
 // Keeps an object alive until it's released. It's only good on the node that gave it out. Copies of
@@ -30,11 +31,15 @@ pub type Handles {
   pub readonly node: u32,
   entries: List<Entry> = [],
   free_entries: List<Size> = [],
+  // The entries that marking visits. A released one stays until its next visit, since taking it out
+  // and putting it back made a loop of loads and releases up to twice as slow.
+  active: IndexSet = IndexSet.new(),
   last_serial: Size = 0,
   counts: RefCounts = RefCounts.off(),
 }
   claim every entry in @entries { entry.serial <= @last_serial }
   claim @counts.matches(@node, @entries.map(entry => entry.target))
+  claim every index, entry in @entries { entry == unused or @active.has(index) }
   claim every index in @free_entries {
     @entries.get(index) == unused and @free_entries.count_of(index) == 1
   }
@@ -71,6 +76,10 @@ pub spec fn Handles.extends(self, earlier: Handles, targets: [Address]) -> Bool 
     }
 }
 
+pub spec fn Handles.has_entries_of(self, earlier: Handles) -> Bool {
+  identical(self, Handles { ..earlier, active: @active })
+}
+
 pub fn Handles.new(node: u32) -> Handles { Handles { node } }
 
 pub inline fn Handles.add(edit self, target: Address) -> Handle {
@@ -93,6 +102,7 @@ inline fn Handles.insert(edit self, entry: Entry) -> Size {
   index = @free_entries.pop() else @entries.size
   if index == @entries.size { @entries.push(unused) }
   @entries[index] = entry
+  if not @active.has(index) { @active.add(index) }
   @counts.add(entry.target)
   index
 }
@@ -185,4 +195,20 @@ pub fn Handles.unpin(edit self, pin: Pin) -> Address {
 // Marking goes through the entries by their indexes. An unused one refers to `nowhere`.
 pub fn Handles.entry_count(self) -> Size { @entries.size }
 
-pub fn Handles.target_at(self, index: Size) -> Address { @entries[index].target }
+// Returns the end of the last run of active entries below `end`, and its length, up to `limit`.
+pub fn Handles.last_run(self, end: Size, limit: Size) -> (Size, Size) {
+  claim result.1 <= result.0 <= end and result.1 <= limit
+  claim every target: Address { not @has_between(result.0, end, target) }
+
+  last = @active.last_below(end) else return (0, 0)
+  (last + 1, @active.run_below(last + 1, limit))
+}
+
+// Returns what an entry refers to. If it's unused, later rounds skip it until it's used again.
+pub inline fn Handles.visit(edit self, index: Size) -> Address {
+  claim @has_entries_of(old self) and result == @entries[index].target
+
+  entry = @entries[index]
+  if entry == unused { @active.remove(index) }
+  entry.target
+}

@@ -182,8 +182,7 @@ fn Node.mark(edit self, budget: Size) {
   claim (old @outgoing).is_prefix_of(@outgoing) and @step_from(old self, none).keeps_protocol()
   claim @step_from(old self, none).marks_soundly()
 
-  root_count = min(@roots_left, budget)
-  @shade_roots(root_count)
+  root_count = @shade_roots(budget)
   @marker.scan(@arena, budget - root_count)
   spec scanned = self
   @send_what_is_ready()
@@ -214,11 +213,29 @@ fn Node.send_what_is_ready(edit self) {
   }
 }
 
-fn Node.shade_roots(edit self, count: Size) {
+// Returns how much of the budget it spent.
+fn Node.shade_roots(edit self, budget: Size) -> Size {
+  claim @has_marked_on(old self)
+  claim Marker.shade.calls.size <= result <= budget
+
+  var spent: Size = 0
+  loop {
+    invariant @has_marked_on(old self) and Marker.shade.calls.size <= spent <= budget
+
+    (end, count) = @handles.last_run(@roots_left, limit: budget - spent)
+    @roots_left = end
+    if count == 0 { return spent }
+    @shade_next_roots(count)
+    spent += count
+  }
+}
+
+fn Node.shade_next_roots(edit self, count: Size) {
   claim @has_marked_on(old self)
 
   for index in @roots_left - count..@roots_left {
     invariant @marker.follows(old @marker) and @marker.fits(@arena)
+    invariant @handles.has_entries_of(old @handles)
     invariant every group: Group {
       @marker.will_miss(@arena, group)
         == ((old @marker).will_miss(@arena, group) and every target: Address {
@@ -227,8 +244,9 @@ fn Node.shade_roots(edit self, count: Size) {
     }
 
     spec before = @marker
-    @marker.shade(@handles.target_at(index))
-    proof marker.shading(before, @marker, @arena, [@handles.target_at(index)])
+    root = @handles.visit(index)
+    @marker.shade(root)
+    proof marker.shading(before, @marker, @arena, [root])
   }
 
   @roots_left -= count

@@ -328,6 +328,7 @@ spec fn Node.has_just_joined(self, before: Node<T>) -> Bool {
 // Whether marking has gone on since `before` without changing where it will end up.
 spec fn Node.has_marked_on(self, before: Node<T>) -> Bool {
   @marker.follows(before.marker)
+    and @handles.has_entries_of(before.handles)
     and every group: Group { @will_miss(group) == before.will_miss(group) }
 }
 
@@ -396,6 +397,7 @@ proof fn scanning_then_sending<T: Owned>(before: Node<T>, scanned: Node<T>, afte
   require before.phase == :marking, before.ledger.received > 0, scanned.has_marked_on(before)
   require identical(scanned, Node {
     ..before,
+    handles: scanned.handles,
     marker: scanned.marker,
     roots_left: scanned.roots_left,
   })
