@@ -352,6 +352,13 @@ pub fn Arena.tidy(edit self) {
   }
 }
 
+// Each round copies the map of guests, which would cost as much as when it was at its largest.
+pub fn Arena.shrink_guests(edit self) {
+  claim @is_tidied_from(old self)
+
+  @guests.shrink_to_fit()
+}
+
 inline fn Arena.recycle(edit self, slot: u32) {
   proved require @is_occupied(slot) and every address: Address { @slot_of(address) != slot }
   claim every other: u32 {

@@ -332,6 +332,7 @@ fn Node.sweep(edit self, budget: Size) {
   if not @marker.is_swept() { return }
   @phase = :idle
   @arena.tidy()
+  @arena.shrink_guests()
   @tally.kept += @arena.object_count + @net_departures
   if @id != coordinator { _ = @post(coordinator, :swept(@tally)) }
 }
