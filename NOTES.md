@@ -1,12 +1,7 @@
 # Notes
 
 ## Open questions about the spec
-- **Should a discard free an object that something else may still refer to?** The ticket says that
-  it frees any object that was made on the node and lives there. That would break rule 1: another
-  handle, a field or mail would lead to whatever took its address next. So here such a discard only
-  releases the handle and returns false, and the object is left to the rounds. That includes two
-  cases in which only a round can tell that it's safe: an object that has ever been mailed or moved
-  to another node, and one that's in a field of garbage that no round has found yet.
+None.
 
 ## Rules that must always hold
 These take it that every packet arrives exactly once, and that no node crashes.
@@ -33,7 +28,8 @@ These take it that every packet arrives exactly once, and that no node crashes.
 10. A program that never moves anything needs no change, gets the same reports, and stays about as
     fast and as small. The same goes for one that never discards.
 11. An object is freed only once, whether by a discard or by a round, and even if it has moved.
-12. A discard frees no object but its own, and sends no packet.
+12. A discard frees no object but its own, and sends no packet. It frees nothing that may still be
+    referred to, also where only a round could tell.
 13. Making and discarding scratch objects, one after another, needs no more memory however long it
     goes on, even during a round.
 14. A handle stays good until it's released or discarded, and a released one is still refused,

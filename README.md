@@ -61,6 +61,8 @@ An object has a value of your own type, and a fixed number of fields that refer 
 
 A `Report` counts the objects that its round `freed` and `kept`, and the collector's traffic: `references`, `batches`, `token_hops`, `control_messages`, `messages()` and `bytes`. `mail_awaited` is the application's messages that the round had to wait for.
 
+An object that exists throughout a round counts as kept exactly once, however often it moves, and even if it's still on its way when the round ends. One that's made or discarded during the round counts at most once. So if there's none of those, `freed` and `kept` add up to the objects that there were as the round began.
+
 It's a panic to use a handle that was released or is from another node of the cluster, to read or move an object that isn't local, to read a field that isn't there, to move objects without a codec, or to begin a round while one is running.
 
 **Don't use one cluster's handles in another.** That isn't always noticed, and can read, change or release a different object.
@@ -88,7 +90,7 @@ fn main() {
 - A field of another object refers to it. That includes garbage, until the node begins the sweep that will free it. So empty a field to break a cycle of several objects before you discard them.
 - Mail or a move has ever taken a reference to it to another node, as `share` does. Nodes don't say when they let go.
 
-Making and discarding an object takes about 30 ns. A node's first discard of one of its own objects counts all its handles and fields, which took 0.3 s for 20,000,000 objects on one node. From then on it keeps the counts, which take two bytes for each object, and can make `load`, `store` and the sweep a few times slower where links have no locality. A node that never discards pays for none of that. At most once a round, a discard during the sweep also empties the fields of all the node's garbage, at about 25 ns an object.
+Making and discarding an object takes about 30 ns, and a discard that frees nothing costs about what a release does, however large its object is. A node's first discard of one of its own objects counts all its handles and fields, which took 0.3 s for 20,000,000 objects on one node. From then on it keeps the counts, which take two bytes for each object, and can make `load`, `store` and the sweep a few times slower where links have no locality. A node that never discards pays for none of that. At most once a round, a discard during the sweep also empties the fields of all the node's garbage, at about 25 ns an object.
 
 ### Moving objects
 A node can move its objects at any time, even during a round. They travel in a packet, so give the cluster a `Codec` that turns a value into bytes and back. Every handle, field and mail still refers to the same object afterward. An address never changes, so its `node` is only the object's *home*, where it was made.
@@ -112,18 +114,23 @@ fn main() {
 
   edit node = cluster.node(1)
   while node.next_mail() is some(mail) {
-    // "yours" and then "hello"
-    Console.print("{mail.body.utf8_lossy()} for {node.value(mail.handles[0])} from {mail.from}")
-    node.release(mail.handles[0])
+    // The object may have moved on since its mail arrived.
+    object = mail.handles[0]
+    if node.is_local(object) {
+      // "yours" and then "hello"
+      Console.print("{mail.body.utf8_lossy()} for {node.value(object)} from {mail.from}")
+    }
+
+    node.release(object)
   }
 }
 ```
 
-Only the listed objects move, and one that's listed twice moves once. They stop being local at once, and no node can read them on the way. Moving to the same node, or moving an empty list, is ordinary mail. A report's `kept` is only exact if no object was on its way during the round.
+Only the listed objects move, and one that's listed twice moves once. They stop being local at once, and no node can read them on the way. Moving to the same node, or moving an empty list, is ordinary mail. An object that's on its way is in no node's `object_count()`.
 
-Mail to an object arrives once, on a node where the object is local at that moment, and stays there if the object moves on. It may not catch up with an object that never rests, but it holds up no round meanwhile.
+Mail to an object arrives once, on a node where the object is local at that moment, and stays there if the object moves on. **So an object may have left by the time that its mail is read.** Check `is_local` before you use it. Mail may not catch up with an object that never rests, but it holds up no round meanwhile.
 
-**What a move costs.** None of this grows with the number of times that an object has moved.
+**What a move costs.** Mail that's chasing an object costs more packets with each move that it misses. Nothing else here grows with the number of times that an object has moved.
 
 | For | Messages | Counted in a report's traffic |
 |-|-|-|
@@ -178,6 +185,8 @@ These are single rounds from bench/, with 64 nodes simulated on one core:
 
 The list is the worst case, since no link is known until the one before it has been followed.
 
+A round pays for the handles that are held, and for those released since the last round looked at them, however many a node once had. A sweep still takes a step for each 64 objects that its node has ever had room for.
+
 An object takes about 8 bytes, 8 more for each field, and its value as an optional. Room for more than 16 fields is rounded up to a power of two. For each other node that it refers to, a node also keeps up to a bit for every object there. Its log of mail takes up to a bit for each of its own objects, and a byte more if it sends them to itself. Freed memory isn't given back, and freed fields are only reused by an object that needs the same room.
 
 ## What's proved, and what's tested
@@ -195,6 +204,7 @@ proved.stet makes these claims of real `Node`s and the bytes that they send, for
 - Only `release` and `discard` end a handle. Only `store` and `value` change the value of an object that stays on its node, or what it refers to, except that `discard` may empty the fields of garbage that's being swept.
 - `discard` ends just its own handle, says truly whether it freed the object, frees no other, sends nothing and adds nothing to a report. It doesn't leave a freed object for a sweep to free again.
 - `discard` does free an object that was made on the node and lives there, if no other handle or object there refers to it, and the node has no record of mailing it. It's only tested that a node records no object needlessly, and that a field of garbage that's being swept doesn't block a discard.
+- `discard` decides whether to free its object in a fixed number of steps, counting a lookup in a hash table as one, once the node has done the work of its first discard and of the first in a sweep. That it doesn't repeat that work is only tested.
 - `load` gives what's in the field, `store` puts its target there, and `duplicate` gives a new handle to the same object. That `store` changes no other field, and no value, is only tested.
 - Mail arrives with the sender, the body and the objects that it was sent with. That `next_mail` hands it over, in order, is only tested.
 - `move` takes just the listed objects off the node, and puts each in the packet once. When that's accepted they're local, and refer to the same objects as before. That the value comes through the codec is only tested. If the receiver can't decode a value, it refuses the packet: the objects in it are on no node, and the next round can't end. A `Cluster` panics.
@@ -217,13 +227,13 @@ A handle has the node's number and hasn't been released, an object that's read o
 ### Only tested
 tests/model.tests runs nodes against a plain graph, with random delivery and a random application that leaves some mail unread. It has thousands of small worlds, 30 of up to 48 nodes, and 30 whose objects have up to 40 fields. Over a thousand more also move objects and send them mail, and over 1,500 discard them. Besides the three guarantees, it checks that:
 - Every round ends, with no panic and no packet refused.
-- The report matches the packets that were really sent and the objects that were really freed.
+- The report matches the packets that were really sent and the objects that were really freed and kept.
 - The token's hops and the control messages are within the bounds above.
 - Each object is counted, visited and local just where it should be, with its value and fields.
 - A discard frees its object unless it has one of the reasons above, in every phase of a round.
 - All mail arrives exactly once, and mail to an object arrives where that lives.
 
-Other tests cover that rounds end while the application never stops working or moving an object, that 10,000 moves need no more memory than 1,000, that a million discarded objects need no more than a thousand, that a chain that moved together takes a few batches, that `work` spends its budget exactly, that a mesh that's refined again and again needs no more slots, fields or handles, and that a `Cluster` follows each of its options.
+Other tests cover that rounds end while the application never stops working or moving an object, that 10,000 moves need no more memory than 1,000, that a million discarded objects need no more than a thousand, that a chain that moved together takes a few batches, that `work` spends its budget exactly, that later rounds don't pay for released handles or for guests that have gone, that a mesh that's refined again and again needs no more slots, fields or handles, and that a `Cluster` follows each of its options.
 
 ### Finding your way in the proof
 Each call on a `Node` claims to keep the rules in core/proofs/protocol.stet and marking.stet. The rest follows from those alone, and is best read in this order: order.stet, ending.stet (with core/termination.stet), reach.stet, safety.stet, copies.stet, privacy.stet, garbage.stet and run.stet. So a change to a node that keeps those rules leaves these files alone.

@@ -43,7 +43,8 @@ pub fn Cluster.node_count(self) -> Size { @nodes.size }
 // Returns a node, for the application to work on. The cluster carries its packets.
 pub fn Cluster.node(self, id: Size) -> edit Node<T> { @nodes[id] }
 
-// This includes the garbage that hasn't been freed yet.
+// This includes the garbage that hasn't been freed yet, and leaves out objects that are on their
+// way.
 pub fn Cluster.object_count(self) -> Int { @nodes.sum(each => each.object_count()) }
 
 // Gives node `to` its own handle to an object, by mail that takes no time. It's for setting up.
