@@ -196,6 +196,7 @@ proved.stet makes these claims of real `Node`s and the bytes that they send, for
 - **An object is never in two places,** counting nodes and packets. Its home gives its address to no other object while it exists, or while anything can reach it.
 - **No node sweeps before marking has ended everywhere.** While any node is sweeping, every node has joined the round and has nothing left to scan or send, and no batch or mail from before the round is in transit.
 - **Everything that's unreachable when a round begins has been freed once node 0's `is_collecting()` is false.** Here an object also counts as reachable while a node holds it for itself, as it does for mail that's waiting for a moving object. That the node lets go afterward is only tested.
+- **If no node calls `create` or `discard` during a round, its report adds up.** `kept` is the number of objects that are left, and `freed` is the rest of those that there were as it began. Each number is the nodes' `object_count()`s, plus the objects on their way. That `object_count()` is right is only tested, and so is `kept` for any other round.
 - The token is only sent to a node that it hasn't visited yet, that has received a batch or awaited mail since its last visit, or that has one on the way.
 
 ### Proved of each call that returns
@@ -236,4 +237,4 @@ tests/model.tests runs nodes against a plain graph, with random delivery and a r
 Other tests cover that rounds end while the application never stops working or moving an object, that 10,000 moves need no more memory than 1,000, that a million discarded objects need no more than a thousand, that a chain that moved together takes a few batches, that `work` spends its budget exactly, that later rounds don't pay for released handles or for guests that have gone, that a mesh that's refined again and again needs no more slots, fields or handles, and that a `Cluster` follows each of its options.
 
 ### Finding your way in the proof
-Each call on a `Node` claims to keep the rules in core/proofs/protocol.stet and marking.stet. The rest follows from those alone, and is best read in this order: order.stet, ending.stet (with core/termination.stet), reach.stet, safety.stet, copies.stet, privacy.stet, garbage.stet and run.stet. So a change to a node that keeps those rules leaves these files alone.
+Each call on a `Node` claims to keep the rules in core/proofs/protocol.stet, marking.stet and tally.stet. The rest follows from those alone, and is best read in this order: order.stet, ending.stet (with core/termination.stet), reach.stet, safety.stet, copies.stet, privacy.stet, garbage.stet, run.stet and census.stet. So a change to a node that keeps those rules leaves these files alone.

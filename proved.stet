@@ -4,7 +4,7 @@
 
 import ./core/address { Address, NodeCount }
 import ./core/node { BatchSize }
-import ./core/world { Event, Move, Run, World, frees, gives_up, spans_round }
+import ./core/world { Event, Move, Run, World, frees, gives_up, is_steady, spans_round }
 
 // Returns the cluster as it starts, and as it is after each event.
 pub fn replay(node_count: NodeCount, batch_size: BatchSize, events: [Event]) -> List<World> {
@@ -60,6 +60,17 @@ pub fn replay(node_count: NodeCount, batch_size: BatchSize, events: [Event]) -> 
     }
   }
 
+  // If no object is made or discarded, a round's report keeps as many objects as are left, and
+  // frees the rest of those that there were as it began. Both include the objects that are on their
+  // way.
+  claim every start, state in result {
+    every end in 0..result.size {
+      if is_steady(result, events, start, end) and not result[end].is_collecting() {
+        result[end].reports_change_from(state)
+      }
+    }
+  }
+
   // The token never goes to a node for nothing.
   claim every state in result { state.token_has_cause() }
 
@@ -72,6 +83,7 @@ pub fn replay(node_count: NodeCount, batch_size: BatchSize, events: [Event]) -> 
     // Each event keeps the rules that Node claims, and the guarantees follow from those alone.
     invariant latest.has_taken_packets() and Run { states, moves }.is_lawful()
     invariant every at, move in moves { move.only_discards_for(events[at]) }
+    invariant Run { states, moves }.tallies_objects(events)
 
     move = latest.apply(event)
     spec moves = moves + [move]
@@ -79,5 +91,6 @@ pub fn replay(node_count: NodeCount, batch_size: BatchSize, events: [Event]) -> 
   }
 
   proof world.guarantees(Run { states, moves })
+  proof world.reports_add_up(Run { states, moves }, events)
   states
 }

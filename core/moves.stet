@@ -31,9 +31,25 @@ pub fn Node.move(edit self, to: Size, objects: [Handle], body: [u8] = []) {
   travelers = @pack(references)
   @net_departures += travelers.size
   @post_letter(to, Letter { from: @id, references, body, errand: :move(travelers) })
+  spec packet = @outgoing[@outgoing.size - 1]
+  prove @step_from(old self, none).sent == [packet]
+  prove every object: Address {
+    times_mailed(@outgoing, object)
+      == times_mailed(old @outgoing, object) + times_mailed([packet], object)
+  }
+
+  prove @step_from(old self, none).logs_mail()
+  prove every group: Group {
+    if (old self).is_clear_of(group) { @is_clear_of(group) and packet.avoids(group) }
+  }
 
   // Marking may still scan their slots, so during a round this waits for the end of the sweep.
   if @phase == :idle { @arena.tidy() }
+  prove every group: Group {
+    if (old self).is_clear_of(group) { @avoids(group) }
+  }
+
+  prove @step_from(old self, none).invents_nothing()
 }
 
 fn Node.pack(edit self, objects: [Address]) -> List<Traveler> {

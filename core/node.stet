@@ -5,7 +5,7 @@
 // any order, but each has to arrive exactly once.
 
 part rounds, moves, routing, discards
-part proofs/packet, proofs/protocol, proofs/marking, proofs/mail
+part proofs/packet, proofs/protocol, proofs/marking, proofs/mail, proofs/tally
 
 import cost
 import ./address { Address, Group, NodeCount, nowhere }
@@ -84,13 +84,16 @@ pub type Node<T: Owned> {
   }
   claim @marker.suits(@arena) and @marker.fits(@arena) and @roots_left <= @handles.entry_count()
   claim if @phase == :idle { @marker.is_swept() and not @marker.has_grey() }
-  // The guarantees in proved.stet follow from these two, which also cover any method that's added
+  // The guarantees in proved.stet follow from these three, which also cover any method that's added
   // later. `receive` claims the same, given its packet.
   claim every pub method except [receive, take_packets, value] {
     (old @outgoing).is_prefix_of(@outgoing) and @step_from(old self, none).keeps_protocol()
   }
   claim every pub method except [receive, take_packets, value] {
     @step_from(old self, none).marks_soundly()
+  }
+  claim every pub method except [receive, take_packets, value, create, discard] {
+    @step_from(old self, none).tallies_objects()
   }
   // Only the application lets go of a handle, or changes an object.
   claim every pub method except [release, discard, value] { @keeps_handles_of(old self) }
@@ -325,6 +328,10 @@ pub fn Node.receive(edit self, bytes: [u8]) fails BadPacket {
     @step_from(old self, Packet { to: @id, bytes }).marks_soundly()
   }
 
+  claim if succeeds {
+    @step_from(old self, Packet { to: @id, bytes }).tallies_objects()
+  }
+
   message = wire.decode(bytes) catch _ { fail BadPacket.malformed }
   prove message_in(bytes) == message by { unfold message_in(bytes) }
   if not @knows_addresses(message.content) { fail BadPacket.unknown_address }
@@ -365,6 +372,7 @@ fn Node.accept(edit self, take message: Message, take values: List<T>, bytes: [u
 
   claim @step_from(old self, Packet { to: @id, bytes }).keeps_protocol()
   claim @step_from(old self, Packet { to: @id, bytes }).marks_soundly()
+  claim @step_from(old self, Packet { to: @id, bytes }).tallies_objects()
 
   match take message.content {
     :mail(letter) => @accept_mail(message.round, letter, values, bytes)
@@ -414,6 +422,9 @@ fn Node.accept_mail(
   claim @step_from(old self, Packet { to: @id, bytes }).only_sends_letters()
   claim @step_from(old self, Packet { to: @id, bytes }).marks_soundly()
   claim @has_run_errand(old self, letter)
+  claim @object_count() == (old self).object_count() + travelers_in(letter).size
+  claim @net_departures
+    == old @net_departures - if round == @round { travelers_in(letter).size } else { 0 }
 
   @mark_from_mail(round, letter)
   spec marked = self
@@ -425,6 +436,7 @@ fn Node.accept_mail(
 fn Node.open(edit self, take letter: Letter, take values: List<T>) {
   proved require every traveler in travelers_in(letter) { traveler.address.node < @node_count }
   claim @has_opened(old self, letter) and @has_run_errand(old self, letter)
+  claim @object_count() == (old self).object_count() + travelers_in(letter).size
 
   match letter.errand {
     :plain => @deliver(letter.from, letter.references, letter.body)

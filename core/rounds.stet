@@ -106,6 +106,8 @@ fn Node.join_round(edit self) {
 
 fn Node.mark_from_mail(edit self, round: Size, letter: Letter) {
   claim @has_marked_from(old self, letter, is_awaited: round != @round)
+  claim @net_departures
+    == old @net_departures - if round == @round { travelers_in(letter).size } else { 0 }
 
   @mail_log.record_received(letter.references)
   if round == @round {

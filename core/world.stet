@@ -9,6 +9,7 @@ part proofs/safety
 part proofs/privacy
 part proofs/garbage
 part proofs/run
+part proofs/census
 
 import ./address { Address, Group, NodeCount }
 import ./handles { Handle }
@@ -57,6 +58,7 @@ pub fn World.apply(edit self, event: Event) -> ProofOnly<Move> {
   proved require @has_taken_packets()
   claim @has_taken_packets()
   claim result.leads(old self, self) and result.only_discards_for(event)
+  claim event.makes_or_discards() or result.tallies_objects()
 
   match event {
     :call(id, call) => {
@@ -76,6 +78,7 @@ pub fn World.apply(edit self, event: Event) -> ProofOnly<Move> {
 fn perform(edit node: Node<Int>, call: Call) {
   claim node.step_from(old node, none).keeps_protocol()
   claim node.step_from(old node, none).marks_soundly()
+  claim call is :create(_, _) | :discard(_) or node.step_from(old node, none).tallies_objects()
   claim every object: Address {
     if node.step_from(old node, none).discards(object) {
       call is :discard(handle) and (old node).target_of(handle) == object
@@ -112,6 +115,10 @@ fn World.update(edit self, take node: Node<Int>, received: Size?) -> ProofOnly<M
     if result.step.discards(object) {
       (old node).step_from((old @nodes)[(old node).id], input).discards(object)
     }
+  }
+
+  claim if (old node).step_from((old @nodes)[(old node).id], input).tallies_objects() {
+    result.tallies_objects()
   }
 
   spec called = node
@@ -155,6 +162,8 @@ pub spec fn frees(states: [World], at: Int, object: Address) -> Bool {
     and states[at].has_object(object)
     and not states[at + 1].has_object(object)
 }
+
+pub spec fn Event.makes_or_discards(self) -> Bool { self is :call(_, :create(_, _) | :discard(_)) }
 
 // Whether the event would discard a handle to the object.
 pub spec fn World.is_discard_of(self, event: Event, object: Address) -> Bool {
@@ -229,6 +238,8 @@ pub spec fn Move.only_discards_for(self, event: Event) -> Bool {
     if @step.discards(object) { @before.is_discard_of(event, object) }
   }
 }
+
+pub spec fn Move.tallies_objects(self) -> Bool { @step.tallies_objects() }
 
 spec fn Move.is_lawful(self) -> Bool { @is_in_order() and @step.marks_soundly() }
 

@@ -193,6 +193,8 @@ pub spec fn Arena.has_moved(
 ) -> Bool {
   @keeps_all_but(earlier, address)
     and @keeps_objects_of(earlier)
+    and @object_count
+      == earlier.object_count + Int(@is_local(address)) - Int(earlier.is_local(address))
     and @spans.size >= earlier.spans.size
     and @slot_of(address) is some(own)
     and (earlier.slot_of(address) == own

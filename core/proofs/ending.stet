@@ -179,8 +179,46 @@ proof fn counts_follow(move: Move, counts: Counts) {
   awaited_after(move, move.after.round())
   node_counts(move)
   prove next.is_well_formed() by { cases move.step.gives_up_token() }
-  prove next.follows(counts, move.id()) by { cases move.step.gives_up_token() }
+  if move.step.gives_up_token() {
+    visit_is_counted(move, counts)
+  } else {
+    packets_are_counted(move, counts)
+  }
+
   termination.stays_sound(counts, next, move.id())
+}
+
+proof fn visit_is_counted(move: Move, counts: Counts) {
+  require move.is_orderly(), move.step.gives_up_token(), move.after.round() == move.before.round()
+  require counts.is_well_formed(), move.before.matches(counts), move.before.has_token_of(counts)
+  claim move.next_counts(counts).follows(counts, move.id())
+
+  awaited_after(move, move.after.round())
+  prove move.before.fits_node(move.step.before)
+  prove move.step.before.round == move.after.round() and move.step.after.round == move.after.round()
+  prove move.step.before.held_token() is some(token) and token.due == counts.due
+  prove counts.members[move.id()].ledger == move.step.before.ledger_of(move.after.round())
+}
+
+proof fn packets_are_counted(move: Move, counts: Counts) {
+  require move.is_orderly(), move.after.round() == move.before.round()
+  require not move.step.begins(), not move.step.gives_up_token()
+  require counts.is_well_formed(), move.before.matches(counts)
+  claim move.next_counts(counts).follows(counts, move.id())
+
+  round = move.after.round()
+  awaited_after(move, round)
+  node_counts(move)
+  prove move.before.fits_node(move.step.before) and move.after.fits_node(move.step.after)
+  (was, now) = (move.step.before.ledger_of(round), move.step.after.ledger_of(round))
+  prove counts.members[move.id()].ledger == was
+  prove now.received == was.received + Int(move.step.receives_for(round))
+  prove every to in 0..counts.members.size {
+    now.sent[to] == was.sent[to] + awaited_count(move.step.sent, round, to)
+  }
+
+  prove if move.step.receives_for(round) { counts.in_flight[move.id()] > 0 }
+  prove if was.received == 0 { now.sent == was.sent }
 }
 
 proof fn token_follows(move: Move, counts: Counts) {

@@ -29,6 +29,7 @@ spec fn Node.has_packed(self, before: Node<T>, travelers: [Traveler]) -> Bool {
     and (every object: Address {
       Int(before.has_object(object)) == Int(@has_object(object)) + copies_among(travelers, object)
     })
+    and @object_count() == before.object_count() - travelers.size
     and (every traveler in travelers { before.matches(traveler) })
     and (if before.is_settled() and before.holds_no_white() { @is_settled() })
     and every group: Group {
@@ -44,6 +45,7 @@ spec fn Node.has_unpacked(self, before: Node<T>, travelers: [Traveler]) -> Bool 
     and (every object: Address {
       Int(@has_object(object)) == Int(before.has_object(object)) + copies_among(travelers, object)
     })
+    and @object_count() == before.object_count() + travelers.size
     and (every traveler in travelers { @matches(traveler) })
     and every group: Group {
       if before.is_clear_of(group) and all_avoid(travelers, group) { @is_clear_of(group) }

@@ -310,6 +310,8 @@ spec fn Node.marks_as_before(self, before: Node<T>) -> Bool {
 
 spec fn Node.has_just_joined(self, before: Node<T>) -> Bool {
   @has_next_counts_of(before)
+    and @freed_in(@round) == 0
+    and @kept_in(@round) == @object_count()
     and identical(@inbox, before.inbox)
     and identical(@arena, before.arena)
     and identical(@handles, before.handles)
