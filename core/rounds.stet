@@ -330,13 +330,28 @@ fn Node.broadcast(edit self, content: Content) {
 }
 
 fn Node.sweep(edit self, budget: Size) {
+  proved require @phase == :sweeping
+  claim (old @outgoing).is_prefix_of(@outgoing) and @step_from(old self, none).keeps_protocol()
+  claim @step_from(old self, none).marks_soundly()
+  claim @step_from(old self, none).tallies_objects()
+  claim @arena.keeps_objects_of(old @arena)
+    and (old self).object_count() - @object_count() <= budget
+
   @tally.freed += @marker.sweep(edit @arena, edit @mail_log, budget)
+  prove @step_from(old self, none).invents_nothing() and @step_from(old self, none).logs_mail()
   if not @marker.is_swept() { return }
   @phase = :idle
   @arena.tidy()
   @arena.shrink_guests()
   @tally.kept += @arena.object_count + @net_departures
   if @id != coordinator { _ = @post(coordinator, :swept(@tally)) }
+  prove every packet in @step_from(old self, none).sent { packet.is_share() }
+  prove every object: Address { times_mailed(@step_from(old self, none).sent, object) == 0 }
+  prove every source: Address {
+    every target: Address {
+      if @has_link(source, target) { @has_object(source) and (old self).has_link(source, target) }
+    }
+  }
 }
 
 // A share can't include the size of its own packet, so that's counted here.
