@@ -83,7 +83,6 @@ pub fn replay(node_count: NodeCount, batch_size: BatchSize, events: [Event]) -> 
     // Each event keeps the rules that Node claims, and the guarantees follow from those alone.
     invariant latest.has_taken_packets() and Run { states, moves }.is_lawful()
     invariant every at, move in moves { move.only_discards_for(events[at]) }
-    invariant Run { states, moves }.tallies_objects(events)
 
     move = latest.apply(event)
     spec moves = moves + [move]

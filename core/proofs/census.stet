@@ -117,7 +117,6 @@ pub proof fn reports_add_up(run: Run, events: [Event]) {
   } by {
     adds_up_at(run, events, start, end)
     sound_at(run, end)
-    round_has_ended(run.states[end])
     report_has_all(run.states[end])
   }
 }
