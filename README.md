@@ -205,7 +205,6 @@ proved.stet makes these claims of real `Node`s and the bytes that they send, for
 - Only `release` and `discard` end a handle. Only `store` and `value` change the value of an object that stays on its node, or what it refers to, except that `discard` may empty the fields of garbage that's being swept.
 - `discard` ends just its own handle, says truly whether it freed the object, frees no other, sends nothing and adds nothing to a report. It doesn't leave a freed object for a sweep to free again.
 - `discard` does free an object that was made on the node and lives there, if no other handle or object there refers to it, and the node has no record of mailing it. It's only tested that a node records no object needlessly, and that a field of garbage that's being swept doesn't block a discard.
-- `discard` decides whether to free its object in a fixed number of steps, counting a lookup in a hash table as one, once the node has done the work of its first discard and of the first in a sweep. That it doesn't repeat that work is only tested.
 - `load` gives what's in the field, `store` puts its target there, and `duplicate` gives a new handle to the same object. That `store` changes no other field, and no value, is only tested.
 - Mail arrives with the sender, the body and the objects that it was sent with. That `next_mail` hands it over, in order, is only tested.
 - `move` takes just the listed objects off the node, and puts each in the packet once. When that's accepted they're local, and refer to the same objects as before. That the value comes through the codec is only tested. If the receiver can't decode a value, it refuses the packet: the objects in it are on no node, and the next round can't end. A `Cluster` panics.
@@ -234,7 +233,7 @@ tests/model.tests runs nodes against a plain graph, with random delivery and a r
 - A discard frees its object unless it has one of the reasons above, in every phase of a round.
 - All mail arrives exactly once, and mail to an object arrives where that lives.
 
-Other tests cover that rounds end while the application never stops working or moving an object, that 10,000 moves need no more memory than 1,000, that a million discarded objects need no more than a thousand, that a chain that moved together takes a few batches, that `work` spends its budget exactly, that later rounds don't pay for released handles or for guests that have gone, that a mesh that's refined again and again needs no more slots, fields or handles, and that a `Cluster` follows each of its options.
+Other tests cover that rounds end while the application never stops working or moving an object, that 10,000 moves need no more memory than 1,000, that a million discarded objects need no more than a thousand, that a chain that moved together takes a few batches, that a discard that frees nothing is quick however large its object is, that `work` spends its budget exactly, that later rounds don't pay for released handles or for guests that have gone, that a mesh that's refined again and again needs no more slots, fields or handles, and that a `Cluster` follows each of its options.
 
 ### Finding your way in the proof
 Each call on a `Node` claims to keep the rules in core/proofs/protocol.stet, marking.stet and tally.stet. The rest follows from those alone, and is best read in this order: order.stet, ending.stet (with core/termination.stet), reach.stet, safety.stet, copies.stet, privacy.stet, garbage.stet, run.stet and census.stet. So a change to a node that keeps those rules leaves these files alone.

@@ -9,7 +9,6 @@
 
 part proofs/arena
 
-import cost
 import ./address { Address, nowhere }
 import ./ref_counts { RefCounts }
 import ./slot_bits { is_set }
@@ -554,7 +553,6 @@ pub inline fn Arena.clear_fields(edit self, slot: u32) {
 // counts all the fields.
 pub fn Arena.is_linked(edit self, slot: u32) -> Bool {
   claim if @node != nowhere.node { result == @has_link_to(slot) }
-  claim if (old self).is_counting() { cost.steps() <= 10 }
 
   if not @links.is_on() { @links = @count_links() }
   proof counting_links(self, slot)

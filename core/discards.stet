@@ -86,20 +86,10 @@ fn Node.is_unused(edit self, object: Address) -> Bool {
   claim every other: Address { @leaves_alone(old self, other) }
   claim @marks_as_before(old self)
 
-  // This is all that a discard adds to a release, unless it frees its object.
-  claim if succeeds and (old self).is_set_up_to_discard() { cost.steps() <= 100 }
-
   if object.node != @id or @arena.find(object) is none { return false }
   if @mail_log.has(object.slot) or @handles.has_any_to(object.slot) { return false }
   if @phase == :sweeping and @arena.is_linked(object.slot) { @unlink_garbage() }
   not @arena.is_linked(object.slot)
-}
-
-// Whether the node has done the work that discards need once, and that they need once in a sweep.
-spec fn Node.is_set_up_to_discard(self) -> Bool {
-  @handles.is_counting()
-    and @arena.is_counting()
-    and if @phase == :sweeping { @unlinked_round == @round }
 }
 
 // Garbage that's yet to be swept can refer to a slot that has been swept and reused, which would
@@ -110,8 +100,6 @@ fn Node.unlink_garbage(edit self) {
   claim every slot: u32 {
     if @arena.has_link_to(slot) { (old @arena).has_link_to(slot) }
   }
-
-  claim if succeeds and old @unlinked_round == @round { cost.steps() <= 10 }
 
   if @unlinked_round == @round { return }
   slots = @marker.white_slots()

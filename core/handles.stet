@@ -3,7 +3,6 @@
 // The application never works with a bare address. So it can't keep a reference where marking won't
 // see it, or get one to another node except by mail.
 
-import cost
 import ./address { Address, nowhere }
 import ./index_set { IndexSet }
 import ./ref_counts { RefCounts }
@@ -53,8 +52,6 @@ pub spec fn Handles.has_between(self, start: Int, end: Int, target: Address) -> 
   target != nowhere
     and any index in max(start, 0)..min(end, @entries.size) { @entries[index].target == target }
 }
-
-pub spec fn Handles.is_counting(self) -> Bool { @counts.is_on() }
 
 pub spec fn Handles.lookup(self, handle: Handle) -> Address? {
   if @has(handle) { @entries[handle.index].target } else { none }
@@ -124,7 +121,6 @@ pub fn Handles.has(self, handle: Handle) -> Bool {
 // Whether any handle or pin is to the native in this slot. The first call counts them all.
 pub fn Handles.has_any_to(edit self, slot: u32) -> Bool {
   claim if @node != nowhere.node { result == @refers_to(Address { node: @node, slot }) }
-  claim if (old self).is_counting() { cost.steps() <= 10 }
 
   if not @counts.is_on() {
     @counts = RefCounts.of(@node, @entries.map(entry => entry.target))

@@ -7,7 +7,6 @@
 part rounds, moves, routing, discards
 part proofs/packet, proofs/protocol, proofs/marking, proofs/mail, proofs/tally
 
-import cost
 import ./address { Address, Group, NodeCount, nowhere }
 import ./arena { Arena, Full }
 import ./directory { Directory, Stop, Waiting }

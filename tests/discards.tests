@@ -2,7 +2,7 @@
 
 import sim
 import tasks
-import ../clustergc { Cluster, Node }
+import ../clustergc { Cluster, Node, Phase }
 import ./network { Network }
 
 test "a discarded object is gone at once, with no packet, and no round counts it" {
@@ -212,4 +212,41 @@ test "a table of a million fields can be loaded and discarded once for each of t
   expect node.discard(last)
   report = cluster.collect()
   expect report.freed == cell_count and report.kept == 1
+}
+
+type Filling = nothing | itself | local_object | remote_object
+type Keeper = handle | field | mail_to_self | mail_to_other
+
+// This runs out of time too, if each discard looks at the table's fields.
+test "a discard that frees nothing is quick, whatever its object holds or is kept by, in any phase" {
+  set_time_limit(60s)
+  size = 500_000
+  var net = Network.new(2)
+  made = net.nodes[1].create(0)
+  remote = net.share(made, from: 1, to: 0)
+  (root, table) = (net.nodes[0].create(1, field_count: 1), net.nodes[0].create(2, size))
+  target = match each(Filling.all) {
+    :nothing => none
+    :itself => some(table)
+    :local_object => some(root)
+    :remote_object => some(remote)
+  }
+
+  for field in 0..size { net.nodes[0].store(table, field, target) }
+  phase = each(Phase.all)
+  if phase != :idle { net.nodes[0].begin_round() }
+  while net.nodes[0].phase != phase {
+    for id in [0, 1] { net.nodes[id].work(size) }
+    for id in [0, 1] { net.deliver(net.nodes[id].take_packets()) }
+  }
+
+  edit node = net.nodes[0]
+  node.store(root, 0, table)
+  keeper = each(Keeper.all)
+  if keeper is :mail_to_self | :mail_to_other { node.send(Int(keeper == :mail_to_other), [table]) }
+  if keeper != :handle { node.release(table) }
+  for _ in 0..size {
+    loaded = node.load(root, 0) else panic("it was stored")
+    expect not node.discard(loaded)
+  }
 }

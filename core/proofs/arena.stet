@@ -4,8 +4,6 @@ part of arena
 
 pub spec fn Arena.is_occupied(self, slot: u32) -> Bool { is_set(@occupied, slot) }
 
-pub spec fn Arena.is_counting(self) -> Bool { @links.is_on() }
-
 pub spec fn Arena.owns(self, slot: u32) -> Bool { is_set(@natives, slot) or is_set(@absent, slot) }
 
 pub spec fn Arena.is_local(self, address: Address) -> Bool {
