@@ -1,8 +1,7 @@
 // These use the package as another program would.
 
-import sim
-import tasks
 import ../clustergc { Cluster, Handle, Options }
+import ./panics { panics }
 
 // Makes a list whose every link crosses to the next node, and returns its head, which is on node 0.
 fn crossing_list(edit cluster: Cluster<Int>, length: Size) -> Handle {
@@ -209,8 +208,5 @@ fn commit(misuse: Misuse) {
 
 test "a caller's mistake panics, and doesn't reach another object" {
   misuse = each(Misuse.all)
-  sim.allow_panics(1)
-  var has_panicked = false
-  tasks.isolated(() => commit(misuse)) catch _ { has_panicked = true }
-  expect has_panicked == (misuse != :nothing_wrong)
+  expect panics(() => commit(misuse)) == (misuse != :nothing_wrong)
 }

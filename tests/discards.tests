@@ -1,9 +1,8 @@
 // Discarding objects, as another program would.
 
-import sim
-import tasks
 import ../clustergc { Cluster, Node, Phase }
 import ./network { Network }
+import ./panics { panics }
 
 test "a discarded object is gone at once, with no packet, and no round counts it" {
   var cluster = Cluster<Int>.new(2)
@@ -95,10 +94,7 @@ fn commit(misuse: Misuse) {
 
 test "discarding a handle that has ended, or is another node's, panics" {
   misuse = each(Misuse.all)
-  sim.allow_panics(1)
-  var has_panicked = false
-  tasks.isolated(() => commit(misuse)) catch _ { has_panicked = true }
-  expect has_panicked == (misuse != :nothing_wrong)
+  expect panics(() => commit(misuse)) == (misuse != :nothing_wrong)
 }
 
 test "an object isn't freed while a handle, a field or mail refers to it, and can be afterward" {
@@ -175,10 +171,7 @@ test "a scratch object is freed though unswept garbage refers to the last object
   net.nodes[0].store(holder, 0, target)
   for handle in [holder, target] { net.nodes[0].release(handle) }
   net.nodes[0].begin_round()
-  while net.counts() == [2, 0] {
-    for id in [0, 1] { net.deliver(net.nodes[id].take_packets()) }
-    for id in [0, 1] { net.nodes[id].work(1) }
-  }
+  net.run_until(1, now => now.counts() != [2, 0])
 
   scratch = net.nodes[0].create(3)
   expect net.nodes[0].address(scratch) == address
@@ -235,10 +228,7 @@ test "a discard that frees nothing is quick, whatever its object holds or is kep
   for field in 0..size { net.nodes[0].store(table, field, target) }
   phase = each(Phase.all)
   if phase != :idle { net.nodes[0].begin_round() }
-  while net.nodes[0].phase != phase {
-    for id in [0, 1] { net.nodes[id].work(size) }
-    for id in [0, 1] { net.deliver(net.nodes[id].take_packets()) }
-  }
+  net.run_until(size, now => now.nodes[0].phase == phase)
 
   edit node = net.nodes[0]
   node.store(root, 0, table)

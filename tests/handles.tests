@@ -1,8 +1,7 @@
 // Holding and releasing many handles, as another program would.
 
-import sim
-import tasks
 import ../clustergc { Cluster }
+import ./panics { panics }
 
 test "rounds are short again once ten million handles have been released, or all but three" {
   set_time_limit(5m)
@@ -28,6 +27,5 @@ test "rounds are short again once ten million handles have been released, or all
   expect handles.count(handle => node.holds(handle)) == spared.size
 
   // One of the new handles has taken this one's place.
-  sim.allow_panics(1)
-  expect tasks.isolated(() => node.address(handles[count - 2])) fails _
+  expect panics(() => { _ = node.address(handles[count - 2]) })
 }

@@ -1,9 +1,8 @@
 // Moving objects, as another program would.
 
-import sim
-import tasks
 import ../clustergc { Cluster, Node, Options }
 import ./network { Network, int_codec }
+import ./panics { panics }
 
 test "a moved object keeps its value, fields and address, and any handle works where it lives" {
   var net = Network.new(3)
@@ -179,10 +178,7 @@ test "a dead guest's address isn't reused while its host has yet to sweep" {
 
   // Node 0 finishes the round, while node 1's order to sweep is held back.
   net.nodes[0].begin_round()
-  while net.nodes[0].phase == :marking {
-    for id in [0, 1] { net.deliver(net.nodes[id].take_packets()) }
-    for id in [1, 0] { net.nodes[id].work(1000) }
-  }
+  net.run_until(1000, now => now.nodes[0].phase == :sweeping)
 
   net.nodes[0].work(1000)
   held_back = net.nodes[0].take_packets()
@@ -229,8 +225,5 @@ fn commit(misuse: Misuse) {
 
 test "moving or reading an object that isn't local panics, and so does moving without a codec" {
   misuse = each(Misuse.all)
-  sim.allow_panics(1)
-  var has_panicked = false
-  tasks.isolated(() => commit(misuse)) catch _ { has_panicked = true }
-  expect has_panicked == (misuse != :nothing_wrong)
+  expect panics(() => commit(misuse)) == (misuse != :nothing_wrong)
 }

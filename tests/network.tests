@@ -21,6 +21,24 @@ pub fn Network.deliver(edit self, packets: [Packet]) {
   for packet in packets { @nodes[packet.to].receive(packet.bytes) }
 }
 
+// Delivers packets and works in slices of `budget`, and stops as soon as `is_there` holds, which
+// may be partway through a round.
+pub fn Network.run_until(edit self, budget: Size, is_there: fn(Network) -> Bool) {
+  while not is_there(self) {
+    packets = @take_packets()
+    @deliver(packets)
+    if not packets.is_empty() { continue }
+    expect @nodes.any(node => node.has_work())
+    for edit node in @nodes { node.work(budget) }
+  }
+}
+
+fn Network.take_packets(edit self) -> List<Packet> {
+  var packets = List<Packet>()
+  for edit node in @nodes { packets.append(node.take_packets()) }
+  packets
+}
+
 // Works and delivers packets until nothing more can happen, and returns how many it delivered.
 pub fn Network.settle(edit self) -> ignorable Int {
   var delivered = 0
