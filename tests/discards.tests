@@ -39,7 +39,7 @@ test "discarding another node's object only releases the handle" {
 }
 
 test "discarding an object that has moved only releases the handle, at its host or its home" {
-  var net = Network.new(2)
+  var net = Network<Int>.new(2)
   a = net.nodes[0].create(1)
   net.nodes[0].move(1, [a])
   if each(false, true) { expect not net.nodes[0].discard(a) } else { net.nodes[0].release(a) }
@@ -98,7 +98,7 @@ test "discarding a handle that has ended, or is another node's, panics" {
 }
 
 test "an object isn't freed while a handle, a field or mail refers to it, and can be afterward" {
-  var net = Network.new(1)
+  var net = Network<Int>.new(1)
   (holder, first) = (net.nodes[0].create(0, field_count: 1), net.nodes[0].create(7))
   second = net.nodes[0].duplicate(first)
   expect not net.nodes[0].discard(first) and not net.nodes[0].holds(first)
@@ -125,7 +125,7 @@ test "an object's own fields don't keep it" {
 }
 
 test "an object that another node may refer to isn't freed, even once it has come back" {
-  var net = Network.new(2)
+  var net = Network<Int>.new(2)
   a = net.nodes[0].create(7)
   a_on_1 = net.hand_over(a, from: 0, to: 1)
   net.nodes[1].move(0, [a_on_1])
@@ -138,7 +138,7 @@ test "an object that another node may refer to isn't freed, even once it has com
 }
 
 test "a round follows a discarded object's fields, and spares the next object in its slot" {
-  var net = Network.new(1)
+  var net = Network<Int>.new(1)
   edit node = net.nodes[0]
   scratch = node.create(0, field_count: 3)
   hidden = node.create(7)
@@ -163,7 +163,7 @@ test "a round follows a discarded object's fields, and spares the next object in
 }
 
 test "a scratch object is freed though unswept garbage refers to the last object in its slot" {
-  var net = Network.new(2)
+  var net = Network<Int>.new(2)
   home = each(0, 1)
   holder = net.hand_over(net.nodes[home].create(1, field_count: 1), from: home, to: 0)
   target = net.nodes[0].create(2)
@@ -214,7 +214,7 @@ type Keeper = handle | field | mail_to_self | mail_to_other
 test "a discard that frees nothing is quick, whatever its object holds or is kept by, in any phase" {
   set_time_limit(60s)
   size = 500_000
-  var net = Network.new(2)
+  var net = Network<Int>.new(2)
   made = net.nodes[1].create(0)
   remote = net.share(made, from: 1, to: 0)
   (root, table) = (net.nodes[0].create(1, field_count: 1), net.nodes[0].create(2, size))

@@ -7,7 +7,7 @@ import ../core/handles { Handle }
 import ../core/node { Node, Packet, Phase }
 import ../core/report { Report }
 import ../core/wire
-import ./network { int_codec }
+import ./network { codec_for }
 
 // An object's name is its position in `World.objects`, and is also its value in the real node.
 // `place` is the node where it lives, or none while it's on its way.
@@ -79,7 +79,7 @@ fn World.new(seed: Int, scale: Scale, has_moves: Bool, has_discards: Bool) -> Wo
   var rng = random.new(seed)
   count = rng.between(1, scale.nodes)
   batch_size = rng.between(1, scale.batch_size)
-  nodes = List.filled_by(count, id => Node<Int>.new(id, count, batch_size, int_codec()))
+  nodes = List.filled_by(count, id => Node<Int>.new(id, count, batch_size, codec_for<Int>()))
   eagerness = if rng.chance(0.5) { 1.0 } else { rng.float() }
   held = List.filled(count, List<Held>())
   unread = List.filled(count, List<Post>())

@@ -1,11 +1,11 @@
 // Moving objects, as another program would.
 
 import ../clustergc { Cluster, Node, Options }
-import ./network { Network, int_codec }
+import ./network { Network, codec_for }
 import ./panics { panics }
 
 test "a moved object keeps its value, fields and address, and any handle works where it lives" {
-  var net = Network.new(3)
+  var net = Network<Int>.new(3)
   a = net.nodes[0].create(7, field_count: 1)
   b = net.nodes[0].create(8)
   net.nodes[0].store(a, 0, b)
@@ -33,7 +33,7 @@ test "a moved object keeps its value, fields and address, and any handle works w
 }
 
 test "an object that's on its way survives with all it refers to, and nobody sweeps meanwhile" {
-  var net = Network.new(3)
+  var net = Network<Int>.new(3)
   a = net.nodes[0].create(1, field_count: 1)
   b = net.nodes[2].create(2)
   b_on_0 = net.share(b, from: 2, to: 0)
@@ -55,7 +55,7 @@ test "an object that's on its way survives with all it refers to, and nobody swe
 }
 
 test "an object that's still on its way when the round ends is kept, and no node counts it" {
-  var net = Network.new(2)
+  var net = Network<Int>.new(2)
   (a, _, c) = (net.nodes[0].create(1), net.nodes[0].create(2), net.nodes[0].create(3))
   net.nodes[0].release(c)
   net.nodes[0].begin_round()
@@ -72,7 +72,7 @@ test "an object that's still on its way when the round ends is kept, and no node
 }
 
 test "guests that leave during a round are kept, and those that are freed aren't" {
-  var net = Network.new(3)
+  var net = Network<Int>.new(3)
   made = List.filled_by(1000, name => net.nodes[1].create(name))
   net.nodes[1].move(2, made)
   net.settle()
@@ -96,7 +96,7 @@ test "guests that leave during a round are kept, and those that are freed aren't
 test "objects are kept once, at whatever tick of the round they move" {
   set_time_limit(120s)
   for seed in 0..1000 {
-    var cluster = Cluster<Int>.new(3, Options { seed }, int_codec())
+    var cluster = Cluster<Int>.new(3, Options { seed }, codec_for<Int>())
     made = List.filled_by(1000, name => cluster.node(1).create(name))
     cluster.begin_round()
     for _ in 0..seed % 40 { cluster.tick() }
@@ -107,7 +107,7 @@ test "objects are kept once, at whatever tick of the round they move" {
 }
 
 test "an object that never stops moving is kept once by each round" (seed: Int) {
-  var cluster = Cluster<Int>.new(4, Options { seed: each(0, seed) }, int_codec())
+  var cluster = Cluster<Int>.new(4, Options { seed: each(0, seed) }, codec_for<Int>())
   object = cluster.node(0).create(0)
   cluster.node(0).move(1, [object])
   for _ in 0..20 {
@@ -127,7 +127,7 @@ test "an object that never stops moving is kept once by each round" (seed: Int) 
 }
 
 test "a chain that moved together takes a few batches to keep, and is freed once" {
-  var net = Network.new(3)
+  var net = Network<Int>.new(3)
   chain = List.filled_by(10_000, name => net.nodes[0].create(name, field_count: 1))
   for at in 1..chain.size { net.nodes[0].store(chain[at - 1], 0, chain[at]) }
   net.nodes[0].move(1, chain)
@@ -146,7 +146,7 @@ test "a chain that moved together takes a few batches to keep, and is freed once
 }
 
 test "an object that's listed twice moves once, and a move to the same node is mail" {
-  var net = Network.new(2)
+  var net = Network<Int>.new(2)
   (a, b) = (net.nodes[0].create(1), net.nodes[0].create(2))
   net.nodes[0].move(1, [a, a, b])
   net.settle()
@@ -171,7 +171,7 @@ test "moving an empty list is mail, and needs no codec" {
 }
 
 test "a dead guest's address isn't reused while its host has yet to sweep" {
-  var net = Network.new(2)
+  var net = Network<Int>.new(2)
   dead = net.nodes[0].create(1)
   address = net.nodes[0].address(dead)
   net.nodes[1].release(net.hand_over(dead, from: 0, to: 1))
@@ -197,7 +197,7 @@ test "a dead guest's address isn't reused while its host has yet to sweep" {
 }
 
 test "a move that's repeated, or whose values can't be read, is refused" {
-  var net = Network.new(2), without_codec = Node<Int>.new(1, 2)
+  var net = Network<Int>.new(2), without_codec = Node<Int>.new(1, 2)
   net.nodes[0].move(1, [net.nodes[0].create(1)])
   [packet] = net.nodes[0].take_packets() else panic("a move is one packet")
   expect without_codec.receive(packet.bytes) fails :malformed
@@ -211,7 +211,8 @@ test "a move that's repeated, or whose values can't be read, is refused" {
 type Misuse = nothing_wrong | moved_again | moved_again_to_self | read_on_the_way | no_codec
 
 fn commit(misuse: Misuse) {
-  var cluster = Cluster<Int>.new(2, codec: if misuse == :no_codec { none } else { int_codec() })
+  var cluster =
+    Cluster<Int>.new(2, codec: if misuse == :no_codec { none } else { codec_for<Int>() })
   edit node = cluster.node(0)
   (gone, stayed) = (node.create(1), node.create(2))
   node.move(1, [gone])

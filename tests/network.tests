@@ -1,65 +1,96 @@
 // Nodes on a network of our own, which a test can hold packets back from.
 
-import bytes
-import ../clustergc { Codec, Handle, Mail, Node, Packet, Report }
+import bytes { Anywhere, Bytes }
+import ../core/handles { Handle }
+import ../core/node { BatchSize, Codec, Mail, Node, Packet, default_batch_size }
+import ../core/report { Report }
 
-fn encode(value: Int) -> List<u8> { bytes.encode(value) }
+fn encode<T: Owned + Bytes<Anywhere>>(value: T) -> List<u8> { bytes.encode(value) }
 
-fn decode(encoded: [u8]) -> Int? { bytes.try_decode<Int>(encoded) }
+fn decode<T: Owned + Bytes<Anywhere>>(encoded: [u8]) -> T? { bytes.try_decode<T>(encoded) }
 
-pub fn int_codec() -> Codec<Int> { Codec { encode, decode } }
+pub fn codec_for<T: Owned + Bytes<Anywhere>>() -> Codec<T> { Codec { encode, decode } }
 
-pub data Network { nodes: List<Node<Int>> }
+pub type Order =
+  // All the packets in flight arrive in the order that they were sent, before the nodes work again.
+  | oldest_first
+  // Only the latest packet arrives before they work again, so answers overtake the older ones.
+  | newest_first
 
-pub fn Network.new(count: Size) -> Network {
-  Network { nodes: List.filled_by(count, id => Node<Int>.new(id, count, codec: int_codec())) }
+pub data Network<T: Owned> { nodes: List<Node<T>>, order: Order, in_flight: List<Packet> = [] }
+
+pub fn Network.new<T: Owned + Bytes<Anywhere>>(
+  count: Size,
+  order: Order = :oldest_first,
+  batch_size: BatchSize = default_batch_size,
+  has_codec: Bool = true,
+) -> Network<T> {
+  codec = if has_codec { some(codec_for<T>()) } else { none }
+  Network { nodes: List.filled_by(count, id => Node<T>.new(id, count, batch_size, codec)), order }
 }
 
-pub fn Network.counts(self) -> List<Int> { @nodes.map(node => Int(node.object_count())) }
+pub fn Network.counts(self) -> List<Int> { @nodes.map(each => Int(each.object_count())) }
 
 pub fn Network.deliver(edit self, packets: [Packet]) {
   for packet in packets { @nodes[packet.to].receive(packet.bytes) }
 }
 
-// Delivers packets and works in slices of `budget`, and stops as soon as `is_there` holds, which
-// may be partway through a round.
-pub fn Network.run_until(edit self, budget: Size, is_there: fn(Network) -> Bool) {
-  while not is_there(self) {
-    packets = @take_packets()
-    @deliver(packets)
-    if not packets.is_empty() { continue }
-    expect @nodes.any(node => node.has_work())
-    for edit node in @nodes { node.work(budget) }
-  }
-}
+// Delivers the packets whose turn it is, and returns how many there were.
+fn Network.deliver_next(edit self) -> Int {
+  for edit sender in @nodes { @in_flight.append(sender.take_packets()) }
+  packets = @in_flight.split_off(match @order {
+    :oldest_first => 0
+    :newest_first => max(@in_flight.size - 1, 0)
+  })
 
-fn Network.take_packets(edit self) -> List<Packet> {
-  var packets = List<Packet>()
-  for edit node in @nodes { packets.append(node.take_packets()) }
-  packets
+  @deliver(packets)
+  packets.size
 }
 
 // Works and delivers packets until nothing more can happen, and returns how many it delivered.
 pub fn Network.settle(edit self) -> ignorable Int {
   var delivered = 0
   loop {
-    var packets = List<Packet>()
-    for edit node in @nodes {
-      while node.has_work() { node.work(1000) }
-      packets.append(node.take_packets())
+    for edit worker in @nodes {
+      while worker.has_work() { worker.work(10) }
     }
 
-    if packets.is_empty() { return delivered }
-    @deliver(packets)
-    delivered += packets.size
+    count = @deliver_next()
+    if count == 0 { return delivered }
+    delivered += count
     expect delivered < 100_000
   }
 }
 
-pub fn Network.collect(edit self) -> Report {
+// Delivers packets and works in slices of `budget`, and stops as soon as `is_there` holds, which
+// may be partway through a round.
+pub fn Network.run_until(edit self, budget: Size, is_there: fn(Network<T>) -> Bool) {
+  while not is_there(self) {
+    if @deliver_next() > 0 { continue }
+    expect @nodes.any(each => each.has_work())
+    for edit worker in @nodes { worker.work(budget) }
+  }
+}
+
+// Runs a round as far as it can go. It has no report if it's waiting for a packet that's held back.
+pub fn Network.try_collect(edit self) -> Report? {
   @nodes[0].begin_round()
   @settle()
-  @nodes[0].report() else panic("the round didn't end")
+  @nodes[0].report()
+}
+
+pub fn Network.collect(edit self) -> Report { @try_collect() else panic("the round didn't end") }
+
+// Sends mail, and returns its packet, which the network won't deliver by itself.
+pub fn Network.delayed_mail(edit self, from: Size, to: Size, handle: Handle) -> Packet {
+  @nodes[from].send(to, [handle])
+  @in_flight.append(@nodes[from].take_packets())
+  @in_flight.pop() else panic("it was just sent")
+}
+
+pub fn Network.deliver_mail(edit self, packet: Packet) -> Handle {
+  @deliver([packet])
+  @only_mail(packet.to).handles[0]
 }
 
 // Returns a node's only mail.
@@ -82,4 +113,11 @@ pub fn Network.hand_over(edit self, handle: Handle, from: Size, to: Size) -> Han
   @nodes[from].release(handle)
   @settle()
   @only_mail(to).handles[0]
+}
+
+// Points a field of an object on one node to an object on another.
+pub fn Network.link(edit self, id: Size, object: Handle, field: Size, other: Size, target: Handle) {
+  received = @deliver_mail(@delayed_mail(other, id, target))
+  @nodes[id].store(object, field, received)
+  @nodes[id].release(received)
 }

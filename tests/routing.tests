@@ -1,10 +1,10 @@
 // Mail to objects, as another program would send it.
 
 import ../clustergc { Cluster, Options }
-import ./network { Network, int_codec }
+import ./network { Network, codec_for }
 
 test "mail waits for an object that's moving, and arrives once where it lives" {
-  var net = Network.new(4)
+  var net = Network<Int>.new(4)
   original = net.nodes[0].create(1)
   a_on_3 = net.share(original, from: 0, to: 3)
   a_on_1 = net.hand_over(original, from: 0, to: 1)
@@ -39,7 +39,7 @@ test "mail to an object that has never moved has its handle first, and needs no 
 }
 
 test "mail that waits at the home keeps what it refers to, and holds up no round" {
-  var net = Network.new(2)
+  var net = Network<Int>.new(2)
   (object, enclosed) = (net.nodes[0].create(1), net.nodes[0].create(2))
   net.nodes[0].begin_round()
   net.nodes[0].move(1, [object])
@@ -63,7 +63,7 @@ test "mail that waits at the home keeps what it refers to, and holds up no round
 }
 
 test "mail that has arrived stays where it is" {
-  var net = Network.new(2)
+  var net = Network<Int>.new(2)
   object = net.nodes[0].create(1)
   net.nodes[0].send_to_object(object)
   net.settle()
@@ -73,7 +73,7 @@ test "mail that has arrived stays where it is" {
 }
 
 test "news that's overtaken doesn't mislead the home, and doesn't keep garbage" {
-  var net = Network.new(3)
+  var net = Network<Int>.new(3)
   object = net.nodes[0].create(1)
   net.nodes[0].move(1, [object])
   net.deliver(net.nodes[0].take_packets())
@@ -95,7 +95,7 @@ test "news that's overtaken doesn't mislead the home, and doesn't keep garbage" 
 }
 
 test "rounds end while an object never stops moving, and its mail catches up" (seed: Int) {
-  var cluster = Cluster<Int>.new(4, Options { seed: each(0, seed) }, int_codec())
+  var cluster = Cluster<Int>.new(4, Options { seed: each(0, seed) }, codec_for<Int>())
   kept = cluster.node(0).create(0)
   cluster.node(0).move(1, [kept], "moved")
   var rounds = 0, quiet_ticks = 0, numbers = List<Int>()
