@@ -1,6 +1,7 @@
 // These use the package as another program would.
 
 import ../clustergc { Cluster, Handle, Options }
+import ./network { codec_for }
 import ./panics { panics }
 
 // Makes a list whose every link crosses to the next node, and returns its head, which is on node 0.
@@ -42,6 +43,19 @@ test "an object that only mail refers to survives, however slow the network is" 
   expect cluster.collect().freed == 0
   mail = cluster.node(2).next_mail() else panic("the first round waited for it")
   cluster.node(2).release(mail.handles[0])
+  expect cluster.collect().freed == 1
+}
+
+test "a handle that's kept in a value is a root, even once its holder has been freed" {
+  var cluster = Cluster<Handle?>.new(1)
+  b = cluster.node(0).create(none)
+  a = cluster.node(0).create(b)
+  cluster.node(0).release(a)
+  (first, second) = (cluster.collect(), cluster.collect())
+  expect first.freed == 1 and first.kept == 1
+  expect second.freed == 0 and second.kept == 1
+
+  cluster.node(0).release(b)
   expect cluster.collect().freed == 1
 }
 
@@ -186,12 +200,17 @@ type Misuse =
   | remote_value
   | missing_field
   | two_rounds
+  | round_on_other_node
+  | report_on_other_node
+  | progress_on_other_node
+  | mail_to_missing_node
+  | move_to_missing_node
 
 fn commit(misuse: Misuse) {
-  var cluster = Cluster<Int>.new(2)
+  var cluster = Cluster<Int>.new(2, codec: codec_for<Int>())
   object = cluster.node(0).create(0, field_count: 1)
   _ = cluster.node(0).create(0, field_count: 1)
-  _ = cluster.node(1).create(1, field_count: 1)
+  other = cluster.node(1).create(1, field_count: 1)
   shared = cluster.share(object, from: 0, to: 1)
   second = cluster.node(0).duplicate(object)
   cluster.node(0).release(second)
@@ -203,6 +222,11 @@ fn commit(misuse: Misuse) {
     :remote_value => cluster.node(1).value(shared) += 1
     :missing_field => cluster.node(0).store(object, 1, object)
     :two_rounds => cluster.begin_round()
+    :round_on_other_node => cluster.node(1).begin_round()
+    :report_on_other_node => _ = cluster.node(1).report()
+    :progress_on_other_node => _ = cluster.node(1).is_collecting()
+    :mail_to_missing_node => cluster.node(1).send(2, [other])
+    :move_to_missing_node => cluster.node(1).move(2, [other])
   }
 }
 

@@ -180,6 +180,71 @@ test "a scratch object is freed though unswept garbage refers to the last object
   expect net.nodes[0].report() is some(done) and done.freed == 2 and done.kept == 0
 }
 
+test "a scratch object is freed though unswept garbage refers to its slot, in round after round" {
+  var net = Network<Int>.new(1)
+  for _ in 0..3 {
+    edit node = net.nodes[0]
+    garbage = List.filled_by(8, name => node.create(name, field_count: 1))
+    highest = garbage.max_by(each => node.address(each).slot) else panic("there are eight")
+    address = node.address(highest)
+    for object in garbage { node.store(object, 0, highest) }
+    for object in garbage { node.release(object) }
+    node.begin_round()
+    net.run_until(1, now => now.counts() == [7])
+
+    scratch = net.nodes[0].create(8, field_count: 1)
+    expect net.nodes[0].address(scratch) == address and net.nodes[0].discard(scratch)
+    net.settle()
+    expect net.nodes[0].report() is some(done) and done.freed == 8 and done.kept == 0
+  }
+}
+
+test "a cycle is left to a round, unless it's broken first" {
+  var cluster = Cluster<Int>.new(1)
+  edit node = cluster.node(0)
+  (a, b) = (node.create(1, field_count: 1), node.create(2, field_count: 1))
+  node.store(a, 0, b)
+  node.store(b, 0, a)
+  is_broken = each(false, true)
+  if is_broken { node.store(b, 0, none) }
+  for object in [a, b] { expect node.discard(object) == is_broken }
+  expect cluster.collect().freed == if is_broken { 0 } else { 2 }
+}
+
+test "an object that was once shared is left to a round, long after the other node let go" {
+  var cluster = Cluster<Int>.new(2)
+  a = cluster.node(0).create(1)
+  a_on_1 = cluster.share(a, from: 0, to: 1)
+  cluster.node(1).release(a_on_1)
+  for _ in 0..3 { _ = cluster.collect() }
+  expect not cluster.node(0).discard(a)
+  report = cluster.collect()
+  expect report.freed == 1 and report.kept == 0
+}
+
+// This runs out of time if each discard looks at the garbage.
+test "discards that free nothing are quick while a million objects wait for the sweep" {
+  set_time_limit(60s)
+  var net = Network<Int>.new(1)
+  (root, a) = (net.nodes[0].create(0, field_count: 1), net.nodes[0].create(1))
+  net.nodes[0].store(root, 0, a)
+  net.nodes[0].release(a)
+  for name in 0..1_000_000 {
+    net.nodes[0].release(net.nodes[0].create(name, field_count: 1))
+  }
+
+  net.nodes[0].begin_round()
+  net.run_until(1, now => now.nodes[0].phase == :sweeping)
+
+  for _ in 0..100_000 {
+    loaded = net.nodes[0].load(root, 0) else panic("it was stored")
+    expect not net.nodes[0].discard(loaded)
+  }
+
+  net.settle()
+  expect net.nodes[0].report() is some(done) and done.freed == 1_000_000 and done.kept == 2
+}
+
 // This runs out of time if each discard looks at the table's fields.
 test "a table of a million fields can be loaded and discarded once for each of them" {
   set_time_limit(60s)

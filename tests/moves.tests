@@ -1,6 +1,6 @@
 // Moving objects, as another program would.
 
-import ../clustergc { Cluster, Node, Options }
+import ../clustergc { Cluster, Codec, Node, Options }
 import ./network { Network, codec_for }
 import ./panics { panics }
 
@@ -194,6 +194,38 @@ test "a dead guest's address isn't reused while its host has yet to sweep" {
   _ = net.collect()
   later = net.nodes[0].create(3)
   expect net.nodes[0].address(later) == address
+}
+
+test "the room that a guest leaves during a round is only reused after it" {
+  var cluster = Cluster<Int>.new(2, codec: codec_for<Int>())
+  a = cluster.node(0).create(1)
+  cluster.node(0).move(1, [a])
+  while cluster.node(1).object_count() == 0 { cluster.tick() }
+  mail = cluster.node(1).next_mail() else panic("it has arrived")
+  cluster.begin_round()
+  while cluster.node(1).round == 0 { cluster.tick() }
+
+  cluster.node(1).move(0, mail.handles)
+  b = cluster.node(1).create(2)
+  expect cluster.node(1).address(b).slot == 1
+  while cluster.is_collecting() { cluster.tick() }
+  expect cluster.report() is some(done) and done.freed == 0 and done.kept == 2
+
+  c = cluster.node(1).create(3)
+  expect cluster.node(1).address(c).slot == 0
+}
+
+fn decode_nothing(_encoded: [u8]) -> Int? { none }
+
+test "a cluster panics when an object arrives whose value can't be read" {
+  var cluster = Cluster<Int>.new(2, codec: Codec { ..codec_for<Int>(), decode: decode_nothing })
+  object = cluster.node(0).create(1)
+  cluster.node(0).move(1, [object])
+  expect cluster.object_count() == 0
+  expect panics(() => {
+    var later = copy cluster
+    for _ in 0..10 { later.tick() }
+  })
 }
 
 test "a move that's repeated, or whose values can't be read, is refused" {
