@@ -121,3 +121,13 @@ pub fn Network.link(edit self, id: Size, object: Handle, field: Size, other: Siz
   @nodes[id].store(object, field, received)
   @nodes[id].release(received)
 }
+
+// Returns two nodes, with an object from node 0 that has moved to node 1, and node 0's handle.
+pub fn network_with_guest() -> (Network<Text>, Handle) {
+  var net = Network<Text>.new(2, :newest_first)
+  object = net.nodes[0].create("guest")
+  net.nodes[0].move(1, [object])
+  net.settle()
+  net.nodes[1].release(net.only_mail(1).handles[0])
+  (net, object)
+}
