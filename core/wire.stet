@@ -50,13 +50,29 @@ pub data Traveler { address: Address, moves: Size, value: List<u8>, fields: List
 
 pub data Arrival { slot: u32, moves: Size }
 
+// What a packet holds, and the byte that it begins with. Each errand and each topic of notes is a
+// kind of its own.
+table Kind     | byte: u8 {
+  plain_mail   | 0
+  begin        | 1
+  batch        | 2
+  token        | 3
+  sweep        | 4
+  swept        | 5
+  hosted_notes | 6
+  in_use_notes | 7
+  move         | 8
+  to_object    | 9
+  announce     | 10
+}
+
 // The bytes aren't a message.
 pub data Malformed {}
 
 pub fn encode(message: Message) -> List<u8> {
   claim decode(result) == message
 
-  var out: List<u8> = [kind_of(message.content)]
+  var out: List<u8> = [kind_of(message.content).byte]
   put(edit out, message.round)
   match message.content {
     :mail(letter) => put_letter(edit out, letter)
@@ -83,23 +99,31 @@ pub fn decode(bytes: [u8]) -> Message fails Malformed {
   message
 }
 
-fn kind_of(content: Content) -> u8 {
+fn kind_of(content: Content) -> Kind {
   match content {
     :mail(letter) => errand_kind(letter.errand)
-    :begin => 1
-    :batch(_) => 2
-    :token(_) => 3
-    :sweep => 4
-    :swept(_) => 5
-    :notes(notes) => if notes.topic == :hosted { 6 } else { 7 }
+    :begin => :begin
+    :batch(_) => :batch
+    :token(_) => :token
+    :sweep => :sweep
+    :swept(_) => :swept
+    :notes(notes) => if notes.topic == :hosted { :hosted_notes } else { :in_use_notes }
   }
 }
 
-table errand_kind(errand: Errand) -> u8 {
-  :plain        => 0
-  :move(_)      => 8
-  :to_object(_) => 9
-  :announce(_)  => 10
+table errand_kind(errand: Errand) -> Kind {
+  :plain        => :plain_mail
+  :move(_)      => :move
+  :to_object(_) => :to_object
+  :announce(_)  => :announce
+}
+
+fn kind_with(byte: u8) -> Kind {
+  claim every kind: Kind {
+    if kind.byte == byte { succeeds and result == kind }
+  }
+
+  Kind.all.first_where(kind => kind.byte == byte) else fail Malformed {}
 }
 
 fn read_message(edit input: Cursor) -> Message {
@@ -109,18 +133,17 @@ fn read_message(edit input: Cursor) -> Message {
     }
   }
 
-  kind = input.u8()
+  kind = kind_with(input.u8())
   round = read_size(edit input)
   content: Content = match kind {
-    0 | 8..=10 => :mail(read_letter(edit input, kind))
-    1 => :begin
-    2 => :batch(read_slots(edit input))
-    3 => :token(read_token(edit input))
-    4 => :sweep
-    5 => :swept(read_report(edit input))
-    6 => :notes(read_notes(edit input, :hosted))
-    7 => :notes(read_notes(edit input, :in_use))
-    else => fail Malformed {}
+    :plain_mail | :move | :to_object | :announce => :mail(read_letter(edit input, kind))
+    :begin => :begin
+    :batch => :batch(read_slots(edit input))
+    :token => :token(read_token(edit input))
+    :sweep => :sweep
+    :swept => :swept(read_report(edit input))
+    :hosted_notes => :notes(read_notes(edit input, :hosted))
+    :in_use_notes => :notes(read_notes(edit input, :in_use))
   }
 
   Message { round, content }
@@ -162,7 +185,7 @@ fn put_letter(edit out: List<u8>, letter: Letter) {
   }
 }
 
-fn read_letter(edit input: Cursor, kind: u8) -> Letter {
+fn read_letter(edit input: Cursor, kind: Kind) -> Letter {
   claim every sent: Letter {
     if errand_kind(sent.errand) == kind and (old input.rest).starts_with(letter_bytes(sent)) {
       succeeds and result == sent and old input.rest == letter_bytes(sent) + input.rest
@@ -173,9 +196,9 @@ fn read_letter(edit input: Cursor, kind: u8) -> Letter {
   references = read_addresses(edit input)
   body = copy input.length_prefixed()
   errand: Errand = match kind {
-    8 => :move(read_travelers(edit input))
-    9 => :to_object(read_size(edit input))
-    10 => :announce(read_arrivals(edit input))
+    :move => :move(read_travelers(edit input))
+    :to_object => :to_object(read_size(edit input))
+    :announce => :announce(read_arrivals(edit input))
     else => :plain
   }
 

@@ -3,7 +3,7 @@
 part of wire
 
 spec fn message_bytes(message: Message) -> List<u8> {
-  [kind_of(message.content)] + leb128.encoding(message.round) + content_bytes(message.content)
+  [kind_of(message.content).byte] + leb128.encoding(message.round) + content_bytes(message.content)
 }
 
 spec fn content_bytes(content: Content) -> List<u8> {
