@@ -4,7 +4,7 @@
 
 import ./core/address { Address, NodeCount }
 import ./core/node { BatchSize }
-import ./core/world { Event, Move, Run, World, frees, gives_up, is_steady, spans_round }
+import ./core/world { Event, Run, Transition, World, frees, gives_up, is_steady, spans_round }
 
 // Returns the cluster as it starts, and as it is after each event.
 pub fn replay(node_count: NodeCount, batch_size: BatchSize, events: [Event]) -> List<World> {
@@ -76,20 +76,20 @@ pub fn replay(node_count: NodeCount, batch_size: BatchSize, events: [Event]) -> 
 
   var latest = World.new(node_count, batch_size)
   var states: List<World> = [latest]
-  spec var moves = List<Move>()
+  spec var transitions = List<Transition>()
   for done, event in events {
     invariant states.size == done + 1 and identical(states[done], latest)
 
     // Each event keeps the rules that Node claims, and the guarantees follow from those alone.
-    invariant latest.has_taken_packets() and Run { states, moves }.is_lawful()
-    invariant every at, move in moves { move.only_discards_for(events[at]) }
+    invariant latest.has_taken_packets() and Run { states, transitions }.is_lawful()
+    invariant every at, transition in transitions { transition.only_discards_for(events[at]) }
 
-    move = latest.apply(event)
-    spec moves = moves + [move]
+    transition = latest.apply(event)
+    spec transitions = transitions + [transition]
     states.push(latest)
   }
 
-  proof world.guarantees(Run { states, moves })
-  proof world.reports_add_up(Run { states, moves }, events)
+  proof world.guarantees(Run { states, transitions })
+  proof world.reports_add_up(Run { states, transitions }, events)
   states
 }

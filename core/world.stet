@@ -54,7 +54,7 @@ fn encode(value: Int) -> List<u8> { copy "{value}".bytes }
 fn decode(bytes: [u8]) -> Int? { bytes.to_int() }
 
 // A packet that's refused stays in transit.
-pub fn World.apply(edit self, event: Event) -> ProofOnly<Move> {
+pub fn World.apply(edit self, event: Event) -> ProofOnly<Transition> {
   proved require @has_taken_packets()
   claim @has_taken_packets()
   claim result.leads(old self, self) and result.only_discards_for(event)
@@ -103,7 +103,7 @@ fn perform(edit node: Node<Int>, call: Call) {
 }
 
 // Puts a node back after a call, in which it may have received a packet, and launches what it sent.
-fn World.update(edit self, take node: Node<Int>, received: Size?) -> ProofOnly<Move> {
+fn World.update(edit self, take node: Node<Int>, received: Size?) -> ProofOnly<Transition> {
   spec input = (old @in_transit).get(received else -1)
 
   proved require @has_taken_packets() and node.id < @nodes.size
@@ -129,7 +129,7 @@ fn World.update(edit self, take node: Node<Int>, received: Size?) -> ProofOnly<M
   @in_transit.extend(sent)
   id = node.id
   @nodes[id] = node
-  proof_only(Move { before: old self, after: self, step, position: received else 0 })
+  proof_only(Transition { before: old self, after: self, step, position: received else 0 })
 }
 
 // The latest round that has begun, or 0.
@@ -226,36 +226,37 @@ pub spec fn World.is_new(self) -> Bool {
     and every id, node in @nodes { node.is_new(id, @nodes.size) }
 }
 
-// One event. `position` is where its packet was in transit, if it received one.
-pub spec data Move { before: World, after: World, step: Step<Int>, position: Int }
+// One event of any kind, with the world before and after it. `position` is where its packet was in
+// transit, if it received one.
+pub spec data Transition { before: World, after: World, step: Step<Int>, position: Int }
 
-pub spec fn Move.leads(self, from: World, to: World) -> Bool {
+pub spec fn Transition.leads(self, from: World, to: World) -> Bool {
   identical(@before, from) and identical(@after, to) and @is_lawful()
 }
 
-pub spec fn Move.only_discards_for(self, event: Event) -> Bool {
+pub spec fn Transition.only_discards_for(self, event: Event) -> Bool {
   every object: Address {
     if @step.discards(object) { @before.is_discard_of(event, object) }
   }
 }
 
-pub spec fn Move.tallies_objects(self) -> Bool { @step.tallies_objects() }
+pub spec fn Transition.tallies_objects(self) -> Bool { @step.tallies_objects() }
 
-spec fn Move.is_lawful(self) -> Bool { @is_in_order() and @step.marks_soundly() }
+spec fn Transition.is_lawful(self) -> Bool { @is_in_order() and @step.marks_soundly() }
 
-spec fn Move.is_in_order(self) -> Bool {
+spec fn Transition.is_in_order(self) -> Bool {
   @changes_one_node() and @carries_packets() and @step.keeps_protocol()
 }
 
-spec fn Move.id(self) -> Int { @step.before.id }
+spec fn Transition.id(self) -> Int { @step.before.id }
 
-spec fn Move.changes_one_node(self) -> Bool {
+spec fn Transition.changes_one_node(self) -> Bool {
   @id() < @before.nodes.size
     and identical(@before.nodes[@id()], @step.before)
     and identical(@after.nodes, @before.nodes.with_item_at(@id(), @step.after))
 }
 
-spec fn Move.carries_packets(self) -> Bool {
+spec fn Transition.carries_packets(self) -> Bool {
   packet = @step.input else return @after.in_transit == @before.in_transit + @step.sent
   @before.in_transit.get(@position) == packet
     and packet.to == @id()

@@ -36,22 +36,25 @@ proof fn adds_up_at_first(world: World) {
   prove every packet in world.in_transit { not packet.is_share() }
 }
 
-proof fn totals_after(move: Move, round: Int) {
-  require move.changes_one_node(), move.carries_packets(), move.step.tallies_for(round)
-  claim move.after.object_count() == move.before.object_count() - move.step.loss()
-  claim move.after.freed_in(round) == move.before.freed_in(round) + move.step.loss()
-  claim move.after.kept_in(round) == move.before.kept_in(round) - move.step.loss()
+proof fn totals_after(transition: Transition, round: Int) {
+  require transition.changes_one_node(),
+    transition.carries_packets(),
+    transition.step.tallies_for(round)
+  claim transition.after.object_count() == transition.before.object_count() - transition.step.loss()
+  claim transition.after.freed_in(round)
+    == transition.before.freed_in(round) + transition.step.loss()
+  claim transition.after.kept_in(round) == transition.before.kept_in(round) - transition.step.loss()
 }
 
-proof fn still_adds_up(move: Move, total: Int) {
-  require move.is_in_order(), move.before.is_orderly(), move.after.is_orderly()
-  require move.tallies_objects(), move.before.adds_up(move.after.round(), total)
-  claim move.after.adds_up(move.after.round(), total)
+proof fn still_adds_up(transition: Transition, total: Int) {
+  require transition.is_in_order(), transition.before.is_orderly(), transition.after.is_orderly()
+  require transition.tallies_objects(), transition.before.adds_up(transition.after.round(), total)
+  claim transition.after.adds_up(transition.after.round(), total)
 
-  prove move.after.fits_node(move.step.after)
-  prove move.step.tallies_for(move.after.round())
+  prove transition.after.fits_node(transition.step.after)
+  prove transition.step.tallies_for(transition.after.round())
 
-  totals_after(move, move.after.round())
+  totals_after(transition, transition.after.round())
 }
 
 proof fn report_has_all(world: World) {
@@ -76,8 +79,9 @@ pub spec fn is_steady(states: [World], events: [Event], start: Int, end: Int) ->
 }
 
 pub spec fn Run.tallies_objects(self, events: [Event]) -> Bool {
-  @moves.size <= events.size
-    and every at, move in @moves { events[at].makes_or_discards() or move.tallies_objects() }
+  @transitions.size <= events.size and every at, transition in @transitions {
+    events[at].makes_or_discards() or transition.tallies_objects()
+  }
 }
 
 proof fn rounds_only_rise(run: Run, start: Int, end: Int) {
@@ -95,7 +99,7 @@ proof fn adds_up_at(run: Run, events: [Event], start: Int, end: Int) {
 
   sound_at(run, end - 1)
   sound_at(run, end)
-  token_is_kept(run.moves[end - 1])
+  token_is_kept(run.transitions[end - 1])
   if end == start + 1 {
     adds_up_at_first(run.states[start])
   } else {
@@ -103,7 +107,7 @@ proof fn adds_up_at(run: Run, events: [Event], start: Int, end: Int) {
     adds_up_at(run, events, start, end - 1)
   }
 
-  still_adds_up(run.moves[end - 1], run.states[start].object_count())
+  still_adds_up(run.transitions[end - 1], run.states[start].object_count())
 }
 
 pub proof fn reports_add_up(run: Run, events: [Event]) {

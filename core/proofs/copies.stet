@@ -16,29 +16,31 @@ proof fn counted_where_it_lives(world: World, object: Address) {
   claim (world.copies_of(object) == 0) == world.is_nowhere(object)
 }
 
-proof fn copies_after(move: Move, object: Address) {
-  require move.is_in_order()
-  claim move.after.copies_of(object) == move.before.copies_of(object) + move.step.gain_of(object)
+proof fn copies_after(transition: Transition, object: Address) {
+  require transition.is_in_order()
+  claim transition.after.copies_of(object)
+    == transition.before.copies_of(object) + transition.step.gain_of(object)
 }
 
 // An address is only given up if no other node has its object, and nothing refers to it.
-proof fn nothing_is_duplicated(move: Move, marks: Marks) {
-  require move.is_orderly(), move.step.marks_soundly()
-  require move.before.is_safe(marks), move.before.has_no_duplicates()
-  claim move.after.has_no_duplicates()
+proof fn nothing_is_duplicated(transition: Transition, marks: Marks) {
+  require transition.is_orderly(), transition.step.marks_soundly()
+  require transition.before.is_safe(marks), transition.before.has_no_duplicates()
+  claim transition.after.has_no_duplicates()
 
   prove every object: Address {
-    move.after.copies_of(object) <= Int(move.after.is_taken(object))
+    transition.after.copies_of(object) <= Int(transition.after.is_taken(object))
   } by {
-    copies_after(move, object)
-    if move.before.is_taken(object)
-        and not move.after.is_taken(object)
-        and not move.step.discards(object) {
-      prove move.before.fits_node(move.step.before) and not move.before.is_marking()
-      prove marks.doomed.has(object) and move.before.is_only_condemned_at_home(object)
-      prove every packet in move.after.in_transit { packet.avoids(marks.doomed) }
-      prove move.after.is_nowhere(object)
-      counted_where_it_lives(move.after, object)
+    copies_after(transition, object)
+    if transition.before.is_taken(object)
+        and not transition.after.is_taken(object)
+        and not transition.step.discards(object) {
+      prove transition.before.fits_node(transition.step.before)
+        and not transition.before.is_marking()
+      prove marks.doomed.has(object) and transition.before.is_only_condemned_at_home(object)
+      prove every packet in transition.after.in_transit { packet.avoids(marks.doomed) }
+      prove transition.after.is_nowhere(object)
+      counted_where_it_lives(transition.after, object)
     }
   }
 }

@@ -60,7 +60,7 @@ spec fn World.first_counts(self) -> Counts {
   Counts { due: @nodes.map(_ => 1), members, in_flight: @awaited_counts(), clock: 1 }
 }
 
-spec fn Move.next_counts(self, counts: Counts) -> Counts {
+spec fn Transition.next_counts(self, counts: Counts) -> Counts {
   if @step.begins() { return @after.first_counts() }
   was = counts.members.get(@id()) else return counts
   opened_at = if was.ledger.received == 0 { counts.clock } else { was.opened_at }
@@ -73,7 +73,7 @@ spec fn Move.next_counts(self, counts: Counts) -> Counts {
   }
 }
 
-spec fn Move.next_due(self, due: List<Int>) -> List<Int> {
+spec fn Transition.next_due(self, due: List<Int>) -> List<Int> {
   if @step.gives_up_token() and @step.before.held_token() is some(token) {
     range_list(0, due.size).map(to => @step.due_after(token, to))
   } else {
@@ -81,7 +81,7 @@ spec fn Move.next_due(self, due: List<Int>) -> List<Int> {
   }
 }
 
-spec fn Move.is_orderly(self) -> Bool {
+spec fn Transition.is_orderly(self) -> Bool {
   @is_in_order() and @before.is_orderly() and @after.is_orderly()
 }
 
@@ -92,76 +92,81 @@ proof fn counted_at_first(world: World) {
   order_at_first(world)
 }
 
-proof fn counts_are_kept(move: Move, counts: Counts) {
-  require move.is_in_order(), move.before.is_orderly(), move.before.is_counted(counts)
-  claim move.after.is_orderly() and move.after.is_counted(move.next_counts(counts))
+proof fn counts_are_kept(transition: Transition, counts: Counts) {
+  require transition.is_in_order(),
+    transition.before.is_orderly(),
+    transition.before.is_counted(counts)
+  claim transition.after.is_orderly()
+    and transition.after.is_counted(transition.next_counts(counts))
 
-  order_is_kept(move)
-  token_is_kept(move)
-  if move.step.begins() {
-    counts_begin(move)
+  order_is_kept(transition)
+  token_is_kept(transition)
+  if transition.step.begins() {
+    counts_begin(transition)
   } else {
-    new_mail_is_counted(move)
-    if move.before.is_marking() {
-      counts_follow(move, counts)
-      token_follows(move, counts)
-      if move.step.ends_marking() {
-        quiet_if_nothing_is_due(move.after, move.next_counts(counts))
+    new_mail_is_counted(transition)
+    if transition.before.is_marking() {
+      counts_follow(transition, counts)
+      token_follows(transition, counts)
+      if transition.step.ends_marking() {
+        quiet_if_nothing_is_due(transition.after, transition.next_counts(counts))
       }
     } else {
-      stays_quiet(move)
+      stays_quiet(transition)
     }
   }
 }
 
-proof fn awaited_after(move: Move, round: Int) {
-  require move.is_in_order()
+proof fn awaited_after(transition: Transition, round: Int) {
+  require transition.is_in_order()
   claim every to: Int {
-    awaited_count(move.after.in_transit, round, to)
-      == awaited_count(move.before.in_transit, round, to)
-        + awaited_count(move.step.sent, round, to)
-        - Int(to == move.id() and move.step.receives_for(round))
+    awaited_count(transition.after.in_transit, round, to)
+      == awaited_count(transition.before.in_transit, round, to)
+        + awaited_count(transition.step.sent, round, to)
+        - Int(to == transition.id() and transition.step.receives_for(round))
   }
 }
 
 // A node that hasn't joined the round counts for it in its next ledger.
-proof fn node_counts(move: Move) {
-  require move.is_orderly()
-  claim move.step.counts_for(move.after.round() + 1)
-  claim move.step.gives_up_token() or move.step.counts_for(move.after.round())
+proof fn node_counts(transition: Transition) {
+  require transition.is_orderly()
+  claim transition.step.counts_for(transition.after.round() + 1)
+  claim transition.step.gives_up_token() or transition.step.counts_for(transition.after.round())
 }
 
-proof fn new_mail_is_counted(move: Move) {
-  require move.is_orderly(),
-    move.before.counts_new_mail(),
-    move.after.round() == move.before.round()
-  claim move.after.counts_new_mail()
+proof fn new_mail_is_counted(transition: Transition) {
+  require transition.is_orderly(),
+    transition.before.counts_new_mail(),
+    transition.after.round() == transition.before.round()
+  claim transition.after.counts_new_mail()
 
-  awaited_after(move, move.after.round() + 1)
-  node_counts(move)
+  awaited_after(transition, transition.after.round() + 1)
+  node_counts(transition)
 }
 
-proof fn stays_quiet(move: Move) {
-  require move.is_orderly(), move.before.is_quiet(), move.after.round() == move.before.round()
-  claim move.after.is_quiet()
+proof fn stays_quiet(transition: Transition) {
+  require transition.is_orderly(),
+    transition.before.is_quiet(),
+    transition.after.round() == transition.before.round()
+  claim transition.after.is_quiet()
 
-  node_counts(move)
+  node_counts(transition)
 }
 
-proof fn counts_begin(move: Move) {
-  require move.is_orderly(), move.step.begins(), move.before.counts_new_mail()
+proof fn counts_begin(transition: Transition) {
+  require transition.is_orderly(), transition.step.begins(), transition.before.counts_new_mail()
 
-  (world, counts) = (move.after, move.after.first_counts())
+  (world, counts) = (transition.after, transition.after.first_counts())
   claim world.counts_new_mail() and world.matches(counts) and world.has_token_of(counts)
   claim counts.is_sound()
 
-  token_is_kept(move)
-  node_counts(move)
-  awaited_after(move, world.round())
-  awaited_after(move, world.round() + 1)
-  prove every to: Int { move.before.total_sent(world.round() + 1, to) == 0 }
+  token_is_kept(transition)
+  node_counts(transition)
+  awaited_after(transition, world.round())
+  awaited_after(transition, world.round() + 1)
+  prove every to: Int { transition.before.total_sent(world.round() + 1, to) == 0 }
   prove every to: Int {
-    awaited_count(move.before.in_transit, world.round() + 1, to) == 0
+    awaited_count(transition.before.in_transit, world.round() + 1, to) == 0
   }
 
   prove every to: Int {
@@ -169,71 +174,84 @@ proof fn counts_begin(move: Move) {
   }
 }
 
-proof fn counts_follow(move: Move, counts: Counts) {
-  require move.is_orderly(), not move.step.begins(), move.after.round() == move.before.round()
-  require counts.is_sound(), move.before.matches(counts), move.before.has_token_of(counts)
+proof fn counts_follow(transition: Transition, counts: Counts) {
+  require transition.is_orderly(),
+    not transition.step.begins(),
+    transition.after.round() == transition.before.round()
+  require counts.is_sound(),
+    transition.before.matches(counts),
+    transition.before.has_token_of(counts)
 
-  next = move.next_counts(counts)
-  claim next.is_sound() and move.after.matches(next)
+  next = transition.next_counts(counts)
+  claim next.is_sound() and transition.after.matches(next)
 
-  awaited_after(move, move.after.round())
-  node_counts(move)
-  prove next.is_well_formed() by { cases move.step.gives_up_token() }
-  if move.step.gives_up_token() {
-    visit_is_counted(move, counts)
+  awaited_after(transition, transition.after.round())
+  node_counts(transition)
+  prove next.is_well_formed() by { cases transition.step.gives_up_token() }
+  if transition.step.gives_up_token() {
+    visit_is_counted(transition, counts)
   } else {
-    packets_are_counted(move, counts)
+    packets_are_counted(transition, counts)
   }
 
-  termination.stays_sound(counts, next, move.id())
+  termination.stays_sound(counts, next, transition.id())
 }
 
-proof fn visit_is_counted(move: Move, counts: Counts) {
-  require move.is_orderly(), move.step.gives_up_token(), move.after.round() == move.before.round()
-  require counts.is_well_formed(), move.before.matches(counts), move.before.has_token_of(counts)
-  claim move.next_counts(counts).follows(counts, move.id())
+proof fn visit_is_counted(transition: Transition, counts: Counts) {
+  require transition.is_orderly(),
+    transition.step.gives_up_token(),
+    transition.after.round() == transition.before.round()
+  require counts.is_well_formed(),
+    transition.before.matches(counts),
+    transition.before.has_token_of(counts)
+  claim transition.next_counts(counts).follows(counts, transition.id())
 
-  awaited_after(move, move.after.round())
-  prove move.before.fits_node(move.step.before)
-  prove move.step.before.round == move.after.round() and move.step.after.round == move.after.round()
-  prove move.step.before.held_token() is some(token) and token.due == counts.due
-  prove counts.members[move.id()].ledger == move.step.before.ledger_of(move.after.round())
+  awaited_after(transition, transition.after.round())
+  prove transition.before.fits_node(transition.step.before)
+  prove transition.step.before.round == transition.after.round()
+    and transition.step.after.round == transition.after.round()
+  prove transition.step.before.held_token() is some(token) and token.due == counts.due
+  prove counts.members[transition.id()].ledger
+    == transition.step.before.ledger_of(transition.after.round())
 }
 
-proof fn packets_are_counted(move: Move, counts: Counts) {
-  require move.is_orderly(), move.after.round() == move.before.round()
-  require not move.step.begins(), not move.step.gives_up_token()
-  require counts.is_well_formed(), move.before.matches(counts)
-  claim move.next_counts(counts).follows(counts, move.id())
+proof fn packets_are_counted(transition: Transition, counts: Counts) {
+  require transition.is_orderly(), transition.after.round() == transition.before.round()
+  require not transition.step.begins(), not transition.step.gives_up_token()
+  require counts.is_well_formed(), transition.before.matches(counts)
+  claim transition.next_counts(counts).follows(counts, transition.id())
 
-  round = move.after.round()
-  awaited_after(move, round)
-  node_counts(move)
-  prove move.before.fits_node(move.step.before) and move.after.fits_node(move.step.after)
-  (was, now) = (move.step.before.ledger_of(round), move.step.after.ledger_of(round))
-  prove counts.members[move.id()].ledger == was
-  prove now.received == was.received + Int(move.step.receives_for(round))
+  round = transition.after.round()
+  awaited_after(transition, round)
+  node_counts(transition)
+  prove transition.before.fits_node(transition.step.before)
+    and transition.after.fits_node(transition.step.after)
+  (was, now) = (transition.step.before.ledger_of(round), transition.step.after.ledger_of(round))
+  prove counts.members[transition.id()].ledger == was
+  prove now.received == was.received + Int(transition.step.receives_for(round))
   prove every to in 0..counts.members.size {
-    now.sent[to] == was.sent[to] + awaited_count(move.step.sent, round, to)
+    now.sent[to] == was.sent[to] + awaited_count(transition.step.sent, round, to)
   }
 
-  prove if move.step.receives_for(round) { counts.in_flight[move.id()] > 0 }
+  prove if transition.step.receives_for(round) { counts.in_flight[transition.id()] > 0 }
   prove if was.received == 0 { now.sent == was.sent }
 }
 
-proof fn token_follows(move: Move, counts: Counts) {
-  require move.is_orderly(), not move.step.begins()
-  require counts.is_well_formed(), move.before.matches(counts), move.before.has_token_of(counts)
+proof fn token_follows(transition: Transition, counts: Counts) {
+  require transition.is_orderly(), not transition.step.begins()
+  require counts.is_well_formed(),
+    transition.before.matches(counts),
+    transition.before.has_token_of(counts)
 
-  next = move.next_counts(counts)
-  claim move.after.has_token_of(next)
-  claim if move.step.ends_marking() {
+  next = transition.next_counts(counts)
+  claim transition.after.has_token_of(next)
+  claim if transition.step.ends_marking() {
     every count in next.due { count <= 0 }
   }
 
-  if move.step.gives_up_token() {
-    prove move.before.in_transit.count(packet => packet.is_token()) == 0
-    prove move.after.nodes.count(node => node.held_token() is not none) == 0
+  if transition.step.gives_up_token() {
+    prove transition.before.in_transit.count(packet => packet.is_token()) == 0
+    prove transition.after.nodes.count(node => node.held_token() is not none) == 0
   }
 }
 

@@ -75,12 +75,14 @@ proof fn path_goes_on(world: World, source: Address, target: Address) {
   }
 }
 
-proof fn stays_condemned(move: Move, group: Group, round: Int) {
-  require move.is_orderly(), move.step.marks_soundly(), move.before.will_free(group, round)
-  require move.after.has_no_duplicates()
-  claim move.after.will_free(move.after.remnant_of(group), round)
+proof fn stays_condemned(transition: Transition, group: Group, round: Int) {
+  require transition.is_orderly(),
+    transition.step.marks_soundly(),
+    transition.before.will_free(group, round)
+  require transition.after.has_no_duplicates()
+  claim transition.after.will_free(transition.after.remnant_of(group), round)
 
-  stays_cut_off(move, group)
+  stays_cut_off(transition, group)
 }
 
 proof fn condemned_at(run: Run, start: Int, at: Int) {
@@ -96,9 +98,9 @@ proof fn condemned_at(run: Run, start: Int, at: Int) {
   } else {
     sound_at(run, at - 1)
     condemned_at(run, start, at - 1)
-    token_is_kept(run.moves[at - 1])
+    token_is_kept(run.transitions[at - 1])
     stays_condemned(
-      run.moves[at - 1],
+      run.transitions[at - 1],
       run.garbage_left(start, at - 1),
       run.states[start].round() + 1,
     )
@@ -130,7 +132,7 @@ proof fn garbage_is_freed(run: Run, start: Int, end: Int, object: Address) {
 
   sound_at(run, start)
   sound_at(run, end)
-  token_is_kept(run.moves[start])
+  token_is_kept(run.transitions[start])
   condemned_at(run, start, end)
   round_has_ended(run.states[end])
   left_or_freed(run, start, end, object)

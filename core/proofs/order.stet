@@ -66,29 +66,31 @@ proof fn round_has_ended(world: World) {
   }
 }
 
-proof fn token_is_kept(move: Move) {
-  require move.is_in_order(), move.before.is_orderly()
-  claim if move.step.begins() {
-    not move.before.is_collecting() and not move.before.is_marking()
+proof fn token_is_kept(transition: Transition) {
+  require transition.is_in_order(), transition.before.is_orderly()
+  claim if transition.step.begins() {
+    not transition.before.is_collecting() and not transition.before.is_marking()
   }
 
-  claim if move.step.gives_up_token() { move.before.is_marking() }
-  claim move.after.round() == move.before.round() + Int(move.step.begins())
-  claim move.after.token_count()
-    == move.before.token_count() + Int(move.step.begins()) - Int(move.step.ends_marking())
+  claim if transition.step.gives_up_token() { transition.before.is_marking() }
+  claim transition.after.round() == transition.before.round() + Int(transition.step.begins())
+  claim transition.after.token_count()
+    == transition.before.token_count()
+      + Int(transition.step.begins())
+      - Int(transition.step.ends_marking())
 }
 
-proof fn order_is_kept(move: Move) {
-  require move.is_in_order(), move.before.is_orderly()
-  require move.before.is_marking() or move.before.is_quiet()
-  claim move.after.is_orderly()
+proof fn order_is_kept(transition: Transition) {
+  require transition.is_in_order(), transition.before.is_orderly()
+  require transition.before.is_marking() or transition.before.is_quiet()
+  claim transition.after.is_orderly()
 
-  round_has_ended(move.before)
-  token_is_kept(move)
-  prove every node in move.after.nodes { move.after.fits_node(node) }
-  prove every packet in move.after.in_transit { move.after.fits_packet(packet) }
-  if move.step.begins() {
-    prove move.after.nodes[1..].count(node => owes_share(node, move.after.round()))
-      == move.after.nodes.size - 1
+  round_has_ended(transition.before)
+  token_is_kept(transition)
+  prove every node in transition.after.nodes { transition.after.fits_node(node) }
+  prove every packet in transition.after.in_transit { transition.after.fits_packet(packet) }
+  if transition.step.begins() {
+    prove transition.after.nodes[1..].count(node => owes_share(node, transition.after.round()))
+      == transition.after.nodes.size - 1
   }
 }

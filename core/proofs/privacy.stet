@@ -58,26 +58,29 @@ proof fn private_at_first(world: World) {
   claim world.matches_mail_logs(world.dead(first_marks()))
 }
 
-proof fn privacy_is_kept(move: Move, marks: Marks) {
-  next = move.next_marks(marks)
-  (dead, next_dead) = (move.before.dead(marks), move.after.dead(next))
+proof fn privacy_is_kept(transition: Transition, marks: Marks) {
+  next = transition.next_marks(marks)
+  (dead, next_dead) = (transition.before.dead(marks), transition.after.dead(next))
 
-  require move.is_orderly(), move.step.marks_soundly()
-  require move.before.is_safe(marks), move.after.is_safe(next), move.before.matches_mail_logs(dead)
-  require move.after.has_no_duplicates(), move.after.is_marking() or move.after.is_quiet()
+  require transition.is_orderly(), transition.step.marks_soundly()
+  require transition.before.is_safe(marks),
+    transition.after.is_safe(next),
+    transition.before.matches_mail_logs(dead)
+  require transition.after.has_no_duplicates(),
+    transition.after.is_marking() or transition.after.is_quiet()
 
-  claim move.after.matches_mail_logs(next_dead)
+  claim transition.after.matches_mail_logs(next_dead)
 
-  dead_stay_dead(move, marks)
-  prove move.before.is_cut_off(dead) and move.after.is_cut_off(next_dead)
+  dead_stay_dead(transition, marks)
+  prove transition.before.is_cut_off(dead) and transition.after.is_cut_off(next_dead)
   prove every object: Address {
-    if move.after.is_unexported(object) {
-      move.after.mails_home(object) and move.after.others_avoid(object, next_dead)
+    if transition.after.is_unexported(object) {
+      transition.after.mails_home(object) and transition.after.others_avoid(object, next_dead)
     }
   } by {
-    was_private(move, marks, object)
-    stays_private(move, dead, object)
-    avoided_with_next(move.after, dead, next_dead, object)
+    was_private(transition, marks, object)
+    stays_private(transition, dead, object)
+    avoided_with_next(transition.after, dead, next_dead, object)
   }
 }
 
@@ -90,66 +93,74 @@ spec fn World.carries_over(self, dead: Group, next_dead: Group) -> Bool {
   }
 }
 
-proof fn dead_stay_dead(move: Move, marks: Marks) {
-  next = move.next_marks(marks)
-  (dead, next_dead) = (move.before.dead(marks), move.after.dead(next))
+proof fn dead_stay_dead(transition: Transition, marks: Marks) {
+  next = transition.next_marks(marks)
+  (dead, next_dead) = (transition.before.dead(marks), transition.after.dead(next))
 
-  require move.is_orderly(), move.step.marks_soundly(), move.after.has_no_duplicates()
-  require move.before.is_safe(marks), move.after.is_safe(next), move.before.has_all_white(dead)
-  require move.after.is_marking() or move.after.is_quiet()
+  require transition.is_orderly(),
+    transition.step.marks_soundly(),
+    transition.after.has_no_duplicates()
+  require transition.before.is_safe(marks),
+    transition.after.is_safe(next),
+    transition.before.has_all_white(dead)
+  require transition.after.is_marking() or transition.after.is_quiet()
 
-  claim move.after.has_all_white(next_dead) and move.after.carries_over(dead, next_dead)
+  claim transition.after.has_all_white(next_dead) and transition.after.carries_over(dead, next_dead)
 
-  token_is_kept(move)
-  stays_cut_off(move, dead)
-  prove move.after.has_all_white(dead)
-  if move.step.begins() {
-    round_has_ended(move.before)
-  } else if move.step.ends_marking() {
+  token_is_kept(transition)
+  stays_cut_off(transition, dead)
+  prove transition.after.has_all_white(dead)
+  if transition.step.begins() {
+    round_has_ended(transition.before)
+  } else if transition.step.ends_marking() {
     // Every node is in the round, so one that avoids the doomed group has its members white.
-    prove every node in move.after.nodes { node.phase != :idle }
-  } else if not move.before.is_marking() {
-    prove every node in move.after.nodes {
+    prove every node in transition.after.nodes { node.phase != :idle }
+  } else if not transition.before.is_marking() {
+    prove every node in transition.after.nodes {
       every object: Address {
-        if node.has_object(object) { move.after.is_taken(object) }
+        if node.has_object(object) { transition.after.is_taken(object) }
       }
     } by {
-      counted_where_it_lives(move.after, object)
+      counted_where_it_lives(transition.after, object)
     }
   }
 }
 
 // An export is only dropped if its address is cut off.
-proof fn was_private(move: Move, marks: Marks, object: Address) {
-  dead = move.before.dead(marks)
+proof fn was_private(transition: Transition, marks: Marks, object: Address) {
+  dead = transition.before.dead(marks)
 
-  require move.is_orderly(), move.step.logs_mail(), move.after.is_unexported(object)
-  require move.before.is_safe(marks), move.before.matches_mail_logs(dead)
+  require transition.is_orderly(),
+    transition.step.logs_mail(),
+    transition.after.is_unexported(object)
+  require transition.before.is_safe(marks), transition.before.matches_mail_logs(dead)
 
-  claim move.before.mails_home(object) and move.before.others_avoid(object, dead)
+  claim transition.before.mails_home(object) and transition.before.others_avoid(object, dead)
 
-  if not move.before.is_unexported(object) {
-    prove object.node == move.id() and move.step.may_sweep(object)
-    prove move.before.fits_node(move.step.before) and not move.before.is_marking()
-    prove dead.has(object) and move.before.is_only_condemned_at_home(object)
-    prove every packet in move.before.in_transit { not packet.refers_to(object) }
-    prove times_mailed(move.before.in_transit, object) == 0
+  if not transition.before.is_unexported(object) {
+    prove object.node == transition.id() and transition.step.may_sweep(object)
+    prove transition.before.fits_node(transition.step.before) and not transition.before.is_marking()
+    prove dead.has(object) and transition.before.is_only_condemned_at_home(object)
+    prove every packet in transition.before.in_transit { not packet.refers_to(object) }
+    prove times_mailed(transition.before.in_transit, object) == 0
   }
 }
 
-proof fn stays_private(move: Move, dead: Group, object: Address) {
-  require move.is_orderly(), move.step.marks_soundly(), move.before.is_cut_off(dead)
-  require move.before.mails_home(object), move.before.others_avoid(object, dead)
-  require move.after.is_unexported(object)
-  claim move.after.mails_home(object) and move.after.others_avoid(object, dead)
+proof fn stays_private(transition: Transition, dead: Group, object: Address) {
+  require transition.is_orderly(),
+    transition.step.marks_soundly(),
+    transition.before.is_cut_off(dead)
+  require transition.before.mails_home(object), transition.before.others_avoid(object, dead)
+  require transition.after.is_unexported(object)
+  claim transition.after.mails_home(object) and transition.after.others_avoid(object, dead)
 
-  (step, group) = (move.step, with_member(dead, object))
-  prove times_mailed(move.after.in_transit, object)
-    == times_mailed(move.before.in_transit, object)
+  (step, group) = (transition.step, with_member(dead, object))
+  prove times_mailed(transition.after.in_transit, object)
+    == times_mailed(transition.before.in_transit, object)
       + times_mailed(step.sent, object)
       - (step.input?.times_in_mail(object) else 0)
 
-  if move.id() != object.node {
+  if transition.id() != object.node {
     prove step.before.knows(group) and step.before.avoids(group)
     prove if step.input is some(packet) { packet.avoids(group) }
     prove every packet in step.sent { not packet.refers_to(object) }
@@ -163,27 +174,27 @@ proof fn avoided_with_next(world: World, dead: Group, next_dead: Group, object: 
   claim world.others_avoid(object, next_dead)
 }
 
-proof fn freed_is_unreachable(move: Move, marks: Marks, object: Address) {
-  dead = move.before.dead(marks)
+proof fn freed_is_unreachable(transition: Transition, marks: Marks, object: Address) {
+  dead = transition.before.dead(marks)
 
-  require move.is_orderly(), move.step.marks_soundly()
-  require move.before.is_safe(marks), move.before.matches_mail_logs(dead)
-  require move.step.may_sweep(object) or move.step.discards(object)
+  require transition.is_orderly(), transition.step.marks_soundly()
+  require transition.before.is_safe(marks), transition.before.matches_mail_logs(dead)
+  require transition.step.may_sweep(object) or transition.step.discards(object)
 
-  claim not move.after.can_reach(object)
+  claim not transition.after.can_reach(object)
 
   group = with_member(dead, object)
-  prove move.before.is_cut_off(dead)
-  prove every node in move.after.nodes { node.avoids(dead) }
-  prove every packet in move.after.in_transit { packet.avoids(dead) }
-  if move.step.may_sweep(object) {
-    prove move.before.fits_node(move.step.before) and dead.has(object)
+  prove transition.before.is_cut_off(dead)
+  prove every node in transition.after.nodes { node.avoids(dead) }
+  prove every packet in transition.after.in_transit { packet.avoids(dead) }
+  if transition.step.may_sweep(object) {
+    prove transition.before.fits_node(transition.step.before) and dead.has(object)
   } else {
-    prove move.before.is_unexported(object)
-    prove move.before.mails_home(object) and move.before.others_avoid(object, dead)
-    prove every packet in move.before.in_transit { packet.times_in_mail(object) == 0 }
-    prove not move.after.is_root(object)
+    prove transition.before.is_unexported(object)
+    prove transition.before.mails_home(object) and transition.before.others_avoid(object, dead)
+    prove every packet in transition.before.in_transit { packet.times_in_mail(object) == 0 }
+    prove not transition.after.is_root(object)
   }
 
-  sealed_is_unreachable(move.after, group)
+  sealed_is_unreachable(transition.after, group)
 }

@@ -72,11 +72,11 @@ internal spec fn Step.receives_for(self, round: Int) -> Bool {
 }
 
 internal spec fn Step.keeps_protocol(self) -> Bool {
-  @moves_in_order() and @counts_shares() and @carries_token() and @counts_messages()
+  @changes_phase_in_order() and @counts_shares() and @carries_token() and @counts_messages()
 }
 
-// A node goes from idle to marking, to sweeping and back, and each move has its cause.
-internal spec fn Step.moves_in_order(self) -> Bool {
+// A node goes from idle to marking, to sweeping and back, and each change has its cause.
+internal spec fn Step.changes_phase_in_order(self) -> Bool {
   @after.id == @before.id
     and @after.node_count == @before.node_count
     and (if @joins() {

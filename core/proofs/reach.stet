@@ -88,18 +88,21 @@ proof fn no_path_enters(world: World, group: Group, links: Int) {
   if links > 0 { no_path_enters(world, group, links - 1) }
 }
 
-proof fn stays_cut_off(move: Move, group: Group) {
-  require move.is_orderly(), move.step.marks_soundly(), move.before.is_cut_off(group)
-  require move.after.has_no_duplicates()
-  claim move.after.is_cut_off(move.after.remnant_of(group)) and move.step.leaves_white(group)
+proof fn stays_cut_off(transition: Transition, group: Group) {
+  require transition.is_orderly(),
+    transition.step.marks_soundly(),
+    transition.before.is_cut_off(group)
+  require transition.after.has_no_duplicates()
+  claim transition.after.is_cut_off(transition.after.remnant_of(group))
+    and transition.step.leaves_white(group)
 
-  prove every node in move.after.nodes { node.avoids(group) }
-  prove every packet in move.after.in_transit { packet.avoids(group) }
-  prove every node in move.after.nodes {
+  prove every node in transition.after.nodes { node.avoids(group) }
+  prove every packet in transition.after.in_transit { packet.avoids(group) }
+  prove every node in transition.after.nodes {
     every source: Address {
-      if node.has_object(source) { move.after.is_taken(source) }
+      if node.has_object(source) { transition.after.is_taken(source) }
     }
   } by {
-    counted_where_it_lives(move.after, source)
+    counted_where_it_lives(transition.after, source)
   }
 }

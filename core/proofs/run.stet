@@ -2,26 +2,30 @@
 
 part of world
 
-pub spec data Run { states: List<World>, moves: List<Move> }
+pub spec data Run { states: List<World>, transitions: List<Transition> }
 
 pub spec fn Run.is_lawful(self) -> Bool {
-  @states.size == @moves.size + 1
+  @states.size == @transitions.size + 1
     and @states[0].is_new()
-    and every at, move in @moves { move.leads(@states[at], @states[at + 1]) }
+    and every at, transition in @transitions { transition.leads(@states[at], @states[at + 1]) }
 }
 
 spec fn Run.counts_at(self, at: Int) -> Counts {
-  require 0 <= at <= @moves.size, @states.size > 0
+  require 0 <= at <= @transitions.size, @states.size > 0
   decreases at
 
-  if at == 0 { @states[0].first_counts() } else { @moves[at - 1].next_counts(@counts_at(at - 1)) }
+  if at == 0 {
+    @states[0].first_counts()
+  } else {
+    @transitions[at - 1].next_counts(@counts_at(at - 1))
+  }
 }
 
 spec fn Run.marks_at(self, at: Int) -> Marks {
-  require 0 <= at <= @moves.size
+  require 0 <= at <= @transitions.size
   decreases at
 
-  if at == 0 { first_marks() } else { @moves[at - 1].next_marks(@marks_at(at - 1)) }
+  if at == 0 { first_marks() } else { @transitions[at - 1].next_marks(@marks_at(at - 1)) }
 }
 
 proof fn sound_at(run: Run, at: Int) {
@@ -42,10 +46,10 @@ proof fn sound_at(run: Run, at: Int) {
     private_at_first(state)
   } else {
     sound_at(run, at - 1)
-    counts_are_kept(run.moves[at - 1], run.counts_at(at - 1))
-    nothing_is_duplicated(run.moves[at - 1], run.marks_at(at - 1))
-    safety_is_kept(run.moves[at - 1], run.marks_at(at - 1))
-    privacy_is_kept(run.moves[at - 1], run.marks_at(at - 1))
+    counts_are_kept(run.transitions[at - 1], run.counts_at(at - 1))
+    nothing_is_duplicated(run.transitions[at - 1], run.marks_at(at - 1))
+    safety_is_kept(run.transitions[at - 1], run.marks_at(at - 1))
+    privacy_is_kept(run.transitions[at - 1], run.marks_at(at - 1))
   }
 }
 
@@ -73,7 +77,7 @@ spec fn Run.is_safe_at(self, at: Int) -> Bool {
     and every object: Address {
       if frees(@states, at, object) or gives_up(@states, at, object) {
         not @states[at + 1].can_reach(object)
-          and (@moves[at].step.discards(object)
+          and (@transitions[at].step.discards(object)
             or (not state.can_reach(object) and state.has_marking_ended()))
       }
     }
@@ -89,12 +93,12 @@ proof fn guarantees_at(run: Run, at: Int) {
   prove every object: Address {
     if frees(run.states, at, object) or gives_up(run.states, at, object) {
       not run.states[at + 1].can_reach(object)
-        and (run.moves[at].step.discards(object)
+        and (run.transitions[at].step.discards(object)
           or (not state.can_reach(object) and any node in state.nodes { node.phase == :sweeping }))
     }
   } by {
-    only_garbage_is_freed(run.moves[at], run.marks_at(at), object)
+    only_garbage_is_freed(run.transitions[at], run.marks_at(at), object)
     sound_at(run, at + 1)
-    freed_is_unreachable(run.moves[at], run.marks_at(at), object)
+    freed_is_unreachable(run.transitions[at], run.marks_at(at), object)
   }
 }

@@ -144,7 +144,7 @@ spec fn left_white(reported: [Node<Int>]) -> Group {
   Group { members: all_addresses().filter(object => is_unreached(reported, object)) }
 }
 
-spec fn Move.next_reported(self, reported: List<Node<Int>>) -> List<Node<Int>> {
+spec fn Transition.next_reported(self, reported: List<Node<Int>>) -> List<Node<Int>> {
   if @step.begins() or @id() >= reported.size { return @after.nodes }
   if is_open(@step.after) or @step.gives_up_token() {
     reported.with_item_at(@id(), @step.after)
@@ -155,75 +155,81 @@ spec fn Move.next_reported(self, reported: List<Node<Int>>) -> List<Node<Int>> {
 
 spec fn first_marks() -> Marks { Marks { reported: [], doomed: Group { members: [] } } }
 
-spec fn Move.next_marks(self, marks: Marks) -> Marks {
+spec fn Transition.next_marks(self, marks: Marks) -> Marks {
   reported = @next_reported(marks.reported)
   doomed = if @step.ends_marking() { left_white(reported) } else { @after.remnant_of(marks.doomed) }
   Marks { reported, doomed }
 }
 
-proof fn safety_is_kept(move: Move, marks: Marks) {
-  require move.is_lawful(),
-    move.before.is_orderly(),
-    move.after.is_orderly(),
-    move.before.is_safe(marks)
-  require move.before.is_marking() or move.before.is_quiet()
-  require move.after.is_marking() or move.after.is_quiet()
-  require move.after.has_no_duplicates()
-  claim move.after.is_safe(move.next_marks(marks))
+proof fn safety_is_kept(transition: Transition, marks: Marks) {
+  require transition.is_lawful(),
+    transition.before.is_orderly(),
+    transition.after.is_orderly(),
+    transition.before.is_safe(marks)
+  require transition.before.is_marking() or transition.before.is_quiet()
+  require transition.after.is_marking() or transition.after.is_quiet()
+  require transition.after.has_no_duplicates()
+  claim transition.after.is_safe(transition.next_marks(marks))
 
-  token_is_kept(move)
-  reported = move.next_reported(marks.reported)
-  if move.step.begins() {
-    marking_begins(move)
-  } else if move.before.is_marking() {
-    reports_are_followed(move, marks.reported)
-    batches_are_delivered(move, marks.reported, reported)
-    notes_are_delivered(move, marks.reported, reported)
+  token_is_kept(transition)
+  reported = transition.next_reported(marks.reported)
+  if transition.step.begins() {
+    marking_begins(transition)
+  } else if transition.before.is_marking() {
+    reports_are_followed(transition, marks.reported)
+    batches_are_delivered(transition, marks.reported, reported)
+    notes_are_delivered(transition, marks.reported, reported)
     prove every group: Group {
-      if move.after.will_miss(reported, group) { move.after.keeps_out_of(reported, group) }
+      if transition.after.will_miss(reported, group) {
+        transition.after.keeps_out_of(reported, group)
+      }
     } by {
-      keeps_out(move, marks.reported, group)
+      keeps_out(transition, marks.reported, group)
     }
 
-    if move.step.ends_marking() { marking_ends(move.after, reported) }
+    if transition.step.ends_marking() { marking_ends(transition.after, reported) }
   } else {
-    sweeping_goes_on(move, marks.doomed)
+    sweeping_goes_on(transition, marks.doomed)
   }
 }
 
-proof fn marking_begins(move: Move) {
-  require move.is_orderly(), move.step.marks_soundly(), move.step.begins()
-  claim move.after.marks_safely(move.after.nodes)
+proof fn marking_begins(transition: Transition) {
+  require transition.is_orderly(), transition.step.marks_soundly(), transition.step.begins()
+  claim transition.after.marks_safely(transition.after.nodes)
 
-  token_is_kept(move)
-  prove every id in 0..move.after.nodes.size { move.after.has_joined(id) == (id == move.id()) }
-  prove move.after.delivers_batches(move.after.nodes)
-  prove move.after.delivers_notes(move.after.nodes)
+  token_is_kept(transition)
+  prove every id in 0..transition.after.nodes.size {
+    transition.after.has_joined(id) == (id == transition.id())
+  }
+
+  prove transition.after.delivers_batches(transition.after.nodes)
+  prove transition.after.delivers_notes(transition.after.nodes)
 }
 
-// A move in a round that's still marking.
-spec fn Move.marks_on(self) -> Bool {
+// A transition in a round that's still marking.
+spec fn Transition.marks_on(self) -> Bool {
   @is_orderly()
     and @step.marks_soundly()
     and @before.is_marking()
     and @after.round() == @before.round()
 }
 
-proof fn reports_are_followed(move: Move, reported: List<Node<Int>>) {
-  require move.marks_on(), move.before.follows_reports(reported)
+proof fn reports_are_followed(transition: Transition, reported: List<Node<Int>>) {
+  require transition.marks_on(), transition.before.follows_reports(reported)
 
-  next = move.next_reported(reported)
-  claim move.after.follows_reports(next)
+  next = transition.next_reported(reported)
+  claim transition.after.follows_reports(next)
   claim every group: Group {
-    if move.after.will_miss(next, group) { move.before.will_miss(reported, group) }
+    if transition.after.will_miss(next, group) { transition.before.will_miss(reported, group) }
   }
 
-  claim move.before.remembers(reported, next)
+  claim transition.before.remembers(reported, next)
 
-  prove move.before.fits_node(move.step.before) and move.after.fits_node(move.step.after)
-  step = move.step
-  if move.before.has_joined(move.id()) {
-    was = reported[move.id()]
+  prove transition.before.fits_node(transition.step.before)
+    and transition.after.fits_node(transition.step.after)
+  step = transition.step
+  if transition.before.has_joined(transition.id()) {
+    was = reported[transition.id()]
     prove follows_report(step.before, was) and step.before.phase == :marking and not step.joins()
     prove step.after.remembers(was) and step.after.spares_as_much(was)
     prove every group: Group {
@@ -237,87 +243,100 @@ proof fn reports_are_followed(move: Move, reported: List<Node<Int>>) {
     }
   }
 
-  prove if move.after.has_joined(move.id()) { follows_report(step.after, next[move.id()]) }
+  prove if transition.after.has_joined(transition.id()) {
+    follows_report(step.after, next[transition.id()])
+  }
 }
 
 // A node that takes in a batch has joined its round, and its ledger is open.
-proof fn batch_is_heard(move: Move, next: [Node<Int>]) {
-  require move.marks_on(), move.after.follows_reports(next)
-  claim if move.step.input is some(packet) and packet.is_batch() {
-    packet.to == move.id()
-      and move.after.has_joined(move.id())
-      and identical(next[move.id()], move.step.after)
-      and move.step.hears_input()
+proof fn batch_is_heard(transition: Transition, next: [Node<Int>]) {
+  require transition.marks_on(), transition.after.follows_reports(next)
+  claim if transition.step.input is some(packet) and packet.is_batch() {
+    packet.to == transition.id()
+      and transition.after.has_joined(transition.id())
+      and identical(next[transition.id()], transition.step.after)
+      and transition.step.hears_input()
   }
 
-  prove move.before.fits_node(move.step.before) and move.after.fits_node(move.step.after)
-  prove if move.step.input is some(packet) { move.before.fits_packet(packet) }
+  prove transition.before.fits_node(transition.step.before)
+    and transition.after.fits_node(transition.step.after)
+  prove if transition.step.input is some(packet) { transition.before.fits_packet(packet) }
 }
 
-proof fn batches_are_delivered(move: Move, reported: [Node<Int>], next: [Node<Int>]) {
-  require move.marks_on(), move.before.delivers_batches(reported), move.after.follows_reports(next)
-  require move.before.remembers(reported, next)
-  claim move.after.delivers_batches(next)
+proof fn batches_are_delivered(transition: Transition, reported: [Node<Int>], next: [Node<Int>]) {
+  require transition.marks_on(),
+    transition.before.delivers_batches(reported),
+    transition.after.follows_reports(next)
+  require transition.before.remembers(reported, next)
+  claim transition.after.delivers_batches(next)
 
-  prove move.before.fits_node(move.step.before) and move.after.fits_node(move.step.after)
+  prove transition.before.fits_node(transition.step.before)
+    and transition.after.fits_node(transition.step.after)
 
-  batch_is_heard(move, next)
+  batch_is_heard(transition, next)
   prove every target: Address {
-    times_batched(move.after.in_transit, target)
-      == times_batched(move.before.in_transit, target)
-        + times_batched(move.step.sent, target)
-        - (move.step.input?.times_in_batch(target) else 0)
+    times_batched(transition.after.in_transit, target)
+      == times_batched(transition.before.in_transit, target)
+        + times_batched(transition.step.sent, target)
+        - (transition.step.input?.times_in_batch(target) else 0)
   }
 
   prove every target: Address {
-    if move.before.is_accounted_for(reported, target) or times_batched(move.step.sent, target) > 0 {
-      move.after.is_accounted_for(next, target)
+    if transition.before.is_accounted_for(reported, target)
+        or times_batched(transition.step.sent, target) > 0 {
+      transition.after.is_accounted_for(next, target)
     }
   }
 }
 
-proof fn notes_are_delivered(move: Move, reported: [Node<Int>], next: [Node<Int>]) {
-  require move.marks_on(), move.before.delivers_notes(reported), move.after.follows_reports(next)
-  require move.before.remembers(reported, next)
-  claim move.after.delivers_notes(next)
+proof fn notes_are_delivered(transition: Transition, reported: [Node<Int>], next: [Node<Int>]) {
+  require transition.marks_on(),
+    transition.before.delivers_notes(reported),
+    transition.after.follows_reports(next)
+  require transition.before.remembers(reported, next)
+  claim transition.after.delivers_notes(next)
 
-  prove move.before.fits_node(move.step.before) and move.after.fits_node(move.step.after)
+  prove transition.before.fits_node(transition.step.before)
+    and transition.after.fits_node(transition.step.after)
 
-  batch_is_heard(move, next)
+  batch_is_heard(transition, next)
   prove every from: u32 {
     every note: Note {
-      times_noted(move.after.in_transit, from, note)
-        == times_noted(move.before.in_transit, from, note)
-          + times_noted(move.step.sent, from, note)
-          - (move.step.input?.times_in_notes(from, note) else 0)
+      times_noted(transition.after.in_transit, from, note)
+        == times_noted(transition.before.in_transit, from, note)
+          + times_noted(transition.step.sent, from, note)
+          - (transition.step.input?.times_in_notes(from, note) else 0)
     }
   }
 
   prove every from: u32 {
     every note: Note {
-      if move.before.is_note_accounted_for(reported, from, note)
-          or times_noted(move.step.sent, from, note) > 0 {
-        move.after.is_note_accounted_for(next, from, note)
+      if transition.before.is_note_accounted_for(reported, from, note)
+          or times_noted(transition.step.sent, from, note) > 0 {
+        transition.after.is_note_accounted_for(next, from, note)
       }
     }
   }
 }
 
-proof fn keeps_out(move: Move, reported: List<Node<Int>>, group: Group) {
-  next = move.next_reported(reported)
+proof fn keeps_out(transition: Transition, reported: List<Node<Int>>, group: Group) {
+  next = transition.next_reported(reported)
 
-  require move.marks_on(), move.before.follows_reports(reported)
-  require move.before.keeps_out_of(reported, group), move.after.will_miss(next, group)
+  require transition.marks_on(), transition.before.follows_reports(reported)
+  require transition.before.keeps_out_of(reported, group), transition.after.will_miss(next, group)
 
-  claim move.after.keeps_out_of(next, group)
+  claim transition.after.keeps_out_of(next, group)
 
-  step = move.step
-  prove move.before.fits_node(step.before) and move.after.fits_node(step.after)
-  if move.after.has_joined(move.id()) {
-    prove next[move.id()].will_miss(group)
+  step = transition.step
+  prove transition.before.fits_node(step.before) and transition.after.fits_node(step.after)
+  if transition.after.has_joined(transition.id()) {
+    prove next[transition.id()].will_miss(group)
     prove step.before.knows(group) and step.before.avoids(group)
-    prove if step.input is some(packet) { move.before.fits_packet(packet) and packet.avoids(group) }
-    prove node_keeps_out_of(step.after, next[move.id()], group)
+    prove if step.input is some(packet) {
+      transition.before.fits_packet(packet) and packet.avoids(group)
+    }
+
+    prove node_keeps_out_of(step.after, next[transition.id()], group)
   }
 }
 
@@ -398,36 +417,40 @@ proof fn marking_ends(world: World, reported: [Node<Int>]) {
   prove every object: Address { world.is_only_condemned_at_home(object) }
 }
 
-proof fn sweeping_goes_on(move: Move, doomed: Group) {
-  require move.is_orderly(), move.step.marks_soundly(), move.after.round() == move.before.round()
-  require move.before.is_quiet(), move.after.is_quiet(), move.before.sweeps_safely(doomed)
-  require move.after.has_no_duplicates()
-  claim move.after.sweeps_safely(move.after.remnant_of(doomed))
+proof fn sweeping_goes_on(transition: Transition, doomed: Group) {
+  require transition.is_orderly(),
+    transition.step.marks_soundly(),
+    transition.after.round() == transition.before.round()
+  require transition.before.is_quiet(),
+    transition.after.is_quiet(),
+    transition.before.sweeps_safely(doomed)
+  require transition.after.has_no_duplicates()
+  claim transition.after.sweeps_safely(transition.after.remnant_of(doomed))
 
-  stays_cut_off(move, doomed)
-  prove not move.step.joins() and move.step.after.spares_as_much(move.step.before)
-  prove move.step.after.is_settled()
-  prove every object: Address { move.after.is_only_condemned_at_home(object) } by {
-    prove move.before.is_only_condemned_at_home(object)
+  stays_cut_off(transition, doomed)
+  prove not transition.step.joins() and transition.step.after.spares_as_much(transition.step.before)
+  prove transition.step.after.is_settled()
+  prove every object: Address { transition.after.is_only_condemned_at_home(object) } by {
+    prove transition.before.is_only_condemned_at_home(object)
   }
 
-  prove every node in move.after.nodes {
+  prove every node in transition.after.nodes {
     every object: Address {
-      if node.condemns(object) { doomed.has(object) and move.after.is_taken(object) }
+      if node.condemns(object) { doomed.has(object) and transition.after.is_taken(object) }
     }
   } by {
-    prove move.before.is_only_condemned_at_home(object)
+    prove transition.before.is_only_condemned_at_home(object)
   }
 }
 
-proof fn only_garbage_is_freed(move: Move, marks: Marks, object: Address) {
-  require move.is_lawful(), move.before.is_orderly(), move.before.is_safe(marks)
-  claim if (move.before.has_object(object) and not move.after.has_object(object))
-      or (move.before.is_taken(object) and not move.after.is_taken(object)) {
-    move.step.discards(object)
-      or (not move.before.can_reach(object) and move.step.may_sweep(object))
+proof fn only_garbage_is_freed(transition: Transition, marks: Marks, object: Address) {
+  require transition.is_lawful(), transition.before.is_orderly(), transition.before.is_safe(marks)
+  claim if (transition.before.has_object(object) and not transition.after.has_object(object))
+      or (transition.before.is_taken(object) and not transition.after.is_taken(object)) {
+    transition.step.discards(object)
+      or (not transition.before.can_reach(object) and transition.step.may_sweep(object))
   }
 
-  copies_after(move, object)
-  if not move.before.is_marking() { sealed_is_unreachable(move.before, marks.doomed) }
+  copies_after(transition, object)
+  if not transition.before.is_marking() { sealed_is_unreachable(transition.before, marks.doomed) }
 }
