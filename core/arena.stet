@@ -50,7 +50,8 @@ pub type Arena<T: Owned> {
   // room are kept, so that no other object gets its address, and it can always come back.
   pub readonly natives: List<u64> = [],
   pub readonly absent: List<u64> = [],
-  // The slots of the guests that live here, and of those that have left since the last `tidy`.
+  // The slots of the guests that live here, and those that are still kept for guests that have
+  // left.
   pub readonly guests: Map<Address, u32> = Map(),
   former_guests: Map<Address, u32> = Map(),
   free_slots: List<u32> = [],
@@ -342,9 +343,8 @@ pub fn Arena.free_guest(edit self, address: Address) {
   @recycle(slot else panic("a guest was freed twice"))
 }
 
-// Frees the slots that guests have left.
-pub fn Arena.tidy(edit self) {
-  claim @is_tidied_from(old self)
+pub fn Arena.free_former_guest_slots(edit self) {
+  claim @has_same_objects_as(old self)
 
   while not @former_guests.is_empty() {
     @free_guest(@former_guests.key_at(@former_guests.size - 1))
@@ -353,7 +353,7 @@ pub fn Arena.tidy(edit self) {
 
 // Each round copies the map of guests, which would cost as much as when it was at its largest.
 pub fn Arena.shrink_guests(edit self) {
-  claim @is_tidied_from(old self)
+  claim @has_same_objects_as(old self)
 
   @guests.shrink_to_fit()
 }
@@ -392,7 +392,7 @@ inline fn Arena.recycle(edit self, slot: u32) {
 
 // Drops the value of an object that's moving away, empties its fields and returns what they held.
 // Its slot stays as it is otherwise, since marking may be about to scan it.
-pub fn Arena.remove(edit self, address: Address) -> List<Address> {
+pub fn Arena.vacate(edit self, address: Address) -> List<Address> {
   claim (old self).is_local(address) and not @is_local(address)
   claim (old self).slot_of(address) is some(slot) and result == (old self).fields_in(slot)
   claim @has_moved(old self, address, lost: result, gained: [])

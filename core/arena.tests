@@ -74,8 +74,8 @@ test "a native that leaves keeps its address, and comes back to the same slot" {
   var arena = Arena<Int>.new(0)
   address = Address { node: 0, slot: arena.allocate(7, 2) }
   arena.set_field(address.slot, 1, neighbor)
-  expect arena.remove(address) == [nowhere, neighbor]
-  arena.tidy()
+  expect arena.vacate(address) == [nowhere, neighbor]
+  arena.free_former_guest_slots()
   expect arena.find(address) is none and arena.has(address.slot) and arena.object_count == 0
   expect arena.allocate(8, 2) != address.slot
   expect not arena.can_admit(address, 3)
@@ -89,7 +89,7 @@ test "freeing an absent native's slot frees no object" {
   var arena = Arena<Int>.new(0)
   address = Address { node: 0, slot: arena.allocate(7, 2) }
   _ = arena.allocate(8, 0)
-  _ = arena.remove(address)
+  _ = arena.vacate(address)
   arena.free(address.slot)
   expect arena.object_count == 1 and not arena.can_admit(address, 2)
   expect arena.allocate(9, 2) == address.slot and arena.fields.size == 2
@@ -110,13 +110,13 @@ test "guests that come and go need no more memory" {
   var arena = Arena<Int>.new(0)
   for visit in 0..10 {
     _ = arena.admit(neighbor, visit, [neighbor])
-    _ = arena.remove(neighbor)
+    _ = arena.vacate(neighbor)
   }
 
   for slot in 0..10 {
-    arena.tidy()
+    arena.free_former_guest_slots()
     _ = arena.admit(Address { node: 1, slot: u32(slot) }, slot, [neighbor])
-    _ = arena.remove(Address { node: 1, slot: u32(slot) })
+    _ = arena.vacate(Address { node: 1, slot: u32(slot) })
   }
 
   expect arena.spans.size == 1 and arena.fields.size == 1 and arena.object_count == 0
@@ -136,7 +136,7 @@ test "a native's own fields never make it linked, or hide a link, though it leav
   expect arena.is_linked(ring.slot) == is_held
   arena.set_field(ring.slot, 0, nowhere)
   expect arena.is_linked(ring.slot) == is_held
-  fields = arena.remove(ring)
+  fields = arena.vacate(ring)
   expect arena.is_linked(ring.slot) == is_held
   _ = arena.admit(ring, 1, fields)
   expect arena.is_linked(ring.slot) == is_held
@@ -161,6 +161,6 @@ test "a native is linked for as long as another object here has it in a field" {
 
   _ = arena.admit(neighbor, 3, [target])
   expect arena.is_linked(target.slot)
-  if each(false, true) { _ = arena.remove(neighbor) } else { arena.free_guest(neighbor) }
+  if each(false, true) { _ = arena.vacate(neighbor) } else { arena.free_guest(neighbor) }
   expect not arena.is_linked(target.slot)
 }

@@ -52,7 +52,7 @@ pub fn Cluster.share(edit self, handle: Handle, from: Size, to: Size) -> Handle 
   @launch_packets(from)
   @nodes[from].send(to, [handle])
   for packet in @nodes[from].take_packets() { @deliver(packet) }
-  (@nodes[to].newest_mail() else panic("it was just delivered")).handles[0]
+  (@nodes[to].take_newest_mail() else panic("it was just delivered")).handles[0]
 }
 
 // Lets one tick pass: packets that are due arrive, and each node does a slice of the round.

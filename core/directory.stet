@@ -25,15 +25,20 @@ pub fn Directory.new(node: u32) -> Directory { Directory { node } }
 pub fn Directory.size(self) -> Int { @stops.size + @waiting.size }
 
 // Records that an object has arrived on this node.
-pub fn Directory.arrive(edit self, slot: u32, moves: Size) {
-  @stops[slot] = Stop { node: @node, moves }
-}
+pub fn Directory.arrive(edit self, slot: u32, moves: Size) { @set_stop_here(slot, moves) }
 
 // Records that an object is leaving this node, and returns its count with that move.
 pub fn Directory.depart(edit self, slot: u32) -> Size {
   moves = @stops.get(slot)?.moves else 0
-  @arrive(slot, moves)
+
+  // On its first move, the stop may be that of an earlier object in the slot. Mail would go there
+  // in vain, when it should wait here for news.
+  @set_stop_here(slot, moves)
   moves + 1
+}
+
+fn Directory.set_stop_here(edit self, slot: u32, moves: Size) {
+  @stops[slot] = Stop { node: @node, moves }
 }
 
 // Records that a native has arrived on another node. Returns false if later news has come already.

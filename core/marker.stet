@@ -102,11 +102,11 @@ pub fn Marker.is_finished(self) -> Bool {
 pub fn Marker.may_scan(self, object: Address) -> Bool {
   claim result == (@white_slot(object) is not none or @has_grey())
 
-  if object.node == @node { return @is_white(object.slot) or @has_grey() }
+  if object.node == @node { return @is_white_native(object.slot) or @has_grey() }
   @has_grey() or (@guests.has(object) and not @peers[object.node].found.has(object.slot))
 }
 
-inline fn Marker.is_white(self, slot: u32) -> Bool { slot_bits.has(@white, slot) }
+inline fn Marker.is_white_native(self, slot: u32) -> Bool { slot_bits.has(@white, slot) }
 
 // Records that an object is in use. This only queues work, and never scans or sends.
 pub inline fn Marker.shade(edit self, target: Address) {
@@ -128,7 +128,7 @@ pub inline fn Marker.shade_all(edit self, targets: [Address]) {
 pub inline fn Marker.shade_local(edit self, slot: u32) {
   claim @is_shaded_from(old self, [Address { node: @node, slot }])
 
-  if @is_white(slot) {
+  if @is_white_native(slot) {
     slot_bits.remove(edit @white, slot)
     @grey.push(slot)
   } else if slot_bits.has(@unfound, slot) {
@@ -155,7 +155,7 @@ inline fn Marker.shade_remote(edit self, target: Address) {
 
 // An object was in just one place as the round began, so at most one node can say that it has it.
 pub fn Marker.can_be_hosted(self, slot: u32) -> Bool {
-  not @is_white(slot) and not @hosts.has(slot)
+  not @is_white_native(slot) and not @hosts.has(slot)
 }
 
 // Records where some absent natives live, and tells their host of those that marking has found.

@@ -100,7 +100,7 @@ test "guests are marked without messages, and each one's home is told once" {
 fn arena_with_absent(count: Size) -> Arena<Int> {
   var arena = Arena<Int>.new(0)
   for name in 0..count {
-    _ = arena.remove(Address { node: 0, slot: arena.allocate(name, 0) })
+    _ = arena.vacate(Address { node: 0, slot: arena.allocate(name, 0) })
   }
 
   arena

@@ -44,7 +44,7 @@ pub fn Node.move(edit self, to: Size, objects: [Handle], body: [u8] = []) {
   }
 
   // Marking may still scan their slots, so during a round this waits for the end of the sweep.
-  if @phase == :idle { @arena.tidy() }
+  if @phase == :idle { @arena.free_former_guest_slots() }
   prove every group: Group {
     if (old self).is_clear_of(group) { @avoids(group) }
   }
@@ -80,7 +80,7 @@ fn Node.depart(edit self, address: Address, slot: u32) -> Traveler {
 
   codec = @codec else panic("a node needs a codec to move objects")
   value = codec.encode(@arena.value(slot))
-  fields = @arena.remove(address)
+  fields = @arena.vacate(address)
   proof marker.moving(@marker, old @arena, @arena, address, fields, [])
 
   // As in `store`, marking has to follow the fields as they were when the node joined the round.

@@ -281,7 +281,8 @@ fn Node.post_letter(edit self, to: Size, take letter: Letter) {
 // Returns the mail that has waited longest since it arrived.
 pub fn Node.next_mail(edit self) -> Mail? { @inbox.pop_front() }
 
-internal fn Node.newest_mail(edit self) -> Mail? { @inbox.pop_back() }
+// Removes the mail that arrived last, and leaves the rest in order.
+internal fn Node.take_newest_mail(edit self) -> Mail? { @inbox.pop_back() }
 
 // Returns the packet's size.
 fn Node.post(edit self, to: Size, take content: Content) -> Size {

@@ -60,7 +60,9 @@ pub fn Node.work(edit self, budget: Size) {
   claim (old self).object_count() - @object_count() <= budget
 
   if not @has_work() { return }
-  if @phase == :marking { @mark(budget) } else { @sweep(budget) }
+  if @phase == :marking { return @mark(budget) }
+  @sweep(budget)
+  if @marker.is_swept() { @finish_round() }
 }
 
 // Whether a node that follows these rules could have sent this message to us now.
@@ -339,9 +341,22 @@ fn Node.sweep(edit self, budget: Size) {
 
   @tally.freed += @marker.sweep(edit @arena, edit @mail_log, budget)
   prove @step_from(old self, none).invents_nothing() and @step_from(old self, none).logs_mail()
-  if not @marker.is_swept() { return }
+}
+
+// Ends this node's part in the round, and sends the coordinator its share of the report.
+fn Node.finish_round(edit self) {
+  proved require @phase == :sweeping and @marker.is_swept() and @marker.is_finished()
+  claim (old @outgoing).is_prefix_of(@outgoing) and @step_from(old self, none).keeps_protocol()
+  claim @step_from(old self, none).marks_soundly()
+  claim @step_from(old self, none).tallies_objects()
+  claim @arena.has_same_objects_as(old @arena)
+  claim every group: Group {
+    (if (old self).avoids(group) { @avoids(group) })
+      and every packet in @step_from(old self, none).sent { packet.avoids(group) }
+  }
+
   @phase = :idle
-  @arena.tidy()
+  @arena.free_former_guest_slots()
   @arena.shrink_guests()
   @tally.kept += @arena.object_count + @net_departures
   if @id != coordinator { _ = @post(coordinator, :swept(@tally)) }

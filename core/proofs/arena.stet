@@ -168,7 +168,7 @@ spec fn Arena.has_recycled(self, earlier: Arena<T>, slot: u32) -> Bool {
     }
 }
 
-pub spec fn Arena.is_tidied_from(self, earlier: Arena<T>) -> Bool {
+pub spec fn Arena.has_same_objects_as(self, earlier: Arena<T>) -> Bool {
   @node == earlier.node
     and @object_count == earlier.object_count
     and @keeps_objects_of(earlier)

@@ -17,7 +17,7 @@ pub spec fn Marker.white_slot(self, object: Address) -> u32? {
   if @has_found(object) { none } else { @guests.get(object) }
 }
 
-pub spec fn Marker.is_unmarked(self, object: Address) -> Bool { @white_slot(object) is not none }
+pub spec fn Marker.is_white(self, object: Address) -> Bool { @white_slot(object) is not none }
 
 // Whether this is an absent native that marking hasn't reached, and that no node says it has.
 pub spec fn Marker.is_forsaken(self, object: Address) -> Bool {
@@ -110,7 +110,7 @@ spec fn Marker.has_only_objects_of<T: Owned>(self, arena: Arena<T>) -> Bool {
       if object.node == @node {
         @has_reached(object) or arena.owns(object.slot)
       } else {
-        not @is_unmarked(object) or arena.slot_of(object) == @white_slot(object)
+        not @is_white(object) or arena.slot_of(object) == @white_slot(object)
       }
     }
 }
@@ -181,7 +181,7 @@ pub spec fn Marker.is_marked_like(self, other: Marker) -> Bool {
 
 // Whether a sweep would free the object, or its address.
 pub spec fn Marker.condemns(self, object: Address) -> Bool {
-  @is_unmarked(object) or @is_forsaken(object)
+  @is_white(object) or @is_forsaken(object)
 }
 
 // Whether what has been freed is exactly what has stopped being condemned, apart from a forsaken
@@ -205,7 +205,7 @@ pub spec fn Marker.is_swept_from<T: Owned>(
           arena.slot_of(object) is none
         }
       } else {
-        @is_unmarked(object) == earlier.is_unmarked(object)
+        @is_white(object) == earlier.is_white(object)
           and @is_forsaken(object) == earlier.is_forsaken(object)
           and arena.slot_of(object) == earlier_arena.slot_of(object)
           and arena.is_local(object) == earlier_arena.is_local(object)

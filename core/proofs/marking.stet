@@ -53,7 +53,7 @@ internal spec fn Node.has_link(self, source: Address, target: Address) -> Bool {
 }
 
 // Whether the object lived here as the round began, and marking hasn't reached it.
-internal spec fn Node.is_white(self, object: Address) -> Bool { @marker.is_unmarked(object) }
+internal spec fn Node.is_white(self, object: Address) -> Bool { @marker.is_white(object) }
 
 // Whether the object is white, or has left this home and nothing has been heard of it.
 internal spec fn Node.condemns(self, object: Address) -> Bool { @marker.condemns(object) }
