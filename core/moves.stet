@@ -117,45 +117,6 @@ fn all_references(letter: Letter) -> List<Address> {
   references
 }
 
-fn Node.knows_errand(self, letter: Letter) -> Bool {
-  match letter.errand {
-    :plain => true
-    :move(travelers) => travelers.all(traveler => {
-      @may_exist(traveler.address)
-        and traveler.fields.all(field => field == nowhere or @may_exist(field))
-    })
-    :to_object(_) => not letter.references.is_empty()
-    :announce(arrivals) => arrivals.all(arrival => @arena.has(arrival.slot))
-  }
-}
-
-fn Node.expects_errand(self, letter: Letter) -> Bool {
-  match letter.errand {
-    :plain | :to_object(_) => true
-    :move(travelers) => {
-      // An object that's already here can't be on its way here too.
-      var seen = Set<Address>()
-      travelers.all(traveler => {
-        seen.add(traveler.address)
-          and @arena.can_admit(traveler.address, traveler.fields.size)
-          and traveler.moves <= largest_count
-      })
-    }
-    :announce(arrivals) => arrivals.all(arrival => arrival.moves <= largest_count)
-  }
-}
-
-// Returns the values of the objects that a message brings, or none if any can't be read.
-fn Node.decode_values(self, content: Content) -> List<T>? {
-  var values = List<T>()
-  if content is :mail(letter) and letter.errand is :move(travelers) {
-    codec = try @codec
-    for traveler in travelers { values.push(try codec.decode(traveler.value)) }
-  }
-
-  values
-}
-
 fn Node.admit_all(edit self, travelers: [Traveler], take values: List<T>) {
   require values.size == travelers.size
   proved require every traveler in travelers { traveler.address.node < @node_count }

@@ -4,7 +4,7 @@
 // packets from `take_packets` to their receivers' `receive`. They may take any time and arrive in
 // any order, but each has to arrive exactly once.
 
-part rounds, moves, routing, discards
+part rounds, receiving, moves, routing, discards
 part proofs/packet, proofs/protocol, proofs/marking, proofs/mail, proofs/tally
 
 import ./address { Address, Group, NodeCount, nowhere }
@@ -69,8 +69,7 @@ pub type Node<T: Owned> {
   // This node's share of the report. The coordinator adds the others' shares to its own.
   tally: Report = Report {},
   // The objects that have left since this node joined the round, less those that have arrived from
-  // nodes that had joined it. So an object counts as kept on the first node to have it in the
-  // round.
+  // nodes that had joined it. It's only for `kept_count`.
   net_departures: Int = 0,
   // On the coordinator, how many other nodes haven't said that they've swept.
   reports_due: Size = 0,
@@ -301,159 +300,3 @@ fn Node.post(edit self, to: Size, take content: Content) -> Size {
 
 // Hands over the packets that this node has made since the last call.
 pub fn Node.take_packets(edit self) -> List<Packet> { replace(edit @outgoing, []) }
-
-// Takes in a packet's bytes. One that's refused changes nothing. Once objects move, this can make
-// packets too.
-pub fn Node.receive(edit self, bytes: [u8]) fails BadPacket {
-  claim if fails { identical(self, old self) }
-  claim (old @outgoing).is_prefix_of(@outgoing)
-  claim @outgoing == old @outgoing
-    or (message_in(bytes).content is :mail(letter) and letter.errand != :plain)
-  claim every slot: u32 {
-    if Packet { to: @id, bytes }.refers_to(Address { node: @id, slot })
-        and not (old self).owns(Address { node: @id, slot }) {
-      fails
-    }
-  }
-
-  claim if succeeds and message_in(bytes).content is :mail(letter) {
-    @has_run_errand(old self, letter)
-  }
-
-  claim if succeeds {
-    @step_from(old self, Packet { to: @id, bytes }).keeps_protocol()
-  }
-
-  claim if succeeds {
-    @step_from(old self, Packet { to: @id, bytes }).marks_soundly()
-  }
-
-  claim if succeeds {
-    @step_from(old self, Packet { to: @id, bytes }).tallies_objects()
-  }
-
-  message = wire.decode(bytes) catch _ { fail BadPacket.malformed }
-  prove message_in(bytes) == message by { unfold message_in(bytes) }
-  if not @knows_addresses(message.content) { fail BadPacket.unknown_address }
-  if not @expects(message) { fail BadPacket.unexpected }
-  values = @decode_values(message.content) else fail BadPacket.malformed
-
-  // Any message can overtake the one that begins its round.
-  if message.round > @round { @join_round() }
-  spec joined = self
-  @accept(message, values, bytes)
-  proof joining_first(old self, @step_from(joined, Packet { to: @id, bytes }))
-  proof joining_then_accepting(old self, @step_from(joined, Packet { to: @id, bytes }))
-}
-
-fn Node.accept(edit self, take message: Message, take values: List<T>, bytes: [u8]) {
-  proved require message_in(bytes) == message and message.round <= @round
-  proved require if message.content is :batch(_) | :notes(_)
-      or (message.content is :mail(_) and message.round < @round) {
-    @phase == :marking and Packet { to: @id, bytes }.is_awaited_by(@round)
-  }
-
-  proved require @knows_addresses(message.content)
-  proved require if message.content is :sweep { @phase == :marking and message.round == @round }
-  proved require if message.content is :token(_) { @token is none }
-  proved require if message.content is :notes(notes) and notes.topic == :hosted {
-    every slot in notes.slots { @marker.can_be_hosted(slot) and @has_exported(slot) }
-  }
-
-  claim (old @outgoing).is_prefix_of(@outgoing)
-  claim every packet in @step_from(old self, none).sent { packet.is_mail() }
-  claim if message.content is :mail(letter) {
-    @has_run_errand(old self, letter)
-  } else {
-    identical(@handles, old @handles)
-      and identical(@arena, old @arena)
-      and @outgoing == old @outgoing
-  }
-
-  claim @step_from(old self, Packet { to: @id, bytes }).keeps_protocol()
-  claim @step_from(old self, Packet { to: @id, bytes }).marks_soundly()
-  claim @step_from(old self, Packet { to: @id, bytes }).tallies_objects()
-
-  match take message.content {
-    :mail(letter) => @accept_mail(message.round, letter, values, bytes)
-    :begin => {}
-    :batch(slots) => @accept_batch(slots)
-    :notes(notes) => @accept_notes(notes)
-    :token(token) => @token = token
-    :sweep => @phase = :sweeping
-    :swept(share) => @accept_share(share, bytes.size)
-  }
-}
-
-fn Node.knows_addresses(self, content: Content) -> Bool {
-  match content {
-    :mail(letter) => letter.from < @node_count
-      and letter.references.all(each => @may_exist(each))
-      and @knows_errand(letter)
-    :batch(slots) => slots.all(slot => @arena.has(slot))
-    :notes(notes) => notes.from < @node_count and notes.from != @id and @knows_slots(notes)
-    :token(token) => token.due.size == @node_count
-    :begin | :sweep | :swept(_) => true
-  }
-}
-
-fn Node.knows_slots(self, notes: Notes) -> Bool {
-  match notes.topic {
-    :hosted => notes.slots.all(slot => @arena.has(slot))
-    :in_use => notes.slots.all(slot => @arena.has_slot_for(Address { node: notes.from, slot }))
-  }
-}
-
-fn Node.may_exist(self, address: Address) -> Bool {
-  if address.node == @id { @arena.has(address.slot) } else { address.node < @node_count }
-}
-
-fn Node.accept_mail(
-  edit self,
-  round: Size,
-  take letter: Letter,
-  take values: List<T>,
-  bytes: [u8],
-) {
-  proved require message_in(bytes) == Message { round, content: :mail(letter) }
-  proved require round == @round or (round + 1 == @round and @phase == :marking)
-  proved require every traveler in travelers_in(letter) { traveler.address.node < @node_count }
-  claim (old @outgoing).is_prefix_of(@outgoing)
-  claim @step_from(old self, Packet { to: @id, bytes }).only_sends_letters()
-  claim @step_from(old self, Packet { to: @id, bytes }).marks_soundly()
-  claim @has_run_errand(old self, letter)
-  claim @object_count() == (old self).object_count() + travelers_in(letter).size
-  claim @net_departures
-    == old @net_departures - if round == @round { travelers_in(letter).size } else { 0 }
-
-  @mark_from_mail(round, letter)
-  spec marked = self
-  spec opened = letter
-  @open(letter, values)
-  proof marking_then_opening(old self, marked, self, Packet { to: @id, bytes }, opened)
-}
-
-fn Node.open(edit self, take letter: Letter, take values: List<T>) {
-  proved require every traveler in travelers_in(letter) { traveler.address.node < @node_count }
-  claim @has_opened(old self, letter) and @has_run_errand(old self, letter)
-  claim @object_count() == (old self).object_count() + travelers_in(letter).size
-
-  match letter.errand {
-    :plain => @deliver(letter.from, letter.references, letter.body)
-    :move(travelers) => {
-      @admit_all(travelers, values)
-      @deliver(letter.from, letter.references, letter.body)
-      @announce(travelers)
-    }
-    :to_object(tried) => @route(letter.from, letter.references, letter.body, tried)
-    :announce(arrivals) => @accept_arrivals(letter.from, arrivals)
-  }
-}
-
-fn Node.deliver(edit self, from: u32, references: [Address], take body: List<u8>) {
-  claim @has_routed(old self, references)
-  claim @has_delivered(old self, Letter { from, references, body })
-
-  handles = @handles.add_all(references)
-  @inbox.push_back(Mail { from, handles, body })
-}

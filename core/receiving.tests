@@ -1,12 +1,6 @@
 // Packets that a node has to refuse, or at least survive.
 
 import ../tests/network { Network, codec_for, network_with_guest }
-import ./address { Address, nowhere }
-import ./node { Node }
-import ./note { Notes }
-import ./report { Report }
-import ./token { Token }
-import ./wire { Arrival, Content, Letter, Message, Traveler }
 
 fn mail_of(from: u32, references: List<Address>) -> Content {
   :mail(Letter { from, references, body: [] })
@@ -77,6 +71,18 @@ test "a packet that doesn't fit the round is refused, and changes nothing" {
   var node = copy before
   expect node.receive(wire.encode(message)) fails :unexpected
   expect node == before
+}
+
+test "a packet that names something unknown is refused for that, even if it doesn't fit the round" {
+  var node = Node<Int>.new(0, 2)
+  content = each(
+    mail_of(2, []),
+    Content.batch([0]),
+    Content.notes(Notes { topic: :hosted, from: 1, slots: [0] }),
+    Content.token(Token.new(3)),
+  )
+
+  expect node.receive(wire.encode(Message { round: 9, content })) fails :unknown_address
 }
 
 test "a round's packets are refused once it has ended" {

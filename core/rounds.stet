@@ -12,9 +12,6 @@ part of node
 // The node that begins each round and gathers its report.
 pub const coordinator = 0
 
-// No real round counts this high, and a damaged count above it could overflow when it's added to.
-const largest_count = 1 << 55
-
 pub type Phase = idle | marking | sweeping
 
 // Whether some node hasn't finished the last round, as far as the coordinator knows.
@@ -65,35 +62,6 @@ pub fn Node.work(edit self, budget: Size) {
   if @marker.is_swept() { @finish_round() }
 }
 
-// Whether a node that follows these rules could have sent this message to us now.
-fn Node.expects(self, message: Message) -> Bool {
-  is_current = message.round == @round
-  is_next = message.round - 1 == @round and @phase == :idle and @id != coordinator
-  is_marking = is_next or (is_current and @phase == :marking)
-  match message.content {
-    :mail(letter) => (is_next or is_current or (message.round == @round - 1 and @phase == :marking))
-      and @expects_errand(letter)
-    // Nothing waits for this one, so it can be any number of rounds late.
-    :begin => is_next or message.round <= @round
-    :batch(_) => is_marking
-    :notes(notes) => is_marking
-      and (notes.topic == :in_use or notes.slots.all(slot => @can_be_hosted(slot, message.round)))
-    :token(token) => is_marking and @token is none and @is_plausible(token)
-    :sweep => is_current and @phase == :marking and not @ledger.is_open() and @marker.is_finished()
-    :swept(share) =>
-      is_current and @reports_due > 0 and report.sum(@tally) + report.sum(share) <= largest_count
-  }
-}
-
-fn Node.can_be_hosted(self, slot: u32, round: Size) -> Bool {
-  if not @mail_log.is_exported(slot) { return false }
-  if round == @round { @marker.can_be_hosted(slot) } else { @arena.is_absent(slot) }
-}
-
-fn Node.is_plausible(self, token: Token) -> Bool {
-  token.due[@id] > 0 and token.due.all(count => -largest_count <= count <= largest_count)
-}
-
 fn Node.join_round(edit self) {
   claim if old @phase == :idle { @has_just_joined(old self) }
 
@@ -104,75 +72,6 @@ fn Node.join_round(edit self) {
   @ledger = replace(edit @next_ledger, Ledger.new(@node_count))
   @tally = Report {}
   @net_departures = 0
-}
-
-fn Node.mark_from_mail(edit self, round: Size, letter: Letter) {
-  claim @has_marked_from(old self, letter, is_awaited: round != @round)
-  claim @net_departures
-    == old @net_departures - if round == @round { travelers_in(letter).size } else { 0 }
-
-  @mail_log.record_received(letter.references)
-  if round == @round {
-    @next_ledger.count_received()
-    if letter.errand is :move(travelers) { @net_departures -= travelers.size }
-    return
-  }
-
-  @ledger.count_received()
-  @tally.mail_awaited += 1
-  references = all_references(letter)
-  @marker.shade_all(references)
-  proof marker.shading(old @marker, @marker, @arena, references)
-}
-
-fn Node.accept_batch(edit self, slots: [u32]) {
-  spec targets = slots.map(slot => Address { node: old @id, slot })
-
-  claim @marker.follows(old @marker) and @ledger.received == old @ledger.received + 1
-  claim every slot in slots { @has_reached(Address { node: @id, slot }) }
-  claim every group: Group {
-    @will_miss(group)
-      == ((old self).will_miss(group)
-        and every slot in slots { not group.has(Address { node: @id, slot }) })
-  }
-
-  @ledger.count_received()
-  for slot in slots { @marker.shade_local(slot) }
-
-  proof marker.shading(old @marker, @marker, @arena, targets)
-}
-
-fn Node.accept_notes(edit self, notes: Notes) {
-  proved require if notes.topic == :hosted {
-    every slot in notes.slots { @marker.can_be_hosted(slot) and @has_exported(slot) }
-  }
-
-  claim @ledger.received == old @ledger.received + 1 and @ledger.sent == old @ledger.sent
-  claim @marker.has_sent_like(old @marker) and @remembers(old self) and @spares_as_much(old self)
-  claim every slot in notes.slots {
-    @has_heard(notes.from, Note { topic: notes.topic, to: @id, slot })
-  }
-
-  claim every group: Group {
-    is_named = notes.topic == :in_use
-      and any slot in notes.slots { group.has(Address { node: notes.from, slot }) }
-    @will_miss(group) == ((old self).will_miss(group) and not is_named) and every object: Address {
-      if group.has(object) and not is_named { @is_white(object) == (old self).is_white(object) }
-    }
-  }
-
-  @ledger.count_received()
-  match notes.topic {
-    :hosted => {
-      @marker.add_host(notes.slots, notes.from)
-      proof marker.marked_alike(@marker, old @marker, @arena)
-    }
-    :in_use => {
-      targets = notes.slots.map(slot => Address { node: notes.from, slot })
-      @marker.shade_all(targets)
-      proof marker.shading(old @marker, @marker, @arena, targets)
-    }
-  }
 }
 
 fn Node.has_scanning(self) -> Bool { @roots_left > 0 or @marker.has_grey() }
@@ -358,7 +257,7 @@ fn Node.finish_round(edit self) {
   @phase = :idle
   @arena.free_former_guest_slots()
   @arena.shrink_guests()
-  @tally.kept += @arena.object_count + @net_departures
+  @tally.kept += @kept_count()
   if @id != coordinator { _ = @post(coordinator, :swept(@tally)) }
   prove every packet in @step_from(old self, none).sent { packet.is_share() }
   prove every object: Address { times_mailed(@step_from(old self, none).sent, object) == 0 }
@@ -369,10 +268,6 @@ fn Node.finish_round(edit self) {
   }
 }
 
-// A share can't include the size of its own packet, so that's counted here.
-fn Node.accept_share(edit self, share: Report, packet_size: Size) {
-  report.add(edit @tally, share)
-  @tally.control_messages += 1
-  @tally.bytes += packet_size
-  @reports_due -= 1
-}
+// An object counts as kept on the first node to have it in the round, wherever it goes afterward.
+// So it counts just once, and no message has to say where.
+fn Node.kept_count(self) -> Int { @arena.object_count + @net_departures }

@@ -137,8 +137,8 @@ spec fn letter_avoids(letter: Letter, group: Group) -> Bool {
   group.has_none_of(letter.references) and all_avoid(travelers_in(letter), group)
 }
 
-// Whether the node has counted a letter, and has shaded its references if the round waited for it.
-spec fn Node.has_marked_from(self, before: Node<T>, letter: Letter, is_awaited: Bool) -> Bool {
+// Whether the node has logged and counted a letter, and has shaded it if the round waited for it.
+spec fn Node.has_recorded(self, before: Node<T>, letter: Letter, is_awaited: Bool) -> Bool {
   @ledger.received == before.ledger.received + Int(is_awaited)
     and @next_ledger.received == before.next_ledger.received + Int(not is_awaited)
     and @ledger.sent == before.ledger.sent
@@ -176,9 +176,9 @@ spec fn Step.only_sends_letters(self) -> Bool {
   }
 }
 
-proof fn marking_then_opening<T: Owned>(
+proof fn recording_then_opening<T: Owned>(
   before: Node<T>,
-  marked: Node<T>,
+  recorded: Node<T>,
   after: Node<T>,
   packet: Packet,
   letter: Letter,
@@ -187,20 +187,24 @@ proof fn marking_then_opening<T: Owned>(
 
   require packet.message().content == :mail(letter)
   require round == before.round or (round + 1 == before.round and before.phase == :marking)
-  require marked.has_marked_from(before, letter, round != before.round)
-  require after.has_opened(marked, letter)
-  require identical(marked, Node {
+  require recorded.has_recorded(before, letter, round != before.round)
+  require after.has_opened(recorded, letter)
+  require identical(recorded, Node {
     ..before,
-    marker: marked.marker,
-    mail_log: marked.mail_log,
-    ledger: marked.ledger,
-    next_ledger: marked.next_ledger,
-    tally: marked.tally,
-    net_departures: marked.net_departures,
+    marker: recorded.marker,
+    mail_log: recorded.mail_log,
+    ledger: recorded.ledger,
+    next_ledger: recorded.next_ledger,
+    tally: recorded.tally,
+    net_departures: recorded.net_departures,
   })
 
-  require after.id == marked.id, after.node_count == marked.node_count, after.round == marked.round
-  require after.phase == marked.phase, after.token == marked.token, after.ledger == marked.ledger
+  require after.id == recorded.id,
+    after.node_count == recorded.node_count,
+    after.round == recorded.round
+  require after.phase == recorded.phase,
+    after.token == recorded.token,
+    after.ledger == recorded.ledger
 
   step = after.step_from(before, packet)
   claim step.only_sends_letters()
@@ -215,7 +219,7 @@ proof fn marking_then_opening<T: Owned>(
     awaited_count(after.outgoing, after.round + 1, to)
         == awaited_count(before.outgoing, after.round + 1, to)
           + awaited_count(step.sent, after.round + 1, to)
-      and after.letters_taken(to) == marked.letters_taken(to)
+      and after.letters_taken(to) == recorded.letters_taken(to)
   }
 
   prove every group: Group { packet.avoids(group) == letter_avoids(letter, group) }
