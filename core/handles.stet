@@ -4,19 +4,18 @@
 // see it, or get one to another node except by mail.
 
 import ./address { Address, nowhere }
-import ./index_set { IndexSet }
+import ./index_set { IndexRun, IndexSet }
 import ./ref_counts { RefCounts }
 
 // Keeps an object alive until it's released. It's only good on the node that gave it out. Copies of
 // a handle are the same handle, so releasing one releases them all. Nothing ties it to one cluster,
 // so a node with the same number in another may take it for its own.
 pub type Handle { node: u32, index: Size, serial: Size }
-  claim @serial > 0
+  claim @serial > no_serial
 
 Handle is Equal
 
-// A root that the node keeps for itself, for mail that's waiting there. Its entry has no serial, so
-// no handle matches it.
+// A root that the node keeps for itself, for mail that's waiting there.
 pub type Pin { index: Size }
 
 Pin is Equal
@@ -24,7 +23,14 @@ Pin is Equal
 // No serial is given out twice, so a released handle doesn't match whatever takes its entry.
 type Entry { target: Address, serial: Size }
 
-const unused = Entry { target: nowhere, serial: 0 }
+// No handle has this serial, so none matches a pin's entry or an unused one.
+const no_serial = 0
+
+const unused = Entry { target: nowhere, serial: no_serial }
+
+fn Entry.for_pin(target: Address) -> Entry { Entry { target, serial: no_serial } }
+
+fn Entry.is_pin(self) -> Bool { @serial == no_serial and self != unused }
 
 pub type Handles {
   pub readonly node: u32,
@@ -104,6 +110,17 @@ inline fn Handles.insert(edit self, entry: Entry) -> Size {
   index
 }
 
+inline fn Handles.free_entry(edit self, index: Size) {
+  proved require @entries.get(index) is some(entry) and entry != unused
+  claim @entries == (old @entries).with_item_at(index, unused)
+
+  target = @entries[index].target
+  @entries[index] = unused
+  @free_entries.push(index)
+  @counts.remove(target)
+  prove @counts.matches(@node, @entries.map(entry => entry.target))
+}
+
 pub fn Handles.add_all(edit self, targets: [Address]) -> List<Handle> {
   claim @extends(old self, targets) and @are_for(result, targets)
 
@@ -146,9 +163,7 @@ pub fn Handles.remove(edit self, handle: Handle) -> Address {
   }
 
   target = @target(handle)
-  @entries[handle.index] = unused
-  @free_entries.push(handle.index)
-  @counts.remove(target)
+  @free_entry(handle.index)
   target
 }
 
@@ -156,9 +171,7 @@ pub fn Handles.pin_all(edit self, targets: [Address]) -> List<Pin> {
   claim @extends(old self, targets)
 
   var pins = List<Pin>()
-  for target in targets {
-    pins.push(Pin { index: @insert(Entry { target, serial: 0 }) })
-  }
+  for target in targets { pins.push(Pin { index: @insert(Entry.for_pin(target)) }) }
 
   pins
 }
@@ -171,7 +184,7 @@ pub fn Handles.pinned(self, pins: [Pin]) -> List<Address> {
 
 fn Handles.pinned_target(self, pin: Pin) -> Address {
   entry = @entries[pin.index]
-  if entry.serial != 0 or entry == unused { panic("a pin was used after it was removed") }
+  if not entry.is_pin() { panic("a pin was used after it was removed") }
   entry.target
 }
 
@@ -182,22 +195,20 @@ pub fn Handles.unpin(edit self, pin: Pin) -> Address {
   claim every handle: Handle { @lookup(handle) == (old self).lookup(handle) }
 
   target = @pinned_target(pin)
-  @entries[pin.index] = unused
-  @free_entries.push(pin.index)
-  @counts.remove(target)
+  @free_entry(pin.index)
   target
 }
 
-// Marking goes through the entries by their indexes. An unused one refers to `nowhere`.
+// How many entries there are, including the unused ones.
 pub fn Handles.entry_count(self) -> Size { @entries.size }
 
-// Returns the end of the last run of active entries below `end`, and its length, up to `limit`.
-pub fn Handles.last_run(self, end: Size, limit: Size) -> (Size, Size) {
-  claim result.1 <= result.0 <= end and result.1 <= limit
-  claim every target: Address { not @has_between(result.0, end, target) }
+// The next entries for marking to visit, once it's done with those from `below` up. Any that it
+// skips are unused.
+pub fn Handles.next_run(self, below: Size, limit: Size) -> IndexRun {
+  claim result.start <= result.end <= below and result.size() <= limit
+  claim every target: Address { not @has_between(result.end, below, target) }
 
-  last = @active.last_below(end) else return (0, 0)
-  (last + 1, @active.run_below(last + 1, limit))
+  @active.last_run(below, limit)
 }
 
 // Returns what an entry refers to. If it's unused, later rounds skip it until it's used again.

@@ -8,6 +8,11 @@ pub type IndexSet { words: List<u64> = [], summary: Box<IndexSet>? = none }
     (@summary?.has(at) else false) == (at > 0 and @word(at) != 0)
   }
 
+// The indexes from `start` up to `end`, which is left out.
+pub data IndexRun { start: Size, end: Size }
+
+pub fn IndexRun.size(self) -> Int { @end - @start }
+
 pub fn IndexSet.new() -> IndexSet { IndexSet {} }
 
 inline fn IndexSet.word(self, at: Size) -> u64 { @words.get(at) else 0 }
@@ -45,7 +50,7 @@ pub fn IndexSet.remove(edit self, index: Size) {
 }
 
 // The highest index that's less than `end`.
-pub fn IndexSet.last_below(self, end: Size) -> Size? {
+fn IndexSet.last_below(self, end: Size) -> Size? {
   claim if result is some(last) { last < end and @has(last) }
   claim every index: Size {
     if index < end and @has(index) { result is some(last) and index <= last }
@@ -61,11 +66,17 @@ pub fn IndexSet.last_below(self, end: Size) -> Size? {
   if word == 0 { none } else { 64 * at + word.bit_width() - 1 }
 }
 
-// How many indexes it has in a row just below `end`, counting no further than `limit`.
-pub fn IndexSet.run_below(self, end: Size, limit: Size) -> Size {
-  claim result <= min(end, limit)
+// The highest indexes under `below` that it has in a row, up to `limit` of them. If it has none
+// there, the run is empty and ends at 0.
+pub fn IndexSet.last_run(self, below: Size, limit: Size) -> IndexRun {
+  claim result.start <= result.end <= below and result.size() <= limit
+  claim every index: Size {
+    if result.end <= index < below { not @has(index) }
+  }
 
+  last = @last_below(below) else return IndexRun { start: 0, end: 0 }
+  end = last + 1
   var start = end
   while start > max(end - limit, 0) and @has(start - 1) { start -= 1 }
-  end - start
+  IndexRun { start, end }
 }

@@ -38,7 +38,9 @@ test "a run ends at a gap, at 0 or at its limit" {
   start = each(0, 1, 64, 100)
   var set = IndexSet.new()
   for index in start..200 { set.add(index) }
-  expect set.run_below(200, limit: 1000) == 200 - start
-  expect set.run_below(200, limit: 70) == 70
-  expect set.run_below(201, limit: 1000) == 0
+  below = each(200, 201, 5000)
+  expect set.last_run(below, limit: 1000) == IndexRun { start, end: 200 }
+  expect set.last_run(below, limit: 70) == IndexRun { start: 130, end: 200 }
+  expect set.last_run(below, limit: 0) == IndexRun { start: 200, end: 200 }
+  expect set.last_run(start, limit: 1000) == IndexRun { start: 0, end: 0 }
 }

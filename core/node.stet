@@ -11,6 +11,7 @@ import ./address { Address, Group, NodeCount, nowhere }
 import ./arena { Arena, Full }
 import ./directory { Directory, Stop, Waiting }
 import ./handles { Handle, Handles, Pin }
+import ./index_set { IndexRun }
 import ./mail_log { MailLog }
 import ./marker { Marker }
 import ./note { Note, Notes }

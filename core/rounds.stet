@@ -116,7 +116,12 @@ fn Node.send_what_is_ready(edit self) {
   }
 }
 
-// Returns how much of the budget it spent.
+// Shades what the handles refer to, and returns how much of the budget it spent.
+//
+// It goes by runs of neighboring entries, so that it searches once for each gap that released
+// handles have left, and not once for each handle. The runs are taken downward, since `roots_left`
+// counts down to 0. Each is read upward, which is usually the order that its objects lie in memory.
+// Any order would be safe, but another would put different references in each batch.
 fn Node.shade_roots(edit self, budget: Size) -> Size {
   claim @has_marked_on(old self)
   claim Marker.shade.calls.size <= result <= budget
@@ -125,24 +130,26 @@ fn Node.shade_roots(edit self, budget: Size) -> Size {
   loop {
     invariant @has_marked_on(old self) and Marker.shade.calls.size <= spent <= budget
 
-    (end, count) = @handles.last_run(@roots_left, limit: budget - spent)
-    @roots_left = end
-    if count == 0 { return spent }
-    @shade_next_roots(count)
-    spent += count
+    run = @handles.next_run(below: @roots_left, limit: budget - spent)
+    @shade_run(run)
+    if run.size() == 0 { return spent }
+    spent += run.size()
   }
 }
 
-fn Node.shade_next_roots(edit self, count: Size) {
+// Even an empty run takes `roots_left` past the gap above it.
+fn Node.shade_run(edit self, run: IndexRun) {
+  proved require run.start <= run.end <= @roots_left
+  proved require every target: Address { not @handles.has_between(run.end, @roots_left, target) }
   claim @has_marked_on(old self)
 
-  for index in @roots_left - count..@roots_left {
+  for index in run.start..run.end {
     invariant @marker.follows(old @marker) and @marker.fits(@arena)
     invariant @handles.has_entries_of(old @handles)
     invariant every group: Group {
       @marker.will_miss(@arena, group)
         == ((old @marker).will_miss(@arena, group) and every target: Address {
-          if group.has(target) { not @handles.has_between(@roots_left - count, index, target) }
+          if group.has(target) { not @handles.has_between(run.start, index, target) }
         })
     }
 
@@ -152,7 +159,7 @@ fn Node.shade_next_roots(edit self, count: Size) {
     proof marker.shading(before, @marker, @arena, [root])
   }
 
-  @roots_left -= count
+  @roots_left = run.start
 }
 
 fn Node.send_batches(edit self, smallest: BatchSize) {
