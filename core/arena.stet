@@ -10,7 +10,7 @@
 part proofs/arena
 
 import ./address { Address, nowhere }
-import ./ref_counts { RefCounts }
+import ./link_counts { LinkCounts }
 import ./slot_bits { is_set }
 
 // Slots and fields are both numbered by a u32.
@@ -41,8 +41,7 @@ pub type Arena<T: Owned> {
   values: List<T?> = [],
   // Those that no object is using are empty.
   pub readonly fields: List<Address> = [],
-  // How many fields of other objects refer to each native.
-  links: RefCounts = RefCounts.off(),
+  links: LinkCounts = LinkCounts.off(),
   pub readonly object_count: Size = 0,
   // A bit for each slot, which is set unless the slot is free.
   occupied: List<u64> = [],
@@ -455,7 +454,7 @@ fn Arena.refill(edit self, address: Address, take value: T, fields: [Address]) -
   slot = @find_vacant(address) else panic("a slot is kept for it")
   span = @spans[slot]
   @fields[span.start..span.start + span.count].copy_from(fields)
-  @links.add_all(fields, except: Address { node: @node, slot })
+  @links.add(slot, fields)
   proof recounting(old @fields, @fields, span)
   proof has_own_fields(old self, slot)
   prove every other: u32 {
@@ -523,9 +522,8 @@ pub fn Arena.set_field(edit self, slot: u32, index: Int, target: Address) -> ign
   }
 
   overwritten = replace(edit @fields[@spans[slot].start + index], target)
-  itself = Address { node: @node, slot }
-  if target != itself { @links.add(target) }
-  if overwritten != itself { @links.remove(overwritten) }
+  @links.add(slot, [target])
+  @links.remove(slot, [overwritten])
   overwritten
 }
 
@@ -543,8 +541,7 @@ pub inline fn Arena.clear_fields(edit self, slot: u32) {
   claim @has_cleared(old self, slot)
 
   span = @spans[slot]
-  itself = Address { node: @node, slot }
-  @links.remove_all(@fields[span.start..span.start + span.count], except: itself)
+  @links.remove(slot, @fields[span.start..span.start + span.count])
   @fields[span.start..span.start + span.count].fill(nowhere)
   proof has_own_fields(old self, slot)
 }
@@ -559,14 +556,14 @@ pub fn Arena.is_linked(edit self, slot: u32) -> Bool {
   @links.get(slot) > 0
 }
 
-fn Arena.count_links(self) -> RefCounts {
+fn Arena.count_links(self) -> LinkCounts {
   claim @is_counted_by(result)
 
-  var links = RefCounts.of(@node, [])
+  var links = LinkCounts.empty(@node)
   for slot in 0..u32(@spans.size) {
     invariant @is_counted_below(slot, links)
 
-    links.add_all(@fields_of(slot), except: Address { node: @node, slot })
+    links.add(slot, @fields_of(slot))
     proof counting_next(self, slot)
   }
 

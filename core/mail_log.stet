@@ -25,7 +25,7 @@ pub spec fn MailLog.has_received(self, earlier: MailLog, references: [Address]) 
   }
 }
 
-pub fn MailLog.new(node: u32) -> MailLog { MailLog { node, returning: RefCounts.of(node, []) } }
+pub fn MailLog.new(node: u32) -> MailLog { MailLog { node, returning: RefCounts.empty(node) } }
 
 pub fn MailLog.is_exported(self, slot: u32) -> Bool { @exported.has(slot) }
 

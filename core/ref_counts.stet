@@ -20,20 +20,12 @@ pub spec fn RefCounts.matches(self, node: u32, targets: [Address]) -> Bool {
   }
 }
 
-// Whether each count but that of `except` has changed by `sign` for each reference to its slot.
-pub spec fn RefCounts.has_counted(
-  self,
-  earlier: RefCounts,
-  sign: Int,
-  targets: [Address],
-  except: Address?,
-) -> Bool {
+// Whether each count has changed by `sign` for each reference to its slot.
+pub spec fn RefCounts.has_counted(self, earlier: RefCounts, sign: Int, targets: [Address]) -> Bool {
   @node == earlier.node
     and if @node is some(node) {
       every slot: u32 {
-        target = Address { node, slot }
-        @get(slot)
-          == earlier.get(slot) + if target == except { 0 } else { sign * targets.count_of(target) }
+        @get(slot) == earlier.get(slot) + sign * targets.count_of(Address { node, slot })
       }
     }
 }
@@ -41,10 +33,12 @@ pub spec fn RefCounts.has_counted(
 // These count nothing, so that a node that never discards doesn't pay for them.
 pub fn RefCounts.off() -> RefCounts { RefCounts { node: none } }
 
+pub fn RefCounts.empty(node: u32) -> RefCounts { RefCounts { node } }
+
 pub fn RefCounts.of(node: u32, targets: [Address]) -> RefCounts {
   claim result.node == node and result.matches(node, targets)
 
-  var counts = RefCounts { node }
+  var counts = RefCounts.empty(node)
   counts.add_all(targets)
   counts
 }
@@ -56,35 +50,23 @@ pub fn RefCounts.get(self, slot: u32) -> Int {
   if small < largest_small { small } else { small + (@excess.get(slot) else 0) }
 }
 
-// These four ignore the addresses of other nodes.
+// These three ignore the addresses of other nodes.
 pub inline fn RefCounts.add(edit self, target: Address) {
-  claim @has_counted(old self, 1, [target], none)
+  claim @has_counted(old self, 1, [target])
 
   if target.node == @node { @increment(target.slot) }
 }
 
 pub inline fn RefCounts.remove(edit self, target: Address) {
-  claim @has_counted(old self, -1, [target], none)
+  claim @has_counted(old self, -1, [target])
 
   if target.node == @node { @decrement(target.slot) }
 }
 
-pub inline fn RefCounts.add_all(edit self, targets: [Address], except: Address? = none) {
-  claim @has_counted(old self, 1, targets, except)
+pub inline fn RefCounts.add_all(edit self, targets: [Address]) {
+  claim @has_counted(old self, 1, targets)
 
-  if not @is_on() { return }
-  for target in targets {
-    if target != except { @add(target) }
-  }
-}
-
-pub inline fn RefCounts.remove_all(edit self, targets: [Address], except: Address? = none) {
-  claim @has_counted(old self, -1, targets, except)
-
-  if not @is_on() { return }
-  for target in targets {
-    if target != except { @remove(target) }
-  }
+  for target in targets { @add(target) }
 }
 
 fn RefCounts.increment(edit self, slot: u32) {

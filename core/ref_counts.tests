@@ -1,5 +1,5 @@
 test "a count is exact however high it goes, and needs no more than its byte once it's back down" {
-  var counts = RefCounts.of(1, [])
+  var counts = RefCounts.empty(1)
   target = Address { node: 1, slot: 3 }
   for count in 1..=600 {
     counts.add(target)
@@ -16,12 +16,12 @@ test "a count is exact however high it goes, and needs no more than its byte onc
 }
 
 test "an empty field, or another node's address, isn't counted" {
-  var counts = RefCounts.of(1, [])
+  var counts = RefCounts.empty(1)
   target = each(Address { node: 0, slot: 3 }, nowhere)
   counts.add(target)
-  expect counts == RefCounts.of(1, [])
+  expect counts == RefCounts.empty(1)
   counts.remove(target)
-  expect counts == RefCounts.of(1, [])
+  expect counts == RefCounts.empty(1)
 }
 
 test "counts that are off take no memory" {

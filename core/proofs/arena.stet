@@ -49,15 +49,15 @@ spec fn Arena.link_count(self, slot: u32) -> Int {
   @fields.count_of(target) - @fields_in(slot).count_of(target)
 }
 
-spec fn Arena.is_counted_by(self, links: RefCounts) -> Bool {
-  links.node == @node and every slot: u32 {
+spec fn Arena.is_counted_by(self, links: LinkCounts) -> Bool {
+  links.node() == @node and every slot: u32 {
     @node == nowhere.node or links.get(slot) == @link_count(slot)
   }
 }
 
 // The same, of just the objects in the slots below `end`.
-spec fn Arena.is_counted_below(self, end: Int, links: RefCounts) -> Bool {
-  links.node == @node and every slot: u32 {
+spec fn Arena.is_counted_below(self, end: Int, links: LinkCounts) -> Bool {
+  links.node() == @node and every slot: u32 {
     target = Address { node: @node, slot }
     own = if slot < end { @fields_in(slot).count_of(target) } else { 0 }
     @node == nowhere.node or links.get(slot) == @fields_below(end).count_of(target) - own
