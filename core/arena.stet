@@ -165,27 +165,8 @@ pub fn Arena.allocate(edit self, take value: T, field_count: Size) -> u32 fails 
       and @keeps_all_but(old self, made)
   }
 
-  claim every slot: u32 {
-    every target: Address {
-      @refers_to(slot, target) == (old self).refers_to(slot, target)
-    }
-  }
-
-  claim @keeps_fields_of(old self) and @keeps_objects_of(old self)
-
-  // It takes no more memory while there's some to reuse, and forgets none of the rest.
-  claim @free_slots.size >= old @free_slots.size - 1
-  claim every class: Int {
-    if succeeds {
-      @unused_runs(class)
-        >= (old self).unused_runs(class) - Int(class == size_class(u32(field_count)))
-    }
-  }
-
-  claim if not (old @free_slots).is_empty() { @spans.size == old @spans.size }
-  claim if succeeds and (old self).has_unused_run(u32(field_count)) {
-    @fields.size == old @fields.size
-  }
+  claim @keeps_links_of(old self) and @keeps_fields_of(old self) and @keeps_objects_of(old self)
+  claim if succeeds { @has_reused_room(old self, u32(field_count)) }
 
   slot = @take_slot(field_count)
   @values[slot] = value
@@ -203,33 +184,14 @@ fn Arena.take_slot(edit self, field_count: Size) -> u32 fails Full {
     }
   }
 
-  claim every slot: u32 {
-    every target: Address {
-      @refers_to(slot, target) == (old self).refers_to(slot, target)
-    }
-  }
-
-  claim @keeps_fields_of(old self)
+  claim @keeps_links_of(old self) and @keeps_fields_of(old self)
   claim every slot: u32 { identical(@value_in(slot), (old self).value_in(slot)) }
   claim every slot: u32 {
     if (old self).is_occupied(slot) { @spans[slot] == (old @spans)[slot] }
   }
 
   claim @keeps_addresses_of(old self)
-
-  // It takes no more memory while there's some to reuse, and forgets none of the rest.
-  claim @free_slots.size >= old @free_slots.size - 1
-  claim every class: Int {
-    if succeeds {
-      @unused_runs(class)
-        >= (old self).unused_runs(class) - Int(class == size_class(u32(field_count)))
-    }
-  }
-
-  claim if not (old @free_slots).is_empty() { @spans.size == old @spans.size }
-  claim if succeeds and (old self).has_unused_run(u32(field_count)) {
-    @fields.size == old @fields.size
-  }
+  claim if succeeds { @has_reused_room(old self, u32(field_count)) }
 
   count = u32.of(field_count) else fail Full {}
   if @free_slots.is_empty() and @spans.size == capacity { fail Full {} }
@@ -452,16 +414,6 @@ fn Arena.refill(edit self, address: Address, take value: T, fields: [Address]) -
   claim @has_moved(old self, address, lost: [], gained: fields)
 
   slot = @find_vacant(address) else panic("a slot is kept for it")
-  span = @spans[slot]
-  @fields[span.start..span.start + span.count].copy_from(fields)
-  @links.add(slot, fields)
-  proof recounting(old @fields, @fields, span)
-  proof has_own_fields(old self, slot)
-  prove every other: u32 {
-    other == slot or @fields_in(other) == (old self).fields_in(other)
-  }
-
-  proof rewriting(old self, @fields, slot)
   @values[slot] = value
   @object_count += 1
   if address.node == @node {
@@ -472,6 +424,8 @@ fn Arena.refill(edit self, address: Address, take value: T, fields: [Address]) -
     @guests[address] = slot
   }
 
+  @fill_fields(slot, fields)
+  proof rewriting(old self, @fields, slot)
   slot
 }
 
@@ -535,6 +489,21 @@ pub fn Arena.fields_of(self, slot: u32) -> [Address] {
 
   span = @spans[slot]
   @fields[span.start..span.start + span.count]
+}
+
+fn Arena.fill_fields(edit self, slot: u32, fields: [Address]) {
+  proved require @has_value(slot) and @has_no_links(slot)
+  claim @fields_in(slot) == fields and @fields.size == old @fields.size
+  claim every at, field in @fields { @spans[slot].covers(at) or field == (old @fields)[at] }
+
+  span = @spans[slot]
+  @fields[span.start..span.start + span.count].copy_from(fields)
+  @links.add(slot, fields)
+  proof recounting(old @fields, @fields, span)
+  proof has_own_fields(old self, slot)
+  prove every other: u32 {
+    other == slot or @fields_in(other) == (old self).fields_in(other)
+  }
 }
 
 pub inline fn Arena.clear_fields(edit self, slot: u32) {

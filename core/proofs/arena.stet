@@ -108,6 +108,13 @@ pub spec fn Arena.keeps_objects_of(self, earlier: Arena<T>) -> Bool {
   }
 }
 
+// Whether each slot refers to the same objects.
+spec fn Arena.keeps_links_of(self, earlier: Arena<T>) -> Bool {
+  every slot: u32 {
+    every target: Address { @refers_to(slot, target) == earlier.refers_to(slot, target) }
+  }
+}
+
 // Whether the fields that were in use still are, and refer to the same objects.
 pub spec fn Arena.keeps_fields_of(self, earlier: Arena<T>) -> Bool {
   every span: Span {
@@ -254,6 +261,17 @@ spec fn Arena.unused_runs(self, class: Int) -> Int { @free_runs.get(class)?.size
 // Whether an object with this many fields would fit in a freed one's room.
 spec fn Arena.has_unused_run(self, field_count: u32) -> Bool {
   field_count == 0 or @unused_runs(size_class(field_count)) > 0
+}
+
+// Whether one more object has taken no new memory while there was some to reuse, and none of the
+// rest has been forgotten.
+spec fn Arena.has_reused_room(self, earlier: Arena<T>, field_count: u32) -> Bool {
+  @free_slots.size >= earlier.free_slots.size - 1
+    and (every class: Int {
+      @unused_runs(class) >= earlier.unused_runs(class) - Int(class == size_class(field_count))
+    })
+    and (if not earlier.free_slots.is_empty() { @spans.size == earlier.spans.size })
+    and if earlier.has_unused_run(field_count) { @fields.size == earlier.fields.size }
 }
 
 // Writing to one object's fields changes no other's.
