@@ -89,7 +89,7 @@ pub inline fn Arena.clear_fields(edit self, slot: u32) {
 
 // Whether a field of some other object here refers to the native in this slot. The first call
 // counts all the fields.
-pub fn Arena.is_linked(edit self, slot: u32) -> Bool {
+pub inline fn Arena.is_linked(edit self, slot: u32) -> Bool {
   claim if @node != nowhere.node { result == @has_link_to(slot) }
 
   if not @links.is_on() { @links = @count_links() }
