@@ -39,8 +39,3 @@ These take it that every packet arrives exactly once, and that no node crashes.
 - Room that's rounded up or waiting to be reused counts toward a node's limit on fields, so no
   object has over 2^31 fields.
 - Mail to an object goes in a packet even if the object is local, as mail to the same node does.
-- An object that becomes garbage during a round, or is made during one, may last until the next.
-- A round ends when node 0 has heard that every node has swept.
-- A node holds at most 2^32 − 1 objects, and as many fields. Past that, `create` fails with `Full`.
-- Moving to the same node, or moving an empty list, needs no codec.
-- A node that has no room for the objects that arrive panics, as it would if it ran out of memory.
