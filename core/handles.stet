@@ -111,7 +111,7 @@ inline fn Handles.insert(edit self, entry: Entry) -> Size {
 }
 
 inline fn Handles.free_entry(edit self, index: Size) {
-  proved require @entries.get(index) is some(entry) and entry != unused
+  proved require index < @entries.size and @entries[index] != unused
   claim @entries == (old @entries).with_item_at(index, unused)
 
   target = @entries[index].target
