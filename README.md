@@ -183,7 +183,7 @@ These hold of a whole cluster, for any number of nodes and rounds, any calls by 
 These hold of each call that returns:
 - `work` follows no more references than its budget, and frees no more objects. Sending batches is extra.
 - A node's batches never repeat a reference, or a note about a moved object, within a round.
-- Only `release` and `discard` end a handle. Only `store` and `value` change an object that stays on its node, except that `discard` may empty the fields of garbage that's being swept.
+- Only `release` and `discard` end a handle. Only `store` and `value` change the value of an object that stays on its node, or what it refers to, except that `discard` may empty the fields of garbage that's being swept.
 - `load` gives what's in the field, `store` puts its target there, and `duplicate` gives a new handle to the same object.
 - `discard` ends just its own handle, says truly whether it freed the object, sends nothing and adds nothing to a report. No sweep frees that object again.
 - `discard` does free an object that was made on the node and lives there, if no other handle or object there refers to it, and the node has no record of mailing it.
