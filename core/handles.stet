@@ -147,6 +147,8 @@ pub fn Handles.has_any_to(edit self, slot: u32) -> Bool {
 }
 
 pub fn Handles.target(self, handle: Handle) -> Address {
+  claim @lookup(handle) == result
+
   if not @has(handle) {
     panic("this handle was released, or belongs to another node")
   }
@@ -183,6 +185,8 @@ pub fn Handles.pinned(self, pins: [Pin]) -> List<Address> {
 }
 
 fn Handles.pinned_target(self, pin: Pin) -> Address {
+  claim @entries.get(pin.index) == Entry.for_pin(result) and result != nowhere
+
   entry = @entries[pin.index]
   if not entry.is_pin() { panic("a pin was used after it was removed") }
   entry.target
